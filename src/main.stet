@@ -2,6 +2,8 @@ import cli
 import io
 import ./cluster { Cluster }
 import ./jobs { History }
+import ./report
+import ./suspicion
 
 // Finds the nodes of a cluster that make jobs fail.
 data Options { command: Subcommand }
@@ -28,9 +30,7 @@ fn rank(options: Rank) {
   }
 
   history.forget_before(now - options.window)
-  for node, on_node in history.by_node {
-    Console.print("{node} {on_node.count(job => job.has_failed)}")
-  }
+  io.write_stdout(report.ranking(suspicion.rank(history, suspicion.Findings {})))
 }
 
 fn main() -> u8 {

@@ -1,0 +1,133 @@
+// How much each node is suspected, going by the jobs that ran on it.
+//
+// A node's points are a running log-likelihood ratio that never drops below zero (a CUSUM). It
+// compares "this node ruins three jobs in four" with "its users fail here as often as they do
+// elsewhere", and ten points double the odds. Starting again from zero means that a long good
+// record can't hide a node that has just gone bad.
+import ./jobs { History, Job }
+import ./nodes { Node }
+
+const ruined_share = 0.75
+const success_points = 20  // A bad node spares one job in four, which halves the odds twice.
+
+// Even the best user makes mistakes, so no failure is worth more than 39 points.
+const least_failure_rate = 0.05
+
+const successes_for_trust = 3
+const max_listed_failures = 20
+
+// What tests have already said about the nodes.
+pub data Findings {
+  // A node's jobs up to this time no longer count for it or against it.
+  judged_until: Map<Node, Moment> = Map(),
+  // A node takes the blame for its failed jobs up to this time, so they accuse no other node.
+  blamed_until: Map<Node, Moment> = Map(),
+}
+
+pub data Failure { job: Text, user: Text, ended: Moment, points: Int }
+
+pub data Suspicion {
+  points: Int = 0,
+  failure_count: Int = 0,        // the failures since the points were last cleared by a success
+  failures: List<Failure> = [],  // the latest of those
+}
+
+pub data Standing { node: Node, suspicion: Suspicion, is_trusted: Bool }
+
+// Returns every node that has run a job, with the most suspected first.
+pub fn rank(history: History, findings: Findings) -> List<Standing> {
+  explained = explained_failures(history, findings)
+  var users = Map<Text, Tally>()
+  for _, job in history.jobs { count(edit users, job, explained) }
+
+  var standings = history.by_node.map((node, on_node) => {
+    assess(node, on_node, findings.judged_until.get(node), users, explained)
+  })
+
+  standings.sort_by(standing => (-standing.suspicion.points, standing.node[..]))
+  standings
+}
+
+type JobKeys = Set<(Text, Moment)>
+data Tally { jobs: Int = 0, failures: Int = 0 }
+
+fn explained_failures(history: History, findings: Findings) -> JobKeys {
+  var explained = JobKeys()
+  for node, until in findings.blamed_until {
+    on_node = history.by_node.get(node) else continue
+    for job in on_node {
+      if job.has_failed and job.ended <= until { explained.add((job.id, job.ended)) }
+    }
+  }
+
+  explained
+}
+
+fn is_explained(job: Job, explained: JobKeys) -> Bool {
+  job.has_failed and explained.has((job.id, job.ended))
+}
+
+fn count(edit users: Map<Text, Tally>, job: Job, explained: JobKeys) {
+  if is_explained(job, explained) { return }
+  edit tally = users.get_or_insert(job.user, Tally {})
+  tally.jobs += 1
+  if job.has_failed { tally.failures += 1 }
+}
+
+fn assess(
+  node: Node,
+  on_node: [Frozen<Job>],
+  judged_until: Moment?,
+  users: Map<Text, Tally>,
+  explained: JobKeys,
+) -> Standing {
+  var users_here = Map<Text, Tally>()
+  for job in on_node { count(edit users_here, job, explained) }
+
+  var suspicion = Suspicion {}, repeats = Map<Text, Int>(), successes_in_a_row = 0
+  for job in on_node {
+    if judged_until is some(until) and job.ended <= until { continue }
+    if not job.has_failed {
+      successes_in_a_row += 1
+      suspicion.points -= success_points
+      if suspicion.points <= 0 {
+        suspicion = Suspicion {}
+        repeats.clear()
+      }
+    } else if is_explained(job, explained) {
+      successes_in_a_row = 0  // The blame may be misplaced, so this node can't vouch for another.
+    } else {
+      // A user's failures on this node mustn't excuse it, so the user is judged by the others. But
+      // each repeat here counts as one more of those, since it may be the same broken job again.
+      (all, here) = (users[job.user], users_here[job.user])
+      repeated = repeats.get(job.user) else 0
+      repeats.increment(job.user)
+      points = failure_points(Tally {
+        jobs: all.jobs - here.jobs + repeated,
+        failures: all.failures - here.failures + repeated,
+      })
+
+      if points > 0 {
+        successes_in_a_row = 0
+        suspicion.add(Failure { job: job.id, user: job.user, ended: job.ended, points })
+      }
+    }
+  }
+
+  is_trusted = suspicion.points == 0 and successes_in_a_row >= successes_for_trust
+  Standing { node, suspicion, is_trusted }
+}
+
+// A user with no record is taken to fail one job in five.
+fn failure_points(record: Tally) -> Int {
+  rate = max(F64(record.failures + 1) / F64(record.jobs + 5), least_failure_rate)
+  odds = (rate + (1.0 - rate) * ruined_share) / rate
+  (10.0 * odds.log2()).floor().to_int() else panic("the odds are from 1 to 16")
+}
+
+fn Suspicion.add(edit self, take failure: Failure) {
+  @points += failure.points
+  @failure_count += 1
+  @failures.push(failure)
+  if @failures.size > max_listed_failures { _ = @failures.remove(0) }
+}
