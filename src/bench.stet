@@ -1,0 +1,139 @@
+// The nodes that are withdrawn for testing. Every order to the cluster is made here, so the rules
+// below hold whatever the rest of the program asks for.
+import ./nodes { Node }
+import ./survey { State, Survey }
+
+// A node has a seat from before it's drained until it has been seen back in service.
+pub type Seat = draining | out | returning
+
+pub type Order = drain(Node) | resume(Node) | reboot(Node) | pair_test(Node, Node)
+
+pub fn Order.involves(self, node: Node) -> Bool {
+  match self {
+    :drain(only) | :resume(only) | :reboot(only) => node == only
+    :pair_test(first, second) => node == first or node == second
+  }
+}
+
+pub type Bench {
+  pub readonly cap: Size,
+  pub readonly seats: Map<Node, Seat>,
+  pub readonly survey: Survey = Survey {},
+  // The orders that were running when the survey began, so that it may be wrong about their nodes.
+  running: List<Order> = [],
+  // The orders that have been made since the survey, for the caller to carry out.
+  pub readonly orders: List<Order> = [],
+}
+  // The number of nodes withdrawn for testing never exceeds the cap.
+  claim @seats.size <= @cap
+  claim every order in @orders { is_safe(order, @seats, @survey) }
+
+spec fn is_safe(order: Order, seats: Map<Node, Seat>, seen: Survey) -> Bool {
+  match order {
+    // Nothing is drained without being counted, and what someone else took out is left alone.
+    :drain(node) => seats.has(node) and seen.nodes.get(node) is some(it) and it.state is :up
+    :resume(node) => seats.has(node) and seen.nodes.get(node) is some(it) and it.state is :drained
+    // A test or a reboot never starts on a node that still has a job, or that could be given one.
+    :reboot(node) => seats.has(node) and is_drained_and_empty(node, seen)
+    :pair_test(first, second) => first != second
+      and seats.has(first)
+      and is_drained_and_empty(first, seen)
+      and seats.has(second)
+      and is_drained_and_empty(second, seen)
+  }
+}
+
+spec fn is_drained_and_empty(node: Node, seen: Survey) -> Bool {
+  seen.nodes.get(node) is some(status) and status.jobs == 0 and status.state is :drained
+}
+
+// Returns none if the seats don't fit under the cap.
+pub fn Bench.with_seats(cap: Size, take seats: Map<Node, Seat>) -> Bench? {
+  if seats.size <= cap { Bench { cap, seats } } else { none }
+}
+
+// Begins a round, and frees the seats of the nodes that are back in service. That includes any that
+// the operator has put back.
+pub fn Bench.observe(edit self, take seen: Survey, take running: List<Order>) {
+  claim identical(@survey, old seen) and @orders.is_empty() and @cap == old @cap
+
+  // A node stops counting only once it's in service, with no order under way that could drain it.
+  claim every node, _ in old @seats {
+    @seats.has(node)
+      or (@survey.state(node) is :up and not @running.any(order => order.involves(node)))
+  }
+
+  var seats = Map<Node, Seat>()
+  for node, seat in @seats {
+    is_stale = running.any(order => order.involves(node))
+    next = if is_stale { seat } else { next_seat(seat, seen.state(node)) else continue }
+    seats[node] = next
+  }
+
+  self = Bench { cap: @cap, seats, survey: seen, running }
+}
+
+table next_seat(seat: Seat, state: State) -> Seat? {
+  :draining          | :drained => :out
+  :out or :returning | :up      => none
+  _                  | _        => seat
+}
+
+pub fn Bench.is_busy(self, node: Node) -> Bool {
+  @running.any(order => order.involves(node)) or @orders.any(order => order.involves(node))
+}
+
+// Gives a seat to a node that's in service. Returns false if there's no room, or it isn't.
+pub fn Bench.withdraw(edit self, node: Node) -> Bool {
+  claim result == old (@seats.size < @cap and not @seats.has(node) and @survey.state(node) is :up)
+  claim if result { @seats.get(node) is some(:draining) } else { identical(self, old self) }
+
+  if @seats.size >= @cap or @seats.has(node) or @survey.state(node) is not :up { return false }
+  @seats[node] = :draining
+  true
+}
+
+// Marks a node to be put back in service.
+pub fn Bench.release(edit self, node: Node) {
+  if @seats.has(node) { @seats[node] = :returning }
+}
+
+// Stops counting a node that stays out of service for repair. Returns false while it's busy.
+pub fn Bench.hand_over(edit self, node: Node) -> Bool {
+  if @is_busy(node) { return false }
+  _ = @seats.swap_remove(node)
+  true
+}
+
+pub fn Bench.is_ready(self, node: Node) -> Bool {
+  @seats.get(node) is some(:out) and @survey.is_idle(node) and not @is_busy(node)
+}
+
+// Adds an order, unless its nodes aren't ready for it yet.
+pub fn Bench.order_if_ready(edit self, order: Order) {
+  // No node is given two things to do at once.
+  claim every node: Node {
+    if order.involves(node) and (old self).is_busy(node) { @orders == old @orders }
+  }
+
+  is_ready = match order {
+    :drain(node) => @is_due(node, :draining, :up)
+    :resume(node) => @is_due(node, :returning, :drained)
+    :reboot(node) => @is_ready(node)
+    :pair_test(first, second) => first != second and @is_ready(first) and @is_ready(second)
+  }
+
+  if is_ready { @orders.push(order) }
+}
+
+fn Bench.is_due(self, node: Node, seat: Seat, state: State) -> Bool {
+  @seats.get(node) == seat and @survey.state(node) == state and not @is_busy(node)
+}
+
+// Orders the drains and resumes that haven't taken effect, so one that failed is tried again.
+pub fn Bench.order_moves(edit self) {
+  for node in @seats.keys() {
+    @order_if_ready(:drain(node))
+    @order_if_ready(:resume(node))
+  }
+}

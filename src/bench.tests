@@ -1,0 +1,53 @@
+import ./survey
+
+fn bench_with(seats: [(Node, Seat)], listing: Str, running: [Order] = []) -> Bench {
+  var bench = Bench.with_seats(3, Map.of_pairs(copy seats)) else panic("too many seats")
+  bench.observe(survey.parse(listing), copy running)
+  bench
+}
+
+test "nodes are withdrawn up to the cap, counting those that are on their way back" {
+  var bench = bench_with([("a", :returning)], "a drained 0\nb up 1\nc up 0\nd up 0")
+  expect bench.withdraw("b") and bench.withdraw("c") and not bench.withdraw("d")
+  bench.order_moves()
+  expect bench.orders == [:resume("a"), :drain("b"), :drain("c")]
+
+  bench.observe(survey.parse("a up 0\nb drained 1\nc up 0\nd up 0"), [])
+  expect bench.withdraw("d")
+  bench.order_moves()
+  expect bench.orders == [:drain("c"), :drain("d")]  // The first drain of c failed.
+}
+
+test "a test waits until both nodes are drained and empty" {
+  (status, is_ordered) =
+    each(("drained 0", true), ("drained 1", false), ("up 0", false), ("unavailable 0", false))
+
+  var bench = bench_with([("a", :out), ("b", :draining)], "a drained 0\nb {status}")
+  bench.order_if_ready(each(Order.pair_test("a", "b"), :pair_test("b", "a"), :reboot("b")))
+  expect bench.orders.size == if is_ordered { 1 } else { 0 }
+}
+
+test "a node does one thing at a time" {
+  var bench = bench_with([("a", :out), ("b", :out)], "a drained 0\nb drained 0")
+  bench.order_if_ready(:pair_test("a", "b"))
+  bench.order_if_ready(:reboot("a"))
+  bench.release("b")
+  bench.order_moves()
+  expect bench.orders == [:pair_test("a", "b")] and not bench.hand_over("a")
+}
+
+test "a survey isn't believed about a node whose order was still running" {
+  expect bench_with([("a", :returning)], "a up 0", [:drain("a")]).seats.has("a")
+  expect not bench_with([("a", :out)], "a drained 0", [:reboot("a")]).is_ready("a")
+}
+
+test "a node that someone else took out is left alone" {
+  var bench = bench_with([("a", :returning)], "a unavailable 0\nb unavailable 0")
+  expect not bench.withdraw("b")
+  bench.order_moves()
+  expect bench.orders == []
+}
+
+test "saved seats have to fit under the cap" {
+  expect Bench.with_seats(1, Map.of_pairs([("a", Seat.out), ("b", Seat.out)])) is none
+}
