@@ -1,0 +1,153 @@
+// The case against one suspect: its evidence, and what that calls for next.
+import time
+import ./nodes { Node }
+import ./suspicion { Suspicion }
+
+// A suspect is given up on when this many failed tests in a row have convicted nobody.
+const max_tries = 3
+
+// How a test or a reboot went. `note` is the last line that it printed, or why it was stopped.
+pub data Run { has_passed: Bool, ended: Moment, took: time.Seconds, note: Text }
+
+// `first` is the node in question, and `second` is the one that was trusted.
+pub data Trial { first: Node, second: Node, run: Run }
+pub type Event = trial(Trial) | reboot(Run)
+
+pub data Case {
+  node: Node,
+  opened: Moment,
+  suspicion: Suspicion,
+  was_rebooted_lately: Bool = false,  // in an earlier case
+  events: List<Event> = [],
+  partner: Node? = none,
+  witness: Node? = none,  // the node that the partner is checked with
+}
+
+pub table Ending | is_held: Bool | description: Str {
+  passed         | false         | "returned to service: it passed a test"
+  inconclusive   | false         | "returned to service: its tests convicted nobody"
+  convicted      | true          | "held for repair: it was convicted by its tests"
+  reboot_failed  | true          | "held for repair: its reboot failed"
+}
+
+pub type Closed { pub readonly case: Case, pub readonly ending: Ending, pub readonly at: Moment }
+
+pub type Step = test_suspect | check_partner | reboot | close(Ending)
+
+// The rule from SPEC.md: the node failed a pair test, and its partner then passed with another.
+spec fn is_conviction(node: Node, earlier: Event, later: Event) -> Bool {
+  earlier is :trial(failed)
+    and not failed.run.has_passed
+    and failed.first == node
+    and later is :trial(passed)
+    and passed.run.has_passed
+    and passed.first == failed.second
+    and passed.first != node
+    and passed.second != node
+    and passed.second != passed.first
+}
+
+spec fn has_conviction(case: Case) -> Bool {
+  any at in 1..case.events.size {
+    is_conviction(case.node, case.events[at - 1], case.events[at])
+  }
+}
+
+spec fn ends_in_conviction(case: Case) -> Bool {
+  size = case.events.size
+  size >= 2 and is_conviction(case.node, case.events[size - 2], case.events[size - 1])
+}
+
+spec fn ends_in_pass(case: Case) -> Bool {
+  case.events.last() is some(:trial(trial)) and trial.first == case.node and trial.run.has_passed
+}
+
+// What the evidence has to show before a case may end in each way.
+pub spec fn is_justified(case: Case, ending: Ending) -> Bool {
+  match ending {
+    :passed => ends_in_pass(case)
+    :inconclusive => not has_conviction(case)
+    :convicted => has_conviction(case)
+    :reboot_failed => case.events.last() is some(:reboot(run)) and not run.has_passed
+  }
+}
+
+pub fn Case.next_step(self) -> Step {
+  claim if result is :close(ending) { is_justified(self, ending) }
+
+  // Only a conviction leads to a reboot, and a conviction is always acted on.
+  claim if result is :reboot { ends_in_conviction(self) }
+  claim if ends_in_conviction(self) { result is :reboot | :close(:convicted) }
+  claim if ends_in_pass(self) { result is :close(:passed) }
+
+  // A node that's known to be bad isn't given back to the users until it has passed a test.
+  claim if has_conviction(self) and result is :close(ending) {
+    ending.is_held or ends_in_pass(self)
+  }
+
+  match @events.last() else return :test_suspect {
+    :reboot(run) => if not run.has_passed { return :close(:reboot_failed) }
+    :trial(trial) => if trial.first == @node {
+      if trial.run.has_passed { return :close(:passed) }
+      if @partner == trial.second { return :check_partner }
+    }
+  }
+
+  if @is_convicted_at(@events.size - 1) {
+    return if @was_rebooted_lately or @has_reboot() { :close(:convicted) } else { :reboot }
+  }
+
+  if @failed_tries() < max_tries { return :test_suspect }
+  :close(if @is_convicted() { :convicted } else { :inconclusive })
+}
+
+fn Case.is_convicted_at(self, at: Int) -> Bool {
+  some(:trial(earlier)) = @events.get(at - 1) else return false
+  some(:trial(later)) = @events.get(at) else return false
+  (partner, witness) = (earlier.second, later.second)
+  earlier.first == @node
+    and not earlier.run.has_passed
+    and later.first == partner
+    and later.run.has_passed
+    and partner != @node
+    and witness != @node
+    and witness != partner
+}
+
+pub fn Case.is_convicted(self) -> Bool {
+  claim result == has_conviction(self)
+
+  any at in 1..@events.size { @is_convicted_at(at) }
+}
+
+pub fn Case.has_reboot(self) -> Bool { @events.any(event => event is :reboot(_)) }
+
+// A reboot gives the suspect a fresh set of tries.
+fn Case.failed_tries(self) -> Int {
+  since = @events.find_last_where(event => event is :reboot(_)) else 0
+  @events[since..].count(event => event is :trial(trial) and trial.first == @node)
+}
+
+// A partner that passes its check stays for the test after the reboot.
+pub fn Case.record(edit self, take event: Event) {
+  if event is :trial(trial) and trial.first != @node {
+    @witness = none
+    if not trial.run.has_passed { @partner = none }
+  }
+
+  @events.push(event)
+}
+
+// The nodes that this case keeps out of service.
+pub fn Case.nodes(self) -> List<Node> {
+  var nodes: List<Node> = [@node]
+  if @partner is some(partner) { nodes.push(partner) }
+  if @witness is some(witness) { nodes.push(witness) }
+  nodes
+}
+
+pub fn Case.close(take self, ending: Ending, now: Moment) -> Closed {
+  proved require is_justified(self, ending)
+
+  Closed { case: Case { ..self, partner: none, witness: none }, ending, at: now }
+}
