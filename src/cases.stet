@@ -146,6 +146,15 @@ pub fn Case.nodes(self) -> List<Node> {
   nodes
 }
 
+// Returns true if these two are the suspect and its partner, or the partner and its witness.
+pub fn Case.is_pair(self, first: Node, second: Node) -> Bool {
+  (@node == first and @partner == second) or (@partner == first and @witness == second)
+}
+
+pub fn Case.trials(self) -> List<Trial> {
+  @events.filter_map(event => if event is :trial(trial) { trial } else { none })
+}
+
 pub fn Case.close(take self, ending: Ending, now: Moment) -> Closed {
   proved require is_justified(self, ending)
 

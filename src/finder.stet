@@ -1,0 +1,200 @@
+// Decides, a round at a time, which nodes to withdraw and what to do with them. It uses no ports:
+// the caller brings the news from the cluster, and carries out the bench's orders.
+import ./bench { Bench, Order, Seat }
+import ./cases { Case, Closed, Ending, Run, Trial }
+import ./jobs { History }
+import ./nodes { Node }
+import ./survey { Survey }
+import ./suspicion { Findings, Standing }
+
+// Closed cases are kept this long, or for the window if that's longer.
+const keep_closed = 24h * 30
+
+pub data Policy { cap: Size, threshold: Int, window: Duration }
+
+// All that has to outlast a restart.
+pub data Records {
+  seats: Map<Node, Seat> = Map(),
+  open: List<Case> = [],  // oldest first
+  held: Map<Node, Closed> = Map(),
+  past: List<Closed> = [],
+}
+
+pub type News = opened(Case) | recruited(Node, suspect: Node) | closed(Closed)
+
+pub type Finder {
+  policy: Policy,
+  pub readonly bench: Bench,
+  open: List<Case>,
+  held: Map<Node, Closed>,
+  past: List<Closed>,
+  news: List<News> = [],
+}
+
+pub data CapTooLow { needed: Int }
+
+// Each case can have its suspect and a partner, with one seat to spare. The cases take turns to use
+// that for a witness, so they can never all be stuck waiting for room.
+fn seats_needed(case_count: Int) -> Int { 2 * case_count + 1 }
+
+pub fn Finder.new(policy: Policy, take records: Records) -> Finder {
+  Records { seats, open, held, past } = take records
+  needed = max(seats.size, seats_needed(open.size))
+  if policy.cap < needed { fail CapTooLow { needed } }
+  bench = Bench.with_seats(policy.cap, seats) else panic("the seats were just counted")
+  Finder { policy, bench, open, held, past }
+}
+
+pub fn Finder.records(self) -> Records {
+  Records { seats: @bench.seats, open: @open, held: @held, past: @past }
+}
+
+pub fn Finder.take_news(edit self) -> List<News> { replace(edit @news, []) }
+
+// Plans one round. `running` has the orders that hadn't finished when the survey began.
+pub fn Finder.plan(
+  edit self,
+  history: History,
+  take seen: Survey,
+  take running: List<Order>,
+  now: Moment,
+) {
+  @bench.observe(seen, running)
+  @past.retain(closed => now - closed.at <= max(keep_closed, @policy.window))
+
+  standings = suspicion.rank(history, @findings())
+  partners = @partners(standings, now)
+  for case in replace(edit @open, []) { @advance(case, partners, now) }
+
+  // One case a round, so that the next ranking can put the failures that they share down to it.
+  if seats_needed(@open.size + 1) <= @policy.cap { @open_case(standings, now) }
+
+  for node in @bench.seats.keys() {
+    if not @is_in_case(node) { @bench.release(node) }
+  }
+
+  @bench.order_moves()
+}
+
+// Adds the result of a test or a reboot to its case.
+pub fn Finder.record(edit self, order: Order, run: Run) {
+  for edit case in @open {
+    match order {
+      :reboot(node) => if case.node == node { case.record(:reboot(run)) }
+      :pair_test(first, second) => if case.is_pair(first, second) {
+        case.record(:trial(Trial { first, second, run }))
+      }
+      :drain(_) | :resume(_) => {}
+    }
+  }
+}
+
+fn Finder.is_in_case(self, node: Node) -> Bool { @open.any(case => case.nodes().has(node)) }
+
+fn Finder.each_closed(self, visit: fn(Closed)) {
+  for closed in @past { visit(closed) }
+  for _, closed in @held { visit(closed) }
+}
+
+fn Finder.findings(self) -> Findings {
+  var findings = Findings {}
+  @each_closed(closed => {
+    findings.judged_until[closed.case.node] = closed.at
+    if closed.ending.is_held or closed.case.is_convicted() {
+      findings.blamed_until[closed.case.node] = closed.at
+    }
+  })
+
+  for case in @open { findings.blamed_until[case.node] = case.opened + forever }
+  findings
+}
+
+// Returns the nodes that are known to be good, with those that will drain soonest first.
+fn Finder.partners(self, standings: [Standing], now: Moment) -> List<Node> {
+  latest = @latest_runs()
+  var partners = List<(Size, Node)>()
+  for Standing { node, is_trusted, .. } in standings {
+    status = @bench.survey.nodes.get(node) else continue
+    has_failed_lately =
+      latest.get(node) is some(run) and not run.has_passed and now - run.ended <= @policy.window
+
+    if is_trusted and not has_failed_lately { partners.push((status.jobs, node)) }
+  }
+
+  partners.sorted().map(((_, node)) => node)
+}
+
+// Returns the last pair test that each node was in.
+fn Finder.latest_runs(self) -> Map<Node, Run> {
+  var trials = @open.flat_map(case => case.trials())
+  @each_closed(closed => trials.append(closed.case.trials()))
+
+  var latest = Map<Node, Run>()
+  for trial in trials.sorted_by(trial => trial.run.ended) {
+    latest[trial.first] = trial.run
+    latest[trial.second] = trial.run
+  }
+
+  latest
+}
+
+// Takes the case's next step, and puts it back among the open ones unless that closes it.
+fn Finder.advance(edit self, take case: Case, partners: [Node], now: Moment) {
+  if case.nodes().any(node => @bench.is_busy(node)) { return @open.push(case) }
+
+  match case.next_step() {
+    :close(ending) => return @file(case.close(ending, now))
+    :reboot => @bench.order_if_ready(:reboot(case.node))
+    // The suspect may take a day to drain, and no good node is kept waiting for that.
+    :test_suspect => if @bench.is_ready(case.node) {
+      if case.partner is none { case.partner = @recruit(partners, case.node) }
+      if case.partner is some(partner) { @bench.order_if_ready(:pair_test(case.node, partner)) }
+    }
+    :check_partner => {
+      if case.witness is none { case.witness = @recruit(partners, case.node) }
+      if (case.partner, case.witness) is (some(partner), some(witness)) {
+        @bench.order_if_ready(:pair_test(partner, witness))
+      }
+    }
+  }
+
+  @open.push(case)
+}
+
+fn Finder.recruit(edit self, partners: [Node], suspect: Node) -> Node? {
+  for node in partners {
+    if @bench.withdraw(node) {
+      @news.push(:recruited(node, suspect))
+      return node
+    }
+  }
+
+  none
+}
+
+fn Finder.file(edit self, take closed: Closed) {
+  @news.push(:closed(closed))
+  if not closed.ending.is_held { return @past.push(closed) }
+
+  node = copy closed.case.node
+  if not @bench.hand_over(node) { panic("a case isn't closed while its node is busy") }
+  @held[node] = closed
+}
+
+fn Finder.open_case(edit self, standings: [Standing], now: Moment) {
+  for Standing { node, suspicion: evidence, .. } in standings {
+    if evidence.points < @policy.threshold { return }
+    if @held.has(node) or not @bench.withdraw(node) { continue }
+
+    was_rebooted_lately = @past.any(closed => {
+      closed.case.node == node
+        and closed.ending is :passed
+        and closed.case.has_reboot()
+        and now - closed.at <= @policy.window
+    })
+
+    case = Case { node, opened: now, suspicion: evidence, was_rebooted_lately }
+    @news.push(:opened(case))
+    return @open.push(case)
+  }
+}

@@ -1,0 +1,140 @@
+// These tests play whole investigations against a fake cluster, a round each minute.
+import ./fake_cluster { FakeCluster, Health }
+import ./survey
+
+type Site { finder: Finder, cluster: FakeCluster, now: Moment, running: List<Order> = [] }
+
+fn policy_with(cap: Size) -> Policy { Policy { cap, threshold: 150, window: 72h } }
+
+fn Site.new(cap: Size = 3) -> Site {
+  now = Moment.from_seconds(1_000_000)
+  Site { finder: Finder(policy_with(cap), Records {}), cluster: FakeCluster(12, now), now }
+}
+
+fn words_of(order: Order) -> List<Text> {
+  match order {
+    :drain(node) => ["drain", node]
+    :resume(node) => ["resume", node]
+    :reboot(node) => ["reboot", node]
+    :pair_test(first, second) => ["test", first, second]
+  }
+}
+
+fn Site.accuse(edit self, node: Str, health: Health) {
+  @now += 1s
+  @cluster.machines[node].health = health
+  @cluster.accuse(node, @now)
+}
+
+fn Site.finish(edit self, at: Int) {
+  order = @running.remove(at)
+  has_passed = @cluster.finish(words_of(order))
+  @finder.record(order, Run { has_passed, ended: @now, took: 1m, note: "" })
+}
+
+// With `is_overtaken`, the running orders finish after the survey is taken and before it's read.
+fn Site.start_round(edit self, is_overtaken: Bool = false) {
+  @now += 1m
+  var history = History.new()
+  _ = history.add_listing(@cluster.job_lines, @now)
+  (seen, running) = (survey.parse(@cluster.node_lines()), copy @running)
+  while is_overtaken and not @running.is_empty() { @finish(0) }
+
+  @finder.plan(history, seen, running, @now)
+  for order in @finder.bench.orders {
+    @cluster.begin(words_of(order))
+    @running.push(order)
+  }
+}
+
+fn Site.run(edit self, rounds: Int) {
+  for _ in 0..rounds {
+    @start_round()
+    while not @running.is_empty() { @finish(0) }
+    @expect_cap_is_kept()
+  }
+}
+
+fn Site.expect_cap_is_kept(self) {
+  expect @cluster.drained().count(node => not @finder.held.has(node)) <= @finder.policy.cap
+}
+
+fn Site.commands(self) -> Text { @cluster.commands.join(", ") }
+
+fn Site.endings(self) -> Text {
+  var endings = List<Text>()
+  @finder.each_closed(closed => endings.push("{closed.case.node} {closed.ending}"))
+  endings.sorted().join(", ")
+}
+
+test "a good node is tested once and put back, and its old failures don't accuse it again" {
+  var site = Site()
+  site.accuse("n5", :good)
+  site.run(20)
+  expect site.commands() == "drain n5, drain n0, test n5 n0, resume n5, resume n0"
+}
+
+test "a node that a reboot cures is put back, and held if it goes bad again" {
+  var site = Site()
+  site.accuse("n5", :needs_reboot)
+  site.run(20)
+  expect site.commands()
+    == "drain n5, drain n0, test n5 n0, drain n1, test n0 n1, "
+      + "reboot n5, resume n1, test n5 n0, resume n5, resume n0"
+
+  site.accuse("n5", :needs_reboot)
+  site.run(20)
+  expect site.endings() == "n5 convicted, n5 passed"
+  expect site.cluster.commands.count(command => command == "reboot n5") == 1
+}
+
+test "a broken node is held, and the nodes that shared its jobs are left alone" {
+  var site = Site(cap: 7)
+  site.accuse("n5", :broken)
+  site.cluster.accuse("n4,n5,n6", site.now)
+  site.run(30)
+  expect site.endings() == "n5 convicted" and site.cluster.drained() == ["n5"]
+  expect site.finder.bench.seats.is_empty()
+}
+
+test "nodes that share all their failures are tested in turn until the bad one is found" {
+  var site = Site(cap: 7)
+  site.cluster.machines["n5"].health = :broken
+  site.cluster.accuse("n4,n5,n6", site.now)
+  site.run(30)
+  expect site.endings() == "n4 passed, n5 convicted"
+}
+
+test "a suspect finishes its job first, and the partner is one that has none" {
+  var site = Site()
+  site.accuse("n5", :good)
+  for node in ["n0", "n5"] { site.cluster.machines[node].jobs = 1 }
+  site.run(20)
+  expect site.commands() == "drain n5"
+
+  site.cluster.machines["n5"].jobs = 0
+  site.run(2)
+  expect site.commands() == "drain n5, drain n1, test n5 n1"
+}
+
+test "a bad partner doesn't get a good node convicted" {
+  var site = Site()
+  site.accuse("n5", :good)
+  site.cluster.machines["n0"].health = :broken
+  site.run(30)
+  expect site.endings() == "n5 passed" and not site.commands().contains("reboot n5")
+}
+
+test "many suspects all get their turn under any cap" {
+  var site = Site(cap: each(3..=8))
+  for node in ["n4", "n5", "n6", "n7"] { site.accuse(node, :broken) }
+  site.run(60)
+  expect site.endings() == "n4 convicted, n5 convicted, n6 convicted, n7 convicted"
+}
+
+test "a cap that's too low for the open cases is refused" {
+  var site = Site(cap: 5)
+  for node in ["n4", "n5"] { site.accuse(node, :broken) }
+  site.run(2)
+  expect Finder(policy_with(4), site.finder.records()) fails CapTooLow { needed: 5 }
+}
