@@ -1,4 +1,5 @@
 // The case against one suspect: its evidence, and what that calls for next.
+import json { Json }
 import time
 import ./nodes { Node }
 import ./suspicion { Suspicion }
@@ -31,6 +32,8 @@ pub table Ending | is_held: Bool | description: Str {
 }
 
 pub type Closed { pub readonly case: Case, pub readonly ending: Ending, pub readonly at: Moment }
+
+pub Closed is Json
 
 pub type Step = test_suspect | check_partner | reboot | close(Ending)
 

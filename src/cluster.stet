@@ -1,14 +1,140 @@
 // The commands of the operator's cluster program, which is the only way to reach the scheduler.
+// Any number of them run at once.
+import children { Children }
 import cli
-import exec
+import exec { any_argument }
+import printf
+import streams
+import ./bench { Bench, Order }
 
 // The time limit for a command that only talks to the scheduler.
 const scheduler_timeout = 5m
 
-pub data Cluster { program: cli.Setting }
+// How long a command has to clean up, between SIGTERM and SIGKILL.
+pub const grace = 5s
 
-// Returns the listing of the jobs that have ended since that time.
-pub fn Cluster.list_jobs(self, since: Moment) -> Text {
-  command: Command = "{@program.setting()} jobs {max(since.seconds(), 0)}"
-  exec.output(command, timeout: scheduler_timeout)
+const max_note_bytes = 200
+
+pub data Timeouts { pair_test: Duration, reboot: Duration }
+
+pub type Call = jobs | nodes | order(Order)
+
+pub data Reply {
+  call: Call,
+  status: exec.ExitStatus,
+  took: Duration,
+  listing: List<u8>?,  // all that `jobs` or `nodes` printed, if it succeeded
+  note: Text,          // how it ended, with the last line of any other output
+}
+
+type Progress { started: MonotonicTime, listing: List<u8> = [], messages: streams.Tail }
+
+pub type Cluster { program: cli.Setting, commands: Children<Call>, progress: Map<Call, Progress> }
+
+pub fn Cluster.new(program: cli.Setting) -> Cluster {
+  Cluster { program, commands: Children<Call>.new(0), progress: Map() }
+}
+
+pub fn Cluster.is_running(self, call: Call) -> Bool { @progress.has(call) }
+
+pub fn Cluster.running_orders(self) -> List<Order> {
+  @progress.filter_map((call, _) => if call is :order(order) { order } else { none })
+}
+
+pub fn Cluster.ask_for_jobs(edit self, since: Moment) {
+  @start(:jobs, "{@program.setting()} jobs {max(since.seconds(), 0)}", scheduler_timeout)
+}
+
+pub fn Cluster.ask_for_nodes(edit self) {
+  @start(:nodes, "{@program.setting()} nodes", scheduler_timeout)
+}
+
+// This takes the bench and not a list, so that no order can bypass the bench's rules.
+pub fn Cluster.start_orders(edit self, bench: Bench, timeouts: Timeouts) {
+  program = @program.setting()
+  for order in bench.orders {
+    command: Command = match order {
+      :drain(node) => "{program} drain {any_argument(node)}"
+      :resume(node) => "{program} resume {any_argument(node)}"
+      :reboot(node) => "{program} reboot {any_argument(node)}"
+      :pair_test(first, second) => "{program} test {any_argument(first)} {any_argument(second)}"
+    }
+
+    timeout = match order {
+      :drain(_) | :resume(_) => scheduler_timeout
+      :reboot(_) => timeouts.reboot
+      :pair_test(_, _) => timeouts.pair_test
+    }
+
+    @start(:order(order), command, timeout)
+  }
+}
+
+fn Cluster.start(edit self, call: Call, command: Command, timeout: Duration) {
+  // In a tree, nothing that the command started can outlive it and act on a node later.
+  options = exec.Start {
+    output: :pipe,
+    error: if call is :order(_) { :same_as_output } else { :pipe },
+    group: :tree(0s),
+  }
+
+  @progress[call] = Progress {
+    started: Clock.monotonic(),
+    messages: streams.Tail.new(max_note_bytes),
+  }
+
+  if not @commands.add(call, exec.start(command, options), timeout, exec.StopOptions { grace }) {
+    panic("a call isn't made while the same one is running")
+  }
+}
+
+// Waits until a command has done something, or the task is canceled or out of time.
+pub fn Cluster.wait(edit self) { @commands.wait() }
+
+pub fn Cluster.wait_for_reply(edit self) -> Reply {
+  loop {
+    @wait()
+    if @next_reply() is some(reply) { return reply }
+  }
+}
+
+pub fn Cluster.stop_all(edit self) { @commands.stop_all() }
+
+// Returns the reply of the next command that `wait` has seen end.
+pub fn Cluster.next_reply(edit self) -> Reply? {
+  loop {
+    match try @commands.next() {
+      :output(call, bytes) if call is :jobs | :nodes => @progress[call].listing.extend(bytes)
+      :output(call, bytes) | :error(call, bytes) => @progress[call].messages.add(bytes)
+      :writable(_) => {}
+      :exited(call, result) => {
+        progress = @progress.swap_remove(call) else panic("every command has its progress")
+        Progress { started, listing, messages } = take progress
+        return Reply {
+          call,
+          status: result.status,
+          took: Clock.monotonic() - started,
+          listing: if result.status is :exited(0) and result.complete { listing } else { none },
+          note: note(result, messages.bytes()),
+        }
+      }
+    }
+  }
+}
+
+fn note(result: exec.RunResult, messages: [u8]) -> Text {
+  text = messages.utf8_lossy()
+  last_line = printf.replace_control_chars(text.trim().lines().last() else "")
+  how: Text = match result.status {
+    :exited(0) => if result.complete { return last_line } else { "left a process behind" }
+    :exited(code) => "exit code {code}"
+    :killed(signal) => "killed by signal {signal}"
+    :timed_out => "out of time"
+    :needs_terminal => "needed the terminal"
+    :too_large | :canceled => "stopped"
+    :not_runnable => "not a program"
+    :failed(cause) => "can't be started: {cause}"
+  }
+
+  if last_line.is_empty() { how } else { "{how}: {last_line}" }
 }

@@ -1,7 +1,8 @@
 // Decides, a round at a time, which nodes to withdraw and what to do with them. It uses no ports:
 // the caller brings the news from the cluster, and carries out the bench's orders.
+import json { Json }
 import ./bench { Bench, Order, Seat }
-import ./cases { Case, Closed, Ending, Run, Trial }
+import ./cases { Case, Closed, Event, Run, Trial }
 import ./jobs { History }
 import ./nodes { Node }
 import ./survey { Survey }
@@ -20,7 +21,13 @@ pub data Records {
   past: List<Closed> = [],
 }
 
-pub type News = opened(Case) | recruited(Node, suspect: Node) | closed(Closed)
+pub Records is Json { is_saved = true }
+
+pub type News =
+  | opened(Case)
+  | recruited(Node, suspect: Node)
+  | ran(suspect: Node, Event)
+  | closed(Closed)
 
 pub type Finder {
   policy: Policy,
@@ -79,13 +86,16 @@ pub fn Finder.plan(
 // Adds the result of a test or a reboot to its case.
 pub fn Finder.record(edit self, order: Order, run: Run) {
   for edit case in @open {
-    match order {
-      :reboot(node) => if case.node == node { case.record(:reboot(run)) }
-      :pair_test(first, second) => if case.is_pair(first, second) {
-        case.record(:trial(Trial { first, second, run }))
+    event: Event = match order {
+      :reboot(node) if case.node == node => :reboot(run)
+      :pair_test(first, second) if case.is_pair(first, second) => {
+        :trial(Trial { first, second, run })
       }
-      :drain(_) | :resume(_) => {}
+      else => continue
     }
+
+    @news.push(:ran(case.node, event))
+    case.record(event)
   }
 }
 

@@ -1,34 +1,71 @@
 import cli
+import error
 import io
-import ./cluster { Cluster }
+import sockets
+import system
+import ./cluster { Cluster, Timeouts }
+import ./finder { CapTooLow, Policy }
 import ./jobs { History }
 import ./report
 import ./suspicion
+import ./watcher
 
 // Finds the nodes of a cluster that make jobs fail.
 data Options { command: Subcommand }
 
 type Subcommand =
-  | rank(Rank)  // list the nodes under suspicion, and change nothing
+  | watch(Watch)  // follow the jobs, and withdraw and test the suspects
+  | rank(Rank)    // list the nodes that the jobs accuse, and change nothing
+
+data Watch {
+  cluster: cli.Setting,          // the program that talks to the scheduler
+  state: cli.File,               // the folder to keep the records in
+  cap: Cap,                      // the most nodes to withdraw at once, counting partners
+  threshold: Points = 150,       // the points that make a node a suspect
+  window: Period = 72h,          // how long a job counts as evidence
+  interval: Period = 30s,        // how often to ask about jobs and nodes
+  test_timeout: Period = 10m,    // a pair test that takes longer has failed
+  reboot_timeout: Period = 30m,  // a reboot that takes longer has failed
+}
 
 data Rank {
   cluster: cli.Setting,  // the program that talks to the scheduler
   window: Period = 72h,  // how long a job counts as evidence
 }
 
+type Cap = Size where it >= 3, "must be at least 3, since a conviction takes three nodes"
+type Points = Int where it > 0, "must be more than 0"
 type Period = Duration where it > 0s, "must be more than 0s"
 
 Options is cli.Cli { command as "COMMAND" }
+Watch is cli.Cli { cluster as "--cluster PROGRAM", state as "--state FOLDER" }
 Rank is cli.Cli { cluster as "--cluster PROGRAM" }
 
-fn rank(options: Rank) {
-  listing = Cluster { program: options.cluster }.list_jobs(Clock.now() - options.window)
-  now = Clock.now()
-  var history = History.new()
-  for bad in history.add_listing(listing, now) {
-    io.print_error("suspects: jobs: skipped line {bad.number}: {bad.problem.message}")
+fn watch(options: Watch) {
+  settings = watcher.Settings {
+    folder: options.state.path(),
+    policy: Policy { cap: options.cap, threshold: options.threshold, window: options.window },
+    timeouts: Timeouts { pair_test: options.test_timeout, reboot: options.reboot_timeout },
+    interval: options.interval,
   }
 
+  var site = Cluster(options.cluster)
+  _ = sockets.until_signal([:int, :term, :hup], cluster.grace * 4, () => {
+    watcher.run(edit site, settings) catch CapTooLow(e) {
+      fail error.other("--cap has to be at least {e.needed} until the open cases have closed")
+    }
+  })
+}
+
+fn rank(options: Rank) {
+  var site = Cluster(options.cluster)
+  site.ask_for_jobs(Clock.now() - options.window)
+  reply = site.wait_for_reply()
+  listing = reply.listing else fail error.other("jobs: {system.unquoted_line(reply.note)}")
+
+  now = Clock.now()
+  var history = History.new()
+  if report.skipped_jobs(history.add_listing(listing, now)) is some(text) { io.print_error(text) }
   history.forget_before(now - options.window)
   io.write_stdout(report.ranking(suspicion.rank(history, suspicion.Findings {})))
 }
@@ -36,7 +73,8 @@ fn rank(options: Rank) {
 fn main() -> u8 {
   options = cli.read<Options>("suspects") catch e { return cli.report(e) }
   match options.command {
-    :rank(given) => rank(given) catch e { return io.report(1, "suspects: {e}") }
+    :watch(given) => watch(given)
+    :rank(given) => rank(given)
   }
 
   0

@@ -1,6 +1,192 @@
-// These tests run the real main on a simulated machine.
+// These tests run the real main on a simulated machine, with a fake cluster program.
 import exec { Script }
-import server/scenarios { CommandResult, run_command }
+import io
+import tasks
+import server/scenarios { CommandResult, HostProcess, run_command, start_command, write_file }
+import ./fake_cluster { FakeCluster, Health }
+
+// `overrides` has the commands that don't work, by their first word, with a delay and an exit code.
+type Site { cluster: FakeCluster, overrides: Map<Text, (Duration, u8)> = Map() }
+
+shared port Machines = Site { get, set }
+
+fn Site.get(self) -> Site { self }
+fn Site.set(edit self, take site: Site) { self = site }
+
+with Machines = Site { cluster: FakeCluster { machines: Map() } }
+
+fn change_site(change: fn(edit Site)) {
+  var site = Machines.get()
+  change(edit site)
+  Machines.set(site)
+}
+
+// Listings are made first and printed later, so they're always a little out of date.
+fn cluster_program() -> u8 {
+  words = Env.args().map(word => "{word}")
+  site = Machines.get()
+  if site.overrides.get(words[0]) is some((delay, code)) {
+    _ = tasks.sleep(delay)
+    io.print_error("no luck")
+    return code
+  }
+
+  if words[0] is "jobs" | "nodes" {
+    if tasks.sleep(5s) is not :woke { return 2 }
+    Console.print(
+      if words[0] == "jobs" { site.cluster.job_lines } else { site.cluster.node_lines() }
+    )
+    return 0
+  }
+
+  // This process may be killed, so it can't leave its nodes marked as in use.
+  change_site(now => {
+    now.cluster.begin(words)
+    now.cluster.abandon(words)
+  })
+
+  is_slow = words[0] is "test" | "reboot"
+  if tasks.sleep(if is_slow { 62s } else { 2s }) is not :woke { return 2 }
+  if is_slow {
+    expect words[1..].all(node => Machines.get().cluster.drained().has(node))
+  }
+
+  var has_passed = false
+  change_site(now => has_passed = now.cluster.finish(words))
+  if has_passed { 0 } else { 1 }
+}
+
+fn with_cluster(suspects: [(Str, Health)], story: fn()) {
+  scenarios.run(main, autostart: false, other_programs: _ => cluster_program(), () => {
+    change_site(site => {
+      site.cluster = FakeCluster(8, Clock.now())
+      for (node, health) in suspects {
+        site.cluster.machines[node].health = health
+        site.cluster.accuse(node, Clock.now())
+      }
+    })
+
+    story()
+  })
+}
+
+fn start_watch(cap: Int = 3) -> HostProcess {
+  start_command("watch --cluster site --state state --cap {cap}")
+}
+
+fn pause(time: Duration) { _ = tasks.sleep(time) }
+
+fn stop(watch: HostProcess) {
+  watch.signal(:term)
+  expect watch.wait_for_exit(1m) == 0
+}
+
+fn without_times(log: Str) -> Text {
+  log.lines().map(line => "{line.cut(' ').1 else ""}\n").join("")
+}
+
+test "a broken node is tested, rebooted, tested again and held" with scenarios {
+  with_cluster([("n5", :broken)], () => {
+    watch = start_watch()
+    pause(20m)
+    stop(watch)
+    expect watch.stderr() == "" and Machines.get().cluster.drained() == ["n5"]
+    expect without_times(watch.stdout()) == """
+      n5: suspected, with 160 points from 8 failed jobs
+      n5: withdrawing n0 as a trusted partner
+      n5: test of n5 with n0 failed after 62s (exit code 1)
+      n5: withdrawing n1 as a trusted partner
+      n5: test of n0 with n1 passed after 62s
+      n5: reboot finished after 62s
+      n5: test of n5 with n0 failed after 62s (exit code 1)
+      n5: withdrawing n1 as a trusted partner
+      n5: test of n0 with n1 passed after 62s
+      n5: held for repair: it was convicted by its tests
+
+      """
+  })
+}
+
+test "two suspects are tested at the same time" with scenarios {
+  with_cluster([("n5", :good), ("n6", :good)], () => {
+    watch = start_watch(cap: 5)
+    expect scenarios.becomes_true(5m, () => Machines.get().cluster.commands.has("test n6 n1"))
+    expect Machines.get().cluster.commands.has("test n5 n0")
+    expect not watch.stdout().contains("passed")
+    pause(5m)
+    expect Machines.get().cluster.drained() == []
+  })
+}
+
+test "a test that hangs has failed" with scenarios {
+  with_cluster([("n5", :good)], () => {
+    change_site(site => site.overrides["test"] = (24h, 0))
+    watch = start_watch()
+    pause(14m)
+    expect watch.stdout().contains("test of n5 with n0 failed after 600s (out of time")
+  })
+}
+
+test "a command that can't do its job is no evidence, and is tried again" with scenarios {
+  verb = each("jobs", "nodes", "drain", "test", "reboot", "resume")
+  with_cluster([("n5", :needs_reboot)], () => {
+    change_site(site => site.overrides[verb] = (1s, 2))
+    watch = start_watch()
+    pause(12m)
+    expect watch.stderr().contains("warning: {verb}")
+    expect watch.stderr().contains(": exit code 2: no luck")
+
+    change_site(site => site.overrides.clear())
+    pause(12m)
+    expect watch.stdout().count("failed after") == 1 and Machines.get().cluster.drained() == []
+    expect watch.stdout().contains("n5: returned to service: it passed a test")
+  })
+}
+
+test "the next watch carries on from wherever one was stopped" with scenarios {
+  with_cluster([("n5", :needs_reboot)], () => {
+    first = start_watch()
+    pause(41s * each(0..16))
+    first.signal(each(:term, :kill))
+    expect first.wait_for_exit(1m) is not none
+
+    _ = start_watch()
+    pause(15m)
+    cluster = Machines.get().cluster
+    expect cluster.drained() == [] and cluster.machines["n5"].health == :good
+  })
+}
+
+test "a second watch refuses to start" with scenarios {
+  with_cluster([], () => {
+    _ = start_watch()
+    pause(1s)
+    expect run_command("watch --cluster site --state state --cap 3")
+      == CommandResult { exit_code: 1, stderr: "error: another watch is using state\n" }
+  })
+}
+
+test "damaged records stop the watch, and aren't overwritten" with scenarios {
+  with_cluster([], () => {
+    write_file("state/records.json", "[1")
+    result = run_command("watch --cluster site --state state --cap 3")
+    expect result.exit_code == 1 and result.stderr.contains("the records in state are damaged")
+    expect scenarios.read_file("state/records.json") == "[1"
+  })
+}
+
+test "a cap has to leave room for a conviction, and for the open cases" with scenarios {
+  with_cluster([("n5", :broken), ("n6", :broken)], () => {
+    expect run_command("watch --cluster site --state state --cap 2").exit_code == 2
+    watch = start_watch(cap: 5)
+    pause(2m)
+    stop(watch)
+    expect run_command("watch --cluster site --state state --cap 3") == CommandResult {
+      exit_code: 1,
+      stderr: "error: --cap has to be at least 5 until the open cases have closed\n",
+    }
+  })
+}
 
 test "rank lists the nodes under suspicion" with scenarios {
   scenarios.run(main, autostart: false, () => {
@@ -9,7 +195,11 @@ test "rank lists the nodes under suspicion" with scenarios {
     Exec.register("site", Script { steps: [:stdout(listing)] })
     expect run_command("rank --cluster site") == CommandResult {
       stdout: "NODE  POINTS  FAILURES\nn2        40         2\nn1        20         1\n",
-      stderr: "suspects: jobs: skipped line 3: expected ID USER ENDED OUTCOME NODES\n",
+      stderr: "jobs: skipped 1 line, starting with line 3: expected ID USER ENDED OUTCOME NODES\n",
     }
+
+    Exec.register("site", Script { steps: [:stdout(listing)], code: 3 })
+    expect run_command("rank --cluster site")
+      == CommandResult { exit_code: 1, stderr: "error: jobs: exit code 3\n" }
   })
 }

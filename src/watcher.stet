@@ -1,0 +1,123 @@
+// The event loop. It follows the jobs, surveys the nodes and runs the orders, all at the same time.
+import io
+import tasks
+import ./bench { Order }
+import ./cases { Run }
+import ./cluster { Cluster, Reply, Timeouts }
+import ./finder { Finder, Policy, Records }
+import ./jobs { History }
+import ./report
+import ./store
+import ./survey
+
+// A scheduler may record a job some time after it ends, so each listing overlaps the one before.
+const overlap = 1h
+
+pub data Settings { folder: Path, policy: Policy, timeouts: Timeouts, interval: Duration }
+
+type Watcher {
+  settings: Settings,
+  finder: Finder,
+  history: History,
+  saved: Records? = none,
+  jobs_asked_at: Moment = Moment.epoch(),
+  jobs_known_until: Moment = Moment.epoch(),
+  running_at_survey: List<Order> = [],
+}
+
+// Runs until the task is canceled. A test that has to be stopped is run again by the next watch.
+pub fn run(edit cluster: Cluster, settings: Settings) {
+  _lock = store.lock(settings.folder)
+  records = store.load(settings.folder) else Records {}
+  var watcher = Watcher { settings, finder: Finder(settings.policy, records), history: History() }
+
+  watcher.watch(edit cluster) catch e {
+    cluster.stop_all()
+
+    // Canceling the task also makes its file calls fail, which isn't worth reporting.
+    if not tasks.is_canceled() { fail e }
+  }
+
+  cluster.stop_all()
+}
+
+fn Watcher.watch(edit self, edit cluster: Cluster) {
+  @save()
+  var next_poll = Clock.monotonic()
+  while not tasks.is_canceled() {
+    if Clock.monotonic() >= next_poll {
+      next_poll = Clock.monotonic() + @settings.interval
+      @poll(edit cluster)
+    }
+
+    tasks.limit_waits(next_poll - Clock.monotonic(), () => cluster.wait())
+
+    // A command that ends during a shutdown may have been hit by the same signal.
+    while not tasks.is_canceled() and cluster.next_reply() is some(reply) {
+      match reply.call {
+        :jobs => @add_jobs(reply)
+        :nodes => @run_round(edit cluster, reply)
+        :order(order) => @finish_order(order, reply)
+      }
+
+      for news in @finder.take_news() { io.write_stdout(report.news(news, Clock.now())) }
+    }
+  }
+}
+
+fn Watcher.poll(edit self, edit cluster: Cluster) {
+  if not cluster.is_running(:jobs) {
+    now = Clock.now()
+    @jobs_asked_at = now
+    cluster.ask_for_jobs(max(min(@jobs_known_until, now) - overlap, now - @settings.policy.window))
+  }
+
+  // Orders start only when a survey ends, so no others can overlap this one.
+  if not cluster.is_running(:nodes) {
+    @running_at_survey = cluster.running_orders()
+    cluster.ask_for_nodes()
+  }
+}
+
+fn Watcher.add_jobs(edit self, reply: Reply) {
+  listing = reply.listing else return warn("jobs: {reply.note}")
+  if report.skipped_jobs(@history.add_listing(listing, Clock.now())) is some(text) { warn(text) }
+  @jobs_known_until = @jobs_asked_at
+}
+
+fn Watcher.run_round(edit self, edit cluster: Cluster, reply: Reply) {
+  // The plan is on disk before any of it is done, so a crash can't lose track of a drained node.
+  claim before Cluster.start_orders(_, _, _) { Watcher.save returned _ }
+
+  listing = reply.listing else return warn("nodes: {reply.note}")
+  seen = survey.parse(listing.utf8_lossy()) catch e { return warn("nodes: {e.message()}") }
+  now = Clock.now()
+  @history.forget_before(now - @settings.policy.window)
+  @finder.plan(@history, seen, @running_at_survey, now)
+  @save()
+  cluster.start_orders(@finder.bench, @settings.timeouts)
+}
+
+fn Watcher.finish_order(edit self, order: Order, reply: Reply) {
+  // Anything else is no evidence about the nodes, and the next round orders it again.
+  has_passed = match (order, reply.status) {
+    (:drain(_) | :resume(_), :exited(0)) => return
+    (:pair_test(_, _) | :reboot(_), :exited(0)) => true
+    (:pair_test(_, _) | :reboot(_), :exited(1) | :timed_out) => false
+    else => return warn("{report.order(order)}: {reply.note}")
+  }
+
+  @finder.record(order, Run { has_passed, ended: Clock.now(), took: reply.took, note: reply.note })
+  @save()
+}
+
+fn Watcher.save(edit self) {
+  records = @finder.records()
+  if @saved == records { return }
+  store.save(@settings.folder, records)
+  @saved = records
+}
+
+fn warn(message: Str) {
+  io.print_error("{report.time(Clock.now())} warning: {message}")
+}
