@@ -14,6 +14,13 @@ pub data Run { has_passed: Bool, ended: Moment, took: time.Seconds, note: Text }
 pub data Trial { first: Node, second: Node, run: Run }
 pub type Event = trial(Trial) | reboot(Run)
 
+pub fn Event.run(self) -> read Run {
+  match self {
+    :trial(trial) => trial.run
+    :reboot(run) => run
+  }
+}
+
 pub data Case {
   node: Node,
   opened: Moment,

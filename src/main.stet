@@ -4,9 +4,11 @@ import io
 import sockets
 import system
 import ./cluster { Cluster, Timeouts }
-import ./finder { CapTooLow, Policy }
+import ./finder { CapTooLow, Policy, Records }
 import ./jobs { History }
+import ./nodes { Node }
 import ./report
+import ./store
 import ./suspicion
 import ./watcher
 
@@ -14,8 +16,10 @@ import ./watcher
 data Options { command: Subcommand }
 
 type Subcommand =
-  | watch(Watch)  // follow the jobs, and withdraw and test the suspects
-  | rank(Rank)    // list the nodes that the jobs accuse, and change nothing
+  | watch(Watch)                 // follow the jobs, and withdraw and test the suspects
+  | status(Saved)                // list the nodes that are withdrawn or held
+  | evidence(node: Node, Saved)  // list the jobs and tests behind the cases against a node
+  | rank(Rank)                   // list the nodes that the jobs accuse, and change nothing
 
 data Watch {
   cluster: cli.Setting,          // the program that talks to the scheduler
@@ -26,6 +30,10 @@ data Watch {
   interval: Period = 30s,        // how often to ask about jobs and nodes
   test_timeout: Period = 10m,    // a pair test that takes longer has failed
   reboot_timeout: Period = 30m,  // a reboot that takes longer has failed
+}
+
+data Saved {
+  state: cli.File,  // the folder that a watch keeps its records in
 }
 
 data Rank {
@@ -39,6 +47,7 @@ type Period = Duration where it > 0s, "must be more than 0s"
 
 Options is cli.Cli { command as "COMMAND" }
 Watch is cli.Cli { cluster as "--cluster PROGRAM", state as "--state FOLDER" }
+Saved is cli.Cli { state as "--state FOLDER" }
 Rank is cli.Cli { cluster as "--cluster PROGRAM" }
 
 fn watch(options: Watch) {
@@ -55,6 +64,10 @@ fn watch(options: Watch) {
       fail error.other("--cap has to be at least {e.needed} until the open cases have closed")
     }
   })
+}
+
+fn Saved.records(self) -> Records {
+  store.load(@state.path()) else fail error.other("no watch has used {@state.path().display()}")
 }
 
 fn rank(options: Rank) {
@@ -74,6 +87,8 @@ fn main() -> u8 {
   options = cli.read<Options>("suspects") catch e { return cli.report(e) }
   match options.command {
     :watch(given) => watch(given)
+    :status(saved) => io.write_stdout(report.status(saved.records()))
+    :evidence(node, saved) => io.write_stdout(report.evidence(saved.records(), node))
     :rank(given) => rank(given)
   }
 

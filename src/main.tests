@@ -107,6 +107,50 @@ test "a broken node is tested, rebooted, tested again and held" with scenarios {
   })
 }
 
+test "status and evidence show a case while it's open, and after it has closed" with scenarios {
+  with_cluster([("n5", :broken)], () => {
+    expect run_command("status --state state")
+      == CommandResult { exit_code: 1, stderr: "error: no watch has used state\n" }
+
+    _ = start_watch()
+    pause(4m)
+    expect run_command("status --state state").stdout == """
+      3 withdrawn for testing, 0 held for repair
+      NODE  STATUS
+      n5    suspect: its partner is to be tested with another node
+      n0    trusted partner for n5
+      n1    trusted partner for n5
+
+      """
+    expect run_command("evidence n5 --state state").stdout
+      .ends_with("(exit code 1)\n  open: its partner is to be tested with another node\n")
+
+    pause(16m)
+    expect run_command("status --state state").stdout == """
+      0 withdrawn for testing, 1 held for repair
+      NODE  STATUS
+      n5    held for repair: it was convicted by its tests
+
+      """
+
+    lines = run_command("evidence n5 --state state").stdout.lines().map(line => "{line}")
+    expect lines[0] == "Case against n5"
+    expect lines[8..].map(line => line[24..]) == [
+      "job 11 of user10 failed (+20)",
+      "suspected, with 160 points from 8 failed jobs",
+      "test of n5 with n0 failed after 62s (exit code 1)",
+      "test of n0 with n1 passed after 62s",
+      "reboot finished after 62s",
+      "test of n5 with n0 failed after 62s (exit code 1)",
+      "test of n0 with n1 passed after 62s",
+      "held for repair: it was convicted by its tests",
+    ]
+
+    expect run_command("evidence n0 --state state").stdout
+      == "There's no case on record against n0.\n"
+  })
+}
+
 test "two suspects are tested at the same time" with scenarios {
   with_cluster([("n5", :good), ("n6", :good)], () => {
     watch = start_watch(cap: 5)

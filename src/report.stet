@@ -1,9 +1,11 @@
 // The text that's shown to the operator.
+import printf
 import unicode
 import ./bench { Order }
-import ./cases { Event, Run }
-import ./finder { News }
+import ./cases { Case, Event, Run }
+import ./finder { News, Records }
 import ./jobs { BadLine }
+import ./nodes { Node }
 import ./suspicion { Standing, Suspicion }
 
 pub fn ranking(standings: [Standing]) -> Text {
@@ -15,6 +17,79 @@ pub fn ranking(standings: [Standing]) -> Text {
 
   if rows.size == 1 { return "No node is under suspicion.\n" }
   unicode.format_table(rows, [:left, :right, :right])
+}
+
+pub fn status(records: Records) -> Text {
+  var rows: List<List<Text>> = [["NODE", "STATUS"]]
+  for node, seat in records.seats {
+    role = role_of(node, records.open) else "on its way back to service"
+    rows.push([node, if seat is :draining { "{role} (drain ordered)" } else { role }])
+  }
+
+  for node, closed in records.held { rows.push([node, closed.ending.description]) }
+
+  summary = "{records.seats.size} withdrawn for testing, {records.held.size} held for repair\n"
+  if rows.size == 1 { summary } else { summary + unicode.format_table(rows, [:left, :left]) }
+}
+
+fn role_of(node: Node, open: [Case]) -> Text? {
+  case = try open.first_where(each => each.nodes().has(node))
+  if case.node == node { "suspect: {next_step(case)}" } else { "trusted partner for {case.node}" }
+}
+
+fn next_step(case: Case) -> Str {
+  match case.next_step() {
+    :test_suspect => "to be tested once it and a partner are empty"
+    :check_partner => "its partner is to be tested with another node"
+    :reboot => "convicted, and to be rebooted"
+    :close(_) => "about to be closed"
+  }
+}
+
+// Lists each case on record against a node, oldest first.
+pub fn evidence(records: Records, node: Node) -> Text {
+  var closed = records.past.filter(each => each.case.node == node)
+  if records.held.get(node) is some(held) { closed.push(held) }
+
+  var sections = closed.map(each => {
+    "{case_text(each.case)}  {time(each.at)}  {each.ending.description}\n"
+  })
+
+  for case in records.open {
+    if case.node == node {
+      sections.push("{case_text(case)}  open: {next_step(case)}\n")
+    }
+  }
+
+  if sections.is_empty() {
+    "There's no case on record against {node}.\n"
+  } else {
+    sections.join("\n")
+  }
+}
+
+fn case_text(case: Case) -> Text {
+  var text = "Case against {case.node}\n"
+  unlisted = case.suspicion.failure_count - case.suspicion.failures.size
+  if unlisted > 0 {
+    text.add("  ({unlisted.with_noun("earlier job", "earlier jobs")} not shown)\n")
+  }
+
+  for failure in case.suspicion.failures {
+    job = printf.replace_control_chars("job {failure.job} of {failure.user}")
+    text.add("  {time(failure.ended)}  {job} failed (+{failure.points})\n")
+  }
+
+  text.add("  {time(case.opened)}  suspected, with {points(case.suspicion)}\n")
+  if case.was_rebooted_lately {
+    text.add("  (it has been rebooted lately, in an earlier case)\n")
+  }
+
+  for event in case.events {
+    text.add("  {time(event.run().ended)}  {event_text(event)}\n")
+  }
+
+  text
 }
 
 pub fn skipped_jobs(lines: [BadLine]) -> Text? {
