@@ -34,6 +34,7 @@ pub data Case {
 pub table Ending | is_held: Bool | description: Str {
   passed         | false         | "returned to service: it passed a test"
   inconclusive   | false         | "returned to service: its tests convicted nobody"
+  overruled      | false         | "returned to service by someone else"
   convicted      | true          | "held for repair: it was convicted by its tests"
   reboot_failed  | true          | "held for repair: its reboot failed"
 }
@@ -77,6 +78,7 @@ pub spec fn is_justified(case: Case, ending: Ending) -> Bool {
   match ending {
     :passed => ends_in_pass(case)
     :inconclusive => not has_conviction(case)
+    :overruled => true  // This doesn't depend on the tests.
     :convicted => has_conviction(case)
     :reboot_failed => case.events.last() is some(:reboot(run)) and not run.has_passed
   }
@@ -146,6 +148,12 @@ pub fn Case.record(edit self, take event: Event) {
   }
 
   @events.push(event)
+}
+
+// Lets go of a node that can no longer help. A new partner has to be tested with the suspect again.
+pub fn Case.lose_helper(edit self, node: Node) {
+  if @partner == node { @partner = none }
+  if @witness == node or @partner is none { @witness = none }
 }
 
 // The nodes that this case keeps out of service.

@@ -11,6 +11,8 @@ import ./suspicion { Findings, Standing }
 // Closed cases are kept this long, or for the window if that's longer.
 const keep_closed = 24h * 30
 
+const end_of_time = Moment.epoch() + forever
+
 pub data Policy { cap: Size, threshold: Int, window: Duration }
 
 // All that has to outlast a restart.
@@ -28,6 +30,7 @@ pub type News =
   | recruited(Node, suspect: Node)
   | ran(suspect: Node, Event)
   | closed(Closed)
+  | repaired(Node)
 
 pub type Finder {
   policy: Policy,
@@ -36,6 +39,7 @@ pub type Finder {
   held: Map<Node, Closed>,
   past: List<Closed>,
   news: List<News> = [],
+  reclaimed: Map<Node, Moment> = Map(),  // when the operator last took each node out of a case
 }
 
 pub data CapTooLow { needed: Int }
@@ -67,6 +71,7 @@ pub fn Finder.plan(
   now: Moment,
 ) {
   @bench.observe(seen, running)
+  @follow_operator(now)
   @past.retain(closed => now - closed.at <= max(keep_closed, @policy.window))
 
   standings = suspicion.rank(history, @findings())
@@ -99,6 +104,29 @@ pub fn Finder.record(edit self, order: Order, run: Run) {
   }
 }
 
+// The operator has the last word on a node, by putting it back in service.
+fn Finder.follow_operator(edit self, now: Moment) {
+  for node in @open.flat_map(case => case.nodes()) {
+    if @bench.seats.has(node) { continue }
+    @reclaimed[node] = now
+    if @remove_from_cases(node) is some(case) { @file(case.close(:overruled, now)) }
+  }
+
+  for node in @held.keys() {
+    if @bench.survey.state(node) is not :up { continue }
+    @past.push(@held.swap_remove(node) else panic("it's one of the keys"))
+    @news.push(:repaired(node))
+  }
+
+  @reclaimed.retain((_, at) => now - at <= @policy.window)
+}
+
+// Returns the node's own case, if it's a suspect.
+fn Finder.remove_from_cases(edit self, node: Node) -> Case? {
+  for edit case in @open { case.lose_helper(node) }
+  @open.remove(try @open.find_where(case => case.node == node))
+}
+
 fn Finder.is_in_case(self, node: Node) -> Bool { @open.any(case => case.nodes().has(node)) }
 
 fn Finder.each_closed(self, visit: fn(Closed)) {
@@ -115,7 +143,12 @@ fn Finder.findings(self) -> Findings {
     }
   })
 
-  for case in @open { findings.blamed_until[case.node] = case.opened + forever }
+  // A job that failed on a node that has since gone down needs no other explanation.
+  for node, status in @bench.survey.nodes {
+    if status.state is :unavailable { findings.blamed_until[node] = end_of_time }
+  }
+
+  for case in @open { findings.blamed_until[case.node] = end_of_time }
   findings
 }
 
@@ -128,7 +161,9 @@ fn Finder.partners(self, standings: [Standing], now: Moment) -> List<Node> {
     has_failed_lately =
       latest.get(node) is some(run) and not run.has_passed and now - run.ended <= @policy.window
 
-    if is_trusted and not has_failed_lately { partners.push((status.jobs, node)) }
+    if is_trusted and not has_failed_lately and not @reclaimed.has(node) {
+      partners.push((status.jobs, node))
+    }
   }
 
   partners.sorted().map(((_, node)) => node)
@@ -194,7 +229,7 @@ fn Finder.file(edit self, take closed: Closed) {
 fn Finder.open_case(edit self, standings: [Standing], now: Moment) {
   for Standing { node, suspicion: evidence, .. } in standings {
     if evidence.points < @policy.threshold { return }
-    if @held.has(node) or not @bench.withdraw(node) { continue }
+    if not @bench.withdraw(node) { continue }
 
     was_rebooted_lately = @past.any(closed => {
       closed.case.node == node

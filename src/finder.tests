@@ -138,3 +138,48 @@ test "a cap that's too low for the open cases is refused" {
   site.run(2)
   expect Finder(policy_with(4), site.finder.records()) fails CapTooLow { needed: 5 }
 }
+
+test "a held node that the operator puts back starts afresh" {
+  var site = Site()
+  site.accuse("n5", :broken)
+  site.run(20)
+  site.cluster.machines["n5"].state = "up"
+  site.run(10)
+  expect site.finder.held.is_empty() and site.cluster.drained() == []
+
+  site.accuse("n5", :needs_reboot)
+  site.run(20)
+  expect site.endings() == "n5 convicted, n5 passed"
+}
+
+test "a suspect that the operator puts back isn't drained again" {
+  var site = Site()
+  site.accuse("n5", :broken)
+  site.run(3)
+  site.cluster.machines["n5"].state = "up"
+  site.run(10)
+  expect site.endings() == "n5 overruled"
+  expect site.commands() == "drain n5, drain n0, test n5 n0, resume n0"
+}
+
+test "a partner that the operator puts back is replaced" {
+  var site = Site()
+  site.accuse("n5", :good)
+  site.cluster.machines["n0"].jobs = 1
+  for at in 1..12 {
+    site.cluster.machines["n{at}"].jobs = if at == 5 { 0 } else { 2 }
+  }
+
+  site.run(5)
+  site.cluster.machines["n0"].state = "up"
+  site.run(1)
+  expect site.commands() == "drain n5, drain n0, drain n1"
+}
+
+test "failures on a node that someone else took out don't accuse its neighbors" {
+  var site = Site()
+  site.cluster.machines["n5"].state = "unavailable"
+  site.cluster.accuse("n4,n5,n6", site.now)
+  site.run(5)
+  expect site.commands() == ""
+}

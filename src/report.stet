@@ -104,6 +104,7 @@ pub fn news(item: News, now: Moment) -> Text {
     :opened(case) => (case.node, "suspected, with {points(case.suspicion)}")
     :recruited(helper, suspect) => (suspect, "withdrawing {helper} as a trusted partner")
     :ran(suspect, event) => (suspect, event_text(event))
+    :repaired(held) => (held, "no longer held, since it's back in service")
     :closed(closed) => (closed.case.node, closed.ending.description)
   }
 
