@@ -21,10 +21,14 @@ pub fn Event.run(self) -> read Run {
   }
 }
 
+pub type Reason =
+  | failed_jobs(Suspicion)
+  | not_suspected  // The case only records why the node is held.
+
 pub data Case {
   node: Node,
   opened: Moment,
-  suspicion: Suspicion,
+  reason: Reason,
   was_rebooted_lately: Bool = false,  // in an earlier case
   events: List<Event> = [],
   partner: Node? = none,
@@ -34,9 +38,12 @@ pub data Case {
 pub table Ending | is_held: Bool | description: Str {
   passed         | false         | "returned to service: it passed a test"
   inconclusive   | false         | "returned to service: its tests convicted nobody"
+  stalled        | false         | "returned to service: its tests couldn't be finished in time"
   overruled      | false         | "returned to service by someone else"
   convicted      | true          | "held for repair: it was convicted by its tests"
   reboot_failed  | true          | "held for repair: its reboot failed"
+  down           | true          | "held for repair: it became unavailable while it was withdrawn"
+  unrecorded     | true          | "held for repair: it was found drained, with no record of why"
 }
 
 pub type Closed { pub readonly case: Case, pub readonly ending: Ending, pub readonly at: Moment }
@@ -77,8 +84,8 @@ spec fn ends_in_pass(case: Case) -> Bool {
 pub spec fn is_justified(case: Case, ending: Ending) -> Bool {
   match ending {
     :passed => ends_in_pass(case)
-    :inconclusive => not has_conviction(case)
-    :overruled => true  // This doesn't depend on the tests.
+    :inconclusive | :stalled => not has_conviction(case)
+    :overruled | :down | :unrecorded => true  // These don't depend on the tests.
     :convicted => has_conviction(case)
     :reboot_failed => case.events.last() is some(:reboot(run)) and not run.has_passed
   }
@@ -111,6 +118,16 @@ pub fn Case.next_step(self) -> Step {
 
   if @failed_tries() < max_tries { return :test_suspect }
   :close(if @is_convicted() { :convicted } else { :inconclusive })
+}
+
+// Closes a case whose next step is taking too long to start.
+pub fn Case.give_up(take self, now: Moment) -> Closed {
+  ending: Ending = if @is_convicted() { :convicted } else { :stalled }
+  @close(ending, now)
+}
+
+pub fn Case.last_progress(self) -> Moment {
+  if @events.last() is some(event) { event.run().ended } else { @opened }
 }
 
 fn Case.is_convicted_at(self, at: Int) -> Bool {

@@ -5,7 +5,7 @@ fn run_that(has_passed: Bool) -> Run {
 // Each word is a pair test of two one-letter nodes or a reboot, and then + or - for how it went.
 // The suspect is s.
 fn case_after(words: Str) -> Case {
-  var case = Case { node: "s", opened: Moment.epoch(), suspicion: Suspicion {} }
+  var case = Case { node: "s", opened: Moment.epoch(), reason: :failed_jobs(Suspicion {}) }
   for word in words.words() {
     run = run_that(word.ends_with("+"))
     if word.starts_with("reboot") {

@@ -13,7 +13,13 @@ const keep_closed = 24h * 30
 
 const end_of_time = Moment.epoch() + forever
 
-pub data Policy { cap: Size, threshold: Int, window: Duration }
+pub data Policy {
+  cap: Size,
+  threshold: Int,
+  window: Duration,
+  patience: Duration,  // how long a case may wait for its next test or reboot
+  max_down: Duration,  // how long a withdrawn node may be unavailable
+}
 
 // All that has to outlast a restart.
 pub data Records {
@@ -34,11 +40,13 @@ pub type News =
 
 pub type Finder {
   policy: Policy,
+  started: Moment,
   pub readonly bench: Bench,
   open: List<Case>,
   held: Map<Node, Closed>,
   past: List<Closed>,
   news: List<News> = [],
+  down_since: Map<Node, Moment> = Map(),
   reclaimed: Map<Node, Moment> = Map(),  // when the operator last took each node out of a case
 }
 
@@ -48,12 +56,12 @@ pub data CapTooLow { needed: Int }
 // that for a witness, so they can never all be stuck waiting for room.
 fn seats_needed(case_count: Int) -> Int { 2 * case_count + 1 }
 
-pub fn Finder.new(policy: Policy, take records: Records) -> Finder {
+pub fn Finder.new(policy: Policy, take records: Records, now: Moment) -> Finder {
   Records { seats, open, held, past } = take records
   needed = max(seats.size, seats_needed(open.size))
   if policy.cap < needed { fail CapTooLow { needed } }
   bench = Bench.with_seats(policy.cap, seats) else panic("the seats were just counted")
-  Finder { policy, bench, open, held, past }
+  Finder { policy, started: now, bench, open, held, past }
 }
 
 pub fn Finder.records(self) -> Records {
@@ -72,6 +80,8 @@ pub fn Finder.plan(
 ) {
   @bench.observe(seen, running)
   @follow_operator(now)
+  @hold_down_nodes(now)
+  @hold_unrecorded_nodes(now)
   @past.retain(closed => now - closed.at <= max(keep_closed, @policy.window))
 
   standings = suspicion.rank(history, @findings())
@@ -119,6 +129,33 @@ fn Finder.follow_operator(edit self, now: Moment) {
   }
 
   @reclaimed.retain((_, at) => now - at <= @policy.window)
+}
+
+// A node that stays down can be neither tested nor put back, and mustn't keep its seat forever.
+fn Finder.hold_down_nodes(edit self, now: Moment) {
+  earlier = replace(edit @down_since, Map())
+  for node in @bench.seats.keys() {
+    if @bench.survey.state(node) is not :unavailable or @bench.is_busy(node) { continue }
+    since = earlier.get(node) else now
+    if now - since < @policy.max_down {
+      @down_since[node] = since
+    } else {
+      case = @remove_from_cases(node) else Case { node, opened: now, reason: :not_suspected }
+      @file(case.close(:down, now))
+    }
+  }
+}
+
+// If the records were lost, such a node may have been convicted, so it isn't just put back.
+fn Finder.hold_unrecorded_nodes(edit self, now: Moment) {
+  drained: List<Node> = @bench.survey.nodes.filter_map((node, status) => {
+    if status.state is :drained { copy node } else { none }
+  })
+
+  for node in drained {
+    if @bench.seats.has(node) or @held.has(node) { continue }
+    @file(Case { node, opened: now, reason: :not_suspected }.close(:unrecorded, now))
+  }
 }
 
 // Returns the node's own case, if it's a suspect.
@@ -187,8 +224,11 @@ fn Finder.latest_runs(self) -> Map<Node, Run> {
 fn Finder.advance(edit self, take case: Case, partners: [Node], now: Moment) {
   if case.nodes().any(node => @bench.is_busy(node)) { return @open.push(case) }
 
+  // The time when no watch was running isn't held against the case.
+  is_overdue = now - max(case.last_progress(), @started) > @policy.patience
   match case.next_step() {
     :close(ending) => return @file(case.close(ending, now))
+    _ if is_overdue => return @file(case.give_up(now))
     :reboot => @bench.order_if_ready(:reboot(case.node))
     // The suspect may take a day to drain, and no good node is kept waiting for that.
     :test_suspect => if @bench.is_ready(case.node) {
@@ -238,7 +278,7 @@ fn Finder.open_case(edit self, standings: [Standing], now: Moment) {
         and now - closed.at <= @policy.window
     })
 
-    case = Case { node, opened: now, suspicion: evidence, was_rebooted_lately }
+    case = Case { node, opened: now, reason: :failed_jobs(evidence), was_rebooted_lately }
     @news.push(:opened(case))
     return @open.push(case)
   }

@@ -4,11 +4,13 @@ import ./survey
 
 type Site { finder: Finder, cluster: FakeCluster, now: Moment, running: List<Order> = [] }
 
-fn policy_with(cap: Size) -> Policy { Policy { cap, threshold: 150, window: 72h } }
+fn policy_with(cap: Size) -> Policy {
+  Policy { cap, threshold: 150, window: 72h, patience: 2h, max_down: 30m }
+}
 
 fn Site.new(cap: Size = 3) -> Site {
   now = Moment.from_seconds(1_000_000)
-  Site { finder: Finder(policy_with(cap), Records {}), cluster: FakeCluster(12, now), now }
+  Site { finder: Finder(policy_with(cap), Records {}, now), cluster: FakeCluster(12, now), now }
 }
 
 fn words_of(order: Order) -> List<Text> {
@@ -136,7 +138,7 @@ test "a cap that's too low for the open cases is refused" {
   var site = Site(cap: 5)
   for node in ["n4", "n5"] { site.accuse(node, :broken) }
   site.run(2)
-  expect Finder(policy_with(4), site.finder.records()) fails CapTooLow { needed: 5 }
+  expect Finder(policy_with(4), site.finder.records(), site.now) fails CapTooLow { needed: 5 }
 }
 
 test "a held node that the operator puts back starts afresh" {
@@ -182,4 +184,60 @@ test "failures on a node that someone else took out don't accuse its neighbors" 
   site.cluster.accuse("n4,n5,n6", site.now)
   site.run(5)
   expect site.commands() == ""
+}
+
+test "a suspect that goes down is waited for, and then held without a conviction" {
+  (minutes, ending) = each((29, "n5 passed"), (31, "n5 down"))
+  var site = Site()
+  site.accuse("n5", :good)
+  site.run(2)
+  site.cluster.machines["n5"].state = "unavailable"
+  site.run(minutes)
+  site.cluster.machines["n5"].state = "drained"
+  site.run(10)
+  expect site.endings() == ending and site.finder.bench.seats.is_empty()
+}
+
+test "a partner that goes down before its check convicts nobody" {
+  var site = Site()
+  site.accuse("n5", :good)
+  site.cluster.machines["n0"].health = :broken
+  site.run(3)
+  site.cluster.machines["n0"].state = "unavailable"
+  site.run(50)
+  expect site.endings() == "n0 down, n5 passed" and site.cluster.drained() == []
+}
+
+test "a suspect that never empties is put back in the end" {
+  var site = Site()
+  site.accuse("n5", :broken)
+  site.cluster.machines["n5"].jobs = 1
+  site.run(130)
+  expect site.endings() == "n5 stalled" and site.commands() == "drain n5, resume n5"
+}
+
+test "a convicted node whose case stalls is held" {
+  var site = Site()
+  site.accuse("n5", :broken)
+  while not site.commands().contains("reboot") { site.run(1) }
+  site.cluster.machines["n0"].jobs = 1
+  site.run(130)
+  expect site.endings() == "n5 convicted" and site.cluster.drained() == ["n5"]
+}
+
+test "a case isn't given up because the watch was stopped for a while" {
+  var site = Site()
+  site.accuse("n5", :good)
+  site.run(1)
+  site.now += 10h
+  site.finder = Finder(policy_with(3), site.finder.records(), site.now)
+  site.run(10)
+  expect site.endings() == "n5 passed"
+}
+
+test "a node that was drained by a watch whose records are lost is held" {
+  var site = Site()
+  site.cluster.machines["n5"].state = "drained"
+  site.run(3)
+  expect site.endings() == "n5 unrecorded" and site.commands() == ""
 }

@@ -29,7 +29,8 @@ data Watch {
   window: Period = 72h,          // how long a job counts as evidence
   interval: Period = 30s,        // how often to ask about jobs and nodes
   test_timeout: Period = 10m,    // a pair test that takes longer has failed
-  reboot_timeout: Period = 30m,  // a reboot that takes longer has failed
+  reboot_timeout: Period = 30m,  // how long a reboot, or any other time down, may last
+  patience: Period = 48h,        // how long a case may wait for its next test
 }
 
 data Saved {
@@ -53,7 +54,13 @@ Rank is cli.Cli { cluster as "--cluster PROGRAM" }
 fn watch(options: Watch) {
   settings = watcher.Settings {
     folder: options.state.path(),
-    policy: Policy { cap: options.cap, threshold: options.threshold, window: options.window },
+    policy: Policy {
+      cap: options.cap,
+      threshold: options.threshold,
+      window: options.window,
+      patience: options.patience,
+      max_down: options.reboot_timeout,
+    },
     timeouts: Timeouts { pair_test: options.test_timeout, reboot: options.reboot_timeout },
     interval: options.interval,
   }

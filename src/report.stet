@@ -2,7 +2,7 @@
 import printf
 import unicode
 import ./bench { Order }
-import ./cases { Case, Event, Run }
+import ./cases { Case, Event, Reason, Run }
 import ./finder { News, Records }
 import ./jobs { BadLine }
 import ./nodes { Node }
@@ -70,23 +70,29 @@ pub fn evidence(records: Records, node: Node) -> Text {
 
 fn case_text(case: Case) -> Text {
   var text = "Case against {case.node}\n"
-  unlisted = case.suspicion.failure_count - case.suspicion.failures.size
-  if unlisted > 0 {
-    text.add("  ({unlisted.with_noun("earlier job", "earlier jobs")} not shown)\n")
-  }
-
-  for failure in case.suspicion.failures {
-    job = printf.replace_control_chars("job {failure.job} of {failure.user}")
-    text.add("  {time(failure.ended)}  {job} failed (+{failure.points})\n")
-  }
-
-  text.add("  {time(case.opened)}  suspected, with {points(case.suspicion)}\n")
+  if case.reason is :failed_jobs(suspicion) { text.add(failures_text(suspicion)) }
+  text.add("  {time(case.opened)}  {reason_text(case.reason)}\n")
   if case.was_rebooted_lately {
     text.add("  (it has been rebooted lately, in an earlier case)\n")
   }
 
   for event in case.events {
     text.add("  {time(event.run().ended)}  {event_text(event)}\n")
+  }
+
+  text
+}
+
+fn failures_text(suspicion: Suspicion) -> Text {
+  var text = ""
+  unlisted = suspicion.failure_count - suspicion.failures.size
+  if unlisted > 0 {
+    text.add("  ({unlisted.with_noun("earlier job", "earlier jobs")} not shown)\n")
+  }
+
+  for failure in suspicion.failures {
+    job = printf.replace_control_chars("job {failure.job} of {failure.user}")
+    text.add("  {time(failure.ended)}  {job} failed (+{failure.points})\n")
   }
 
   text
@@ -101,7 +107,7 @@ pub fn skipped_jobs(lines: [BadLine]) -> Text? {
 // A line of the watch's log.
 pub fn news(item: News, now: Moment) -> Text {
   (node, text): (Text, Text) = match item {
-    :opened(case) => (case.node, "suspected, with {points(case.suspicion)}")
+    :opened(case) => (case.node, reason_text(case.reason))
     :recruited(helper, suspect) => (suspect, "withdrawing {helper} as a trusted partner")
     :ran(suspect, event) => (suspect, event_text(event))
     :repaired(held) => (held, "no longer held, since it's back in service")
@@ -122,8 +128,14 @@ pub fn order(given: Order) -> Text {
 
 pub fn time(moment: Moment) -> Text { "{moment.round_down(1s)}".replace(".000Z", "Z") }
 
-fn points(suspicion: Suspicion) -> Text {
-  "{suspicion.points} points from {suspicion.failure_count.with_noun("failed job", "failed jobs")}"
+fn reason_text(reason: Reason) -> Text {
+  match reason {
+    :failed_jobs(suspicion) => {
+      jobs = suspicion.failure_count.with_noun("failed job", "failed jobs")
+      "suspected, with {suspicion.points} points from {jobs}"
+    }
+    :not_suspected => "not a suspect"
+  }
 }
 
 fn event_text(event: Event) -> Text {

@@ -29,7 +29,8 @@ type Watcher {
 pub fn run(edit cluster: Cluster, settings: Settings) {
   _lock = store.lock(settings.folder)
   records = store.load(settings.folder) else Records {}
-  var watcher = Watcher { settings, finder: Finder(settings.policy, records), history: History() }
+  finder = Finder(settings.policy, records, Clock.now())
+  var watcher = Watcher { settings, finder, history: History() }
 
   watcher.watch(edit cluster) catch e {
     cluster.stop_all()
