@@ -23,6 +23,7 @@ pub fn Event.run(self) -> read Run {
 
 pub type Reason =
   | failed_jobs(Suspicion)
+  | failed_as_partner(suspect: Node)
   | not_suspected  // The case only records why the node is held.
 
 pub data Case {

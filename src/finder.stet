@@ -2,7 +2,7 @@
 // the caller brings the news from the cluster, and carries out the bench's orders.
 import json { Json }
 import ./bench { Bench, Order, Seat }
-import ./cases { Case, Closed, Event, Run, Trial }
+import ./cases { Case, Closed, Event, Reason, Run, Trial }
 import ./jobs { History }
 import ./nodes { Node }
 import ./survey { Survey }
@@ -171,6 +171,11 @@ fn Finder.each_closed(self, visit: fn(Closed)) {
   for _, closed in @held { visit(closed) }
 }
 
+fn Finder.each_case(self, visit: fn(Case)) {
+  @each_closed(closed => visit(closed.case))
+  for case in @open { visit(case) }
+}
+
 fn Finder.findings(self) -> Findings {
   var findings = Findings {}
   @each_closed(closed => {
@@ -208,8 +213,8 @@ fn Finder.partners(self, standings: [Standing], now: Moment) -> List<Node> {
 
 // Returns the last pair test that each node was in.
 fn Finder.latest_runs(self) -> Map<Node, Run> {
-  var trials = @open.flat_map(case => case.trials())
-  @each_closed(closed => trials.append(closed.case.trials()))
+  var trials = List<Trial>()
+  @each_case(case => trials.append(case.trials()))
 
   var latest = Map<Node, Run>()
   for trial in trials.sorted_by(trial => trial.run.ended) {
@@ -267,19 +272,45 @@ fn Finder.file(edit self, take closed: Closed) {
 }
 
 fn Finder.open_case(edit self, standings: [Standing], now: Moment) {
+  // A partner that has just failed may still have its seat.
+  for (node, suspect) in @failed_partners(now) {
+    if @bench.seats.get(node) is some(:out) or @bench.withdraw(node) {
+      return @accuse(node, :failed_as_partner(suspect), now)
+    }
+  }
+
   for Standing { node, suspicion: evidence, .. } in standings {
     if evidence.points < @policy.threshold { return }
-    if not @bench.withdraw(node) { continue }
-
-    was_rebooted_lately = @past.any(closed => {
-      closed.case.node == node
-        and closed.ending is :passed
-        and closed.case.has_reboot()
-        and now - closed.at <= @policy.window
-    })
-
-    case = Case { node, opened: now, reason: :failed_jobs(evidence), was_rebooted_lately }
-    @news.push(:opened(case))
-    return @open.push(case)
+    if @bench.withdraw(node) { return @accuse(node, :failed_jobs(evidence), now) }
   }
+}
+
+// Returns each partner that has failed with its suspect and then with a witness, and hasn't had a
+// case of its own since. Their own partners aren't followed up, or a broken test would send the
+// whole cluster through here.
+fn Finder.failed_partners(self, now: Moment) -> List<(Node, Node)> {
+  judged_until = @findings().judged_until
+  var failed = List<(Node, Node)>()
+  @each_case(case => if case.reason is :failed_jobs(_) {
+    for Trial { first: node, run, .. } in case.trials() {
+      if node == case.node or run.has_passed or now - run.ended > @policy.window { continue }
+      is_judged = judged_until.get(node) is some(at) and at >= run.ended
+      if not is_judged and not @is_in_case(node) { failed.push((node, case.node)) }
+    }
+  })
+
+  failed
+}
+
+fn Finder.accuse(edit self, node: Node, take reason: Reason, now: Moment) {
+  was_rebooted_lately = @past.any(closed => {
+    closed.case.node == node
+      and closed.ending is :passed
+      and closed.case.has_reboot()
+      and now - closed.at <= @policy.window
+  })
+
+  case = Case { node, opened: now, reason, was_rebooted_lately }
+  @news.push(:opened(case))
+  @open.push(case)
 }

@@ -119,12 +119,22 @@ test "a suspect finishes its job first, and the partner is one that has none" {
   expect site.commands() == "drain n5, drain n1, test n5 n1"
 }
 
-test "a bad partner doesn't get a good node convicted" {
-  var site = Site()
+test "a bad partner doesn't get a good node convicted, and gets a case of its own" {
+  var site = Site(cap: each(3, 5))
   site.accuse("n5", :good)
   site.cluster.machines["n0"].health = :broken
-  site.run(30)
-  expect site.endings() == "n5 passed" and not site.commands().contains("reboot n5")
+  site.run(40)
+  expect site.endings() == "n0 convicted, n5 passed" and not site.commands().contains("reboot n5")
+}
+
+test "a test that always fails convicts nobody, and the suspicion doesn't spread far" {
+  var site = Site()
+  site.cluster = FakeCluster(60, site.now)
+  for _, edit machine in site.cluster.machines { machine.health = :broken }
+  site.accuse("n5", :broken)
+  site.run(120)
+  expect site.finder.past.size == 4 and site.finder.past.all(each => each.ending is :inconclusive)
+  expect site.cluster.drained() == [] and not site.commands().contains("reboot")
 }
 
 test "many suspects all get their turn under any cap" {

@@ -134,6 +134,7 @@ fn reason_text(reason: Reason) -> Text {
       jobs = suspicion.failure_count.with_noun("failed job", "failed jobs")
       "suspected, with {suspicion.points} points from {jobs}"
     }
+    :failed_as_partner(suspect) => "suspected, since it failed with {suspect} and with another node"
     :not_suspected => "not a suspect"
   }
 }
