@@ -251,3 +251,71 @@ test "a node that was drained by a watch whose records are lost is held" {
   site.run(3)
   expect site.endings() == "n5 unrecorded" and site.commands() == ""
 }
+
+type Index = Int where 0 <= it < 6
+type Cap = Size where 3 <= it <= 7
+
+type Move =
+  | rounds(Index)
+  | round_left_running(is_overtaken: Bool)
+  | finish(Index)
+  | lose(Index)
+  | accuse(Index, Health)
+  | start_job(Index)
+  | end_job(Index)
+  | take_out(Index)
+  | put_back(Index)
+  | crash
+
+fn Site.play(edit self, move: Move) {
+  match move {
+    :rounds(count) => @run(count + 1)
+    :round_left_running(is_overtaken) => @start_round(is_overtaken)
+    :finish(at) => if at < @running.size { @finish(at) }
+    :lose(at) => if at < @running.size { @cluster.abandon(words_of(@running.remove(at))) }
+    :accuse(at, health) => {
+      @cluster.accuse("n{at}", @now)
+      @cluster.machines["n{at}"].health = health
+    }
+    :start_job(at) => {
+      edit machine = @cluster.machines["n{at}"]
+      if machine.state == "up" { machine.jobs += 1 }
+    }
+    :end_job(at) => @cluster.machines["n{at}"].jobs = 0
+    :take_out(at) => @cluster.machines["n{at}"].state = "unavailable"
+    :put_back(at) => @cluster.machines["n{at}"].state = "up"
+    :crash => {
+      while @running.pop() is some(order) { @cluster.abandon(words_of(order)) }
+      saved = json.encode(@finder.records())
+      @finder = Finder(@finder.policy, json.decode_saved<Records>(saved), @now)
+    }
+  }
+}
+
+test "whatever happens, the rules hold and every node is accounted for in the end" (
+  cap: Cap,
+  faults: [Health; 3],
+  moves: List<Move>,
+) {
+  var site = Site(cap), ever_bad = Set<Text>()
+  script = List.filled_by(3, at => Move.accuse(at + 3, faults[at])) + [Move.rounds(1)] + moves
+  for move in script {
+    if move is :accuse(at, health) and health is not :good { ever_bad.add("n{at}") }
+    site.play(move)
+    site.expect_cap_is_kept()
+  }
+
+  for _, edit machine in site.cluster.machines { machine.jobs = 0 }
+  for _ in 0..100 {
+    site.run(2)
+    if site.finder.bench.seats.is_empty() { break }
+    if site.finder.bench.orders.is_empty() { site.now += 20m }
+  }
+
+  expect site.finder.open.is_empty() and site.finder.bench.seats.is_empty()
+  expect site.cluster.drained().all(node => site.finder.held.has(node))
+  site.finder.each_closed(closed => {
+    expect closed.ending is not :unrecorded
+    if closed.case.is_convicted() { expect ever_bad.has(closed.case.node) }
+  })
+}

@@ -201,6 +201,24 @@ test "the next watch carries on from wherever one was stopped" with scenarios {
   })
 }
 
+test "no crash, power cut or disk fault loses track of a node" with scenarios {
+  set_time_limit(120s)
+  with_cluster([("n5", :good)], () => {
+    simulate(() => {
+      watch = start_watch()
+      pause(3m)
+      watch.signal(:kill)
+      _ = watch.wait_for_exit(1m)
+    })
+
+    _ = start_watch()
+    pause(15m)
+    expect Machines.get().cluster.drained() == []
+    expect run_command("status --state state").stdout
+      == "0 withdrawn for testing, 0 held for repair\n"
+  })
+}
+
 test "a second watch refuses to start" with scenarios {
   with_cluster([], () => {
     _ = start_watch()
