@@ -11,8 +11,6 @@ import ./suspicion { Findings, Standing }
 // Closed cases are kept this long, or for the window if that's longer.
 const keep_closed = 24h * 30
 
-const end_of_time = Moment.epoch() + forever
-
 pub data Policy {
   cap: Size,
   threshold: Int,
@@ -84,7 +82,7 @@ pub fn Finder.plan(
   @hold_unrecorded_nodes(now)
   @past.retain(closed => now - closed.at <= max(keep_closed, @policy.window))
 
-  standings = suspicion.rank(history, @findings())
+  standings = suspicion.rank(history, @findings(now))
   partners = @partners(standings, now)
   for case in replace(edit @open, []) { @advance(case, partners, now) }
 
@@ -176,7 +174,7 @@ fn Finder.each_case(self, visit: fn(Case)) {
   for case in @open { visit(case) }
 }
 
-fn Finder.findings(self) -> Findings {
+fn Finder.findings(self, now: Moment) -> Findings {
   var findings = Findings {}
   @each_closed(closed => {
     findings.judged_until[closed.case.node] = closed.at
@@ -187,10 +185,10 @@ fn Finder.findings(self) -> Findings {
 
   // A job that failed on a node that has since gone down needs no other explanation.
   for node, status in @bench.survey.nodes {
-    if status.state is :unavailable { findings.blamed_until[node] = end_of_time }
+    if status.state is :unavailable { findings.blamed_until[node] = now + forever }
   }
 
-  for case in @open { findings.blamed_until[case.node] = end_of_time }
+  for case in @open { findings.blamed_until[case.node] = now + forever }
   findings
 }
 
@@ -289,7 +287,7 @@ fn Finder.open_case(edit self, standings: [Standing], now: Moment) {
 // case of its own since. Their own partners aren't followed up, or a broken test would send the
 // whole cluster through here.
 fn Finder.failed_partners(self, now: Moment) -> List<(Node, Node)> {
-  judged_until = @findings().judged_until
+  judged_until = @findings(now).judged_until
   var failed = List<(Node, Node)>()
   @each_case(case => if case.reason is :failed_jobs(_) {
     for Trial { first: node, run, .. } in case.trials() {

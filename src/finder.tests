@@ -9,7 +9,7 @@ fn policy_with(cap: Size) -> Policy {
 }
 
 fn Site.new(cap: Size = 3) -> Site {
-  now = Moment.from_seconds(1_000_000)
+  now = Moment.from_seconds(1_800_000_000)
   Site { finder: Finder(policy_with(cap), Records {}, now), cluster: FakeCluster(12, now), now }
 }
 
@@ -125,6 +125,16 @@ test "a bad partner doesn't get a good node convicted, and gets a case of its ow
   site.cluster.machines["n0"].health = :broken
   site.run(40)
   expect site.endings() == "n0 convicted, n5 passed" and not site.commands().contains("reboot n5")
+}
+
+test "a good node that's convicted because its partner recovered is only rebooted" {
+  var site = Site()
+  site.accuse("n5", :good)
+  site.cluster.machines["n0"].health = :needs_reboot
+  site.run(3)
+  site.cluster.machines["n0"].health = :good
+  site.run(20)
+  expect site.endings() == "n5 passed" and site.commands().contains("reboot n5")
 }
 
 test "a test that always fails convicts nobody, and the suspicion doesn't spread far" {
@@ -297,10 +307,20 @@ test "whatever happens, the rules hold and every node is accounted for in the en
   faults: [Health; 3],
   moves: List<Move>,
 ) {
-  var site = Site(cap), ever_bad = Set<Text>()
+  var site = Site(cap), may_be_convicted = Set<Text>()
   script = List.filled_by(3, at => Move.accuse(at + 3, faults[at])) + [Move.rounds(1)] + moves
   for move in script {
-    if move is :accuse(at, health) and health is not :good { ever_bad.add("n{at}") }
+    if move is :accuse(at, health) {
+      if health is not :good { may_be_convicted.add("n{at}") }
+
+      // The rule for a conviction can't see through a partner that recovers by itself.
+      if health is :good and site.cluster.machines["n{at}"].health is not :good {
+        for case in site.finder.open {
+          if case.partner == "n{at}" { may_be_convicted.add(case.node) }
+        }
+      }
+    }
+
     site.play(move)
     site.expect_cap_is_kept()
   }
@@ -316,6 +336,6 @@ test "whatever happens, the rules hold and every node is accounted for in the en
   expect site.cluster.drained().all(node => site.finder.held.has(node))
   site.finder.each_closed(closed => {
     expect closed.ending is not :unrecorded
-    if closed.case.is_convicted() { expect ever_bad.has(closed.case.node) }
+    if closed.case.is_convicted() { expect may_be_convicted.has(closed.case.node) }
   })
 }
