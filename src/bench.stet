@@ -16,7 +16,7 @@ pub fn Order.involves(self, node: Node) -> Bool {
 }
 
 pub type Bench {
-  pub readonly cap: Size,
+  pub readonly cap: Int,
   pub readonly seats: Map<Node, Seat>,
   pub readonly survey: Survey = Survey {},
   // The orders that were running when the survey began, so that it may be wrong about their nodes.
@@ -48,7 +48,7 @@ spec fn is_drained_and_empty(node: Node, seen: Survey) -> Bool {
 }
 
 // Returns none if the seats don't fit under the cap.
-pub fn Bench.with_seats(cap: Size, take seats: Map<Node, Seat>) -> Bench? {
+pub fn Bench.with_seats(cap: Int, take seats: Map<Node, Seat>) -> Bench? {
   if seats.size <= cap { Bench { cap, seats } } else { none }
 }
 

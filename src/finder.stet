@@ -12,7 +12,7 @@ import ./suspicion { Findings, Standing }
 const keep_closed = 24h * 30
 
 pub data Policy {
-  cap: Size,
+  cap: Int,
   threshold: Int,
   window: Duration,
   patience: Duration,  // how long a case may wait for its next test or reboot

@@ -42,7 +42,7 @@ data Rank {
   window: Period = 72h,  // how long a job counts as evidence
 }
 
-type Cap = Size where it >= 3, "must be at least 3, since a conviction takes three nodes"
+type Cap = Int where it >= 3, "must be at least 3, since a conviction takes three nodes"
 type Points = Int where it > 0, "must be more than 0"
 type Period = Duration where it > 0s, "must be more than 0s"
 
