@@ -4,10 +4,11 @@ import io
 import json
 import ./finder { Records }
 
-// The system releases the lock however this process ends, so it's never left stale.
+// The system releases the lock however this process ends, so it's never left stale. The wait lets a
+// watch start while the one before it is still exiting.
 pub fn lock(folder: Path) -> io.Lock {
   io.make_folders(folder)
-  io.lock("{folder}/lock", 0s) catch io.Error { reason: :busy, .. } {
+  io.lock("{folder}/lock", 5s) catch io.Error { reason: :busy, .. } {
     fail error.other("another watch is using {folder.display()}")
   }
 }
