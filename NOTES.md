@@ -9,12 +9,38 @@ SPEC.md is a brief, so these were decided here. The owner may want them otherwis
 - **Reboot or repair?** A first conviction gets a reboot and another test. A second gets a hold.
 - **What if the partner fails with another node too?** Nobody is convicted. After three such tries
   the suspect returns to service, since the test itself may be what's broken.
+- **What about a partner whose fault comes and goes?** If it fails with a good suspect and then
+  passes with another node, SPEC.md's rule convicts the good one. That costs it a reboot, and it's
+  held only if that happens twice.
 
 ## Rules that must always hold
 1. No more nodes are withdrawn for testing than the cap, even across a crash.
 2. A test or a reboot never starts on a node that still has a job.
 3. A failed pair test convicts a node only if its partner then passes with another.
-4. A convicted node isn't put back in service until it has passed a test.
+4. A convicted node isn't put back in service until it has passed a test, except by the operator.
 5. A user whose jobs fail everywhere doesn't get nodes withdrawn.
 6. No node is forgotten: each one that's withdrawn goes back, or is listed as held with its evidence.
 7. A node that someone else took out of service is never tested, rebooted or put back.
+
+## Other rules
+- A failure is worth at most 39 points, and a success takes off 20. A user with no record starts at
+  20 for a failure, and one user's repeats on the same node count for less and less.
+- A failed job accuses no other node if it ran on an open suspect, on a node that was later convicted
+  or held, or on one that's unavailable. So nodes that share all their failures are tested in turn.
+- Once a node's case has closed, its earlier jobs count neither for it nor against it.
+- At most one case opens in a round, and at most (cap - 1) / 2 are open.
+- A partner is withdrawn only once its suspect is empty. Those with the fewest jobs go first.
+- For the length of the window, a node isn't a partner if its last test failed, or if the operator
+  took it out of a case. A restart forgets the second.
+- A partner that fails with its suspect and with another node gets a case of its own. The partners
+  in that case don't.
+- A node that a reboot cured, and that's convicted again within the window, is held with no reboot.
+- A case that waits longer than `--patience` for a test or a reboot is closed. Its node is held if it
+  was convicted, and otherwise returns to service.
+- A watch refuses to start with a cap that's too low for the cases that are already open.
+- A job line that can't be read, or that ends over a minute in the future, is skipped with a warning.
+  A job that the scheduler lists more than an hour late may be missed until the next start.
+- A node listing that's empty, or has a bad line, is refused whole, and that round does nothing. A
+  node that it leaves out is unavailable.
+- Closed cases are kept for 30 days or the window, whichever is longer, and always while their node
+  is held. Each lists its latest 20 failed jobs.
