@@ -262,6 +262,38 @@ test "a node that was drained by a watch whose records are lost is held" {
   expect site.endings() == "n5 unrecorded" and site.commands() == ""
 }
 
+// The user's record is as good as any, so a failure of hers is worth the most points.
+fn Site.earn_good_record(edit self) {
+  for _ in 0..400 { @cluster.end_job("ann", "completed", "n11", @now) }
+}
+
+fn Site.fail_jobs(edit self, nodes: Str, count: Int) {
+  @now += 1s
+  for _ in 0..count { @cluster.end_job("ann", "failed", nodes, @now) }
+}
+
+test "a user who breaks her code gets no node withdrawn, even once she has mended it" {
+  var site = Site(cap: 7)
+  site.earn_good_record()
+  for block in ["n0,n1,n2", "n3,n4,n5", "n6,n7,n8"] { site.fail_jobs(block, 5) }
+  site.run(3)
+  site.earn_good_record()
+  site.run(3)
+  expect site.commands() == ""
+}
+
+test "a bad node is found during a widespread run, with partners that the run has failed on" {
+  var site = Site()
+  site.earn_good_record()
+  for at in 0..12 { site.fail_jobs("n{at}", 4) }
+  site.accuse("n5", :broken)
+  site.run(20)
+  expect site.endings() == "n5 convicted" and site.commands().contains("test n5 n0")
+  expect site.finder.held["n5"].case.reason is :failed_jobs(evidence)
+    and evidence.failure_count == 8
+    and evidence.failures.all(failure => failure.user != "ann")
+}
+
 type Index = Int where 0 <= it < 6
 type Cap = Size where 3 <= it <= 7
 

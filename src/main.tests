@@ -265,3 +265,104 @@ test "rank lists the nodes under suspicion" with scenarios {
       == CommandResult { exit_code: 1, stderr: "error: jobs: exit code 3\n" }
   })
 }
+
+// Each of the jobs is "USER OUTCOME NODES", and they end a second apart.
+fn expect_ranking(jobs: Str, expected: Str) {
+  scenarios.run(main, autostart: false, other_programs: _ => cluster_program(), () => {
+    change_site(
+      site => for index, line in jobs.lines() {
+        [user, outcome, nodes] = line.words().list() else panic("a job has three words")
+        site.cluster.end_job(user, outcome, nodes, Clock.now() - 5000s + 1s * index)
+      }
+    )
+
+    expect run_command("rank --cluster site") == CommandResult { stdout: expected }
+  })
+}
+
+fn completed(user: Str, count: Size) -> Text { "{user} completed n28,n29,n30,n31\n".repeat(count) }
+
+// Each word has the nodes of one job.
+fn failed(user: Str, placements: Str) -> Text {
+  placements.words().map(nodes => "{user} failed {nodes}\n").join("")
+}
+
+const no_suspects = "No node is under suspicion.\n"
+
+test "a user with a good record who breaks her code accuses no node" with scenarios {
+  blocks = List.filled_by(7, block => {
+    List.filled_by(4, at => "n{(4 * block + at).zero_pad(2)}").join(",")
+  })
+
+  broken = blocks.map(block => failed("ann", block).repeat(5)).join("")
+  expect_ranking(completed("ann", 400) + broken, no_suspects)
+}
+
+test "a run is widespread from eight jobs, if no node was in half of them" with scenarios {
+  (placements, expected) = each(
+    (
+      "a a a b b b c",
+      """
+        NODE  POINTS  FAILURES
+        a        117         3
+        b        117         3
+        c         39         1
+
+        """,
+    ),
+    ("a a a b b b c c", no_suspects),
+    (
+      "a a,b a a b b c c",
+      """
+        NODE  POINTS  FAILURES
+        a        156         4
+        b        117         3
+        c         78         2
+
+        """,
+    ),
+  )
+
+  expect_ranking(completed("ann", 400) + failed("ann", placements), expected)
+}
+
+test "only a job that its own user completes ends a run" with scenarios {
+  (between, expected) = each(
+    (
+      "ann completed z\n",
+      """
+        NODE  POINTS  FAILURES
+        a        117         3
+        b        117         3
+        c         78         2
+
+        """,
+    ),
+    ("ann canceled z\nbob completed z\n", no_suspects),
+  )
+
+  jobs = completed("ann", 400) + failed("ann", "a a a b") + between + failed("ann", "b b c c")
+  expect_ranking(jobs, expected)
+}
+
+test "another user's failures accuse a node during a widespread run" with scenarios {
+  mixed = ["b f,b a", "c f,c a", "d f,d g", "e f,e g"].map(placements => {
+    failed("bob", "a") + failed("ann", placements)
+  })
+
+  expect_ranking(completed("ann", 400) + completed("bob", 400) + mixed.join(""), """
+    NODE  POINTS  FAILURES
+    a        156         4
+
+    """)
+}
+
+test "a widespread run that has ended counts only in its user's record" with scenarios {
+  earlier = completed("ann", 35) + failed("ann", "a a a b b b c c") + "ann completed z\n"
+  expect_ranking(earlier + failed("ann", "a d"), """
+    NODE  POINTS  FAILURES
+    a         24         1
+    d         20         1
+
+    """)
+}
