@@ -1,4 +1,5 @@
 import random
+import ./runs_model
 
 const default_threshold = 150
 
@@ -108,4 +109,81 @@ test "on a busy cluster, the bad node stands out and explains the rest" {
 
   next = rank(history, Findings { blamed_until: until("n42", 1500) })[0]
   expect next.suspicion.points < default_threshold
+}
+
+// Two users' jobs, mostly failures on n0 to n7. They're listed out of order, with many ties.
+fn drawn_listing(edit rng: random.Rng) -> Text {
+  var listing = ""
+  for id in 0..rng.below(70) {
+    user = if rng.below(3) == 0 { "bob" } else { "ann" }
+    placement = List.filled_by(1 + rng.below(2), _ => "n{rng.below(8)}").join(",")
+    result: Text = match rng.below(16) {
+      0 => "completed other"
+      1 => "canceled {placement}"
+      else => "failed {placement}"
+    }
+
+    listing.add("j{id} {user} {1 + rng.below(12)} {result}\n")
+  }
+
+  listing
+}
+
+// In these histories every failure is worth some points, and no success clears any.
+test "a failure counts against its nodes unless its run is widespread" (seed: u64) {
+  var rng = random.new(seed), listing = ""
+  for at in 0..20 {
+    listing.add("a{at} ann 0 completed other\nb{at} bob 0 completed other\n")
+  }
+
+  listing.add(drawn_listing(edit rng))
+
+  // The watch gets its jobs in listings that overlap.
+  var history = History.new()
+  for part in [listing.lines().first_items(rng.below(110)).join("\n"), listing] {
+    expect history.add_listing(part, Moment.from_seconds(12)) == []
+  }
+
+  (blamed_until, judged_until) = (rng.below(13), rng.below(13))
+  findings = Findings {
+    blamed_until: until("n0", blamed_until),
+    judged_until: until("n1", judged_until),
+  }
+
+  accusing = runs_model.accusing_jobs(runs_model.read_listing(listing), job => {
+    job.nodes.has("n0") and job.ended <= blamed_until
+  })
+
+  for Standing { node, suspicion, .. } in rank(history, findings) {
+    expected = accusing
+      .filter(job => job.nodes.has(node) and (node != "n1" or job.ended > judged_until))
+      .map(job => job.id)
+
+    expect suspicion.failure_count == expected.size
+    expect suspicion.failures.map(failure => failure.job) == expected.last_items(20)
+    expect (suspicion.points == 0) == expected.is_empty()
+  }
+}
+
+type Blocks = Int where 3 <= it <= 10
+type Rounds = Int where 3 <= it <= 6
+
+test "code that fails all over a healthy cluster leaves every node clear and trusted" (
+  successes_before: u8,
+  successes_after: u8,
+  blocks: Blocks,
+  rounds: Rounds,
+  is_block_by_block: Bool,
+) {
+  var lines = "ann completed other\n".repeat(3 + 4 * Int(successes_before))
+  for block in 0..blocks { lines.add("bob completed a{block},b{block}\n".repeat(3)) }
+  for at in 0..blocks * rounds {
+    block = if is_block_by_block { at / rounds } else { at % blocks }
+    lines.add("ann failed a{block},b{block}\n")
+  }
+
+  lines.add("ann completed other\n".repeat(Int(successes_after)))
+  for each in rank(history_of(lines), Findings {}) {
+    expect each.suspicion == Suspicion {} and each.is_trusted
+  }
 }
