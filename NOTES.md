@@ -18,9 +18,12 @@ SPEC.md is a brief, so these were decided here. The owner may want them otherwis
 2. A test or a reboot never starts on a node that still has a job.
 3. A failed pair test convicts a node only if its partner then passes with another.
 4. A convicted node isn't put back in service until it has passed a test, except by the operator.
-5. A user whose jobs fail everywhere doesn't get nodes withdrawn.
+5. A user whose jobs fail everywhere doesn't get nodes withdrawn: a widespread run (see README.md)
+   never gets a node withdrawn, however good its user's record was.
 6. No node is forgotten: each one that's withdrawn goes back, or is listed as held with its evidence.
 7. A node that someone else took out of service is never tested, rebooted or put back.
+8. Other users' failures still accuse a bad node during a widespread run, and so does a run with
+   that node in half or more of its jobs.
 
 ## Other rules
 - A failure is worth at most 39 points, and a success takes off 20. A user with no record starts at

@@ -63,6 +63,13 @@ fn History.add_line(edit self, line: Str, now: Moment) {
   for node in used { @by_node.get_or_insert(node, []).push(job) }
 }
 
+// Jobs that ended at the same time stay in the order in which they were first listed.
+pub fn History.oldest_first(self) -> List<Frozen<Job>> {
+  var jobs = @jobs.values()
+  jobs.sort_by(job => job.ended)
+  jobs
+}
+
 pub fn History.forget_before(edit self, cutoff: Moment) {
   @jobs.retain((_, job) => job.ended >= cutoff)
   for _, edit on_node in @by_node {

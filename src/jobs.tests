@@ -48,6 +48,14 @@ test "old jobs are forgotten" {
   expect history.ids_on("n2") == "b"
 }
 
+test "jobs that end together keep the order of their first listing, as others are forgotten" {
+  var history = History.new()
+  _ = history.add_listing("old ann 10 failed n1\nd ann 30 failed n1\nc ann 30 failed n2", now)
+  _ = history.add_listing("b ann 30 failed n1\nc ann 30 failed n2\na ann 20 failed n2", now)
+  history.forget_before(Moment.from_seconds(20))
+  expect history.oldest_first().map(job => job.id).join(" ") == "a d c b"
+}
+
 test "a damaged line is either read or reported" (position: u8, byte: u8) {
   var listing = copy "a ann 10 failed n1,n2".bytes, history = History.new()
   listing[Int(position) % listing.size] = byte

@@ -1,4 +1,4 @@
-// A slow, plain reading of README.md's rule for widespread runs. It shares no code with the program.
+// A slow, plain reading of README.md's rule for widespread runs, with no code from the program.
 pub data ListedJob { line: Int, id: Text, user: Text, ended: Int, outcome: Text, nodes: List<Text> }
 
 pub fn read_listing(listing: Str) -> List<ListedJob> {
@@ -18,16 +18,19 @@ pub fn accusing_jobs(jobs: [ListedJob], is_put_down: fn(ListedJob) -> Bool) -> L
   failed = jobs.filter(job => job.outcome == "failed" and not is_put_down(job))
 
   // A user's failures have no completed job between them if they have equally many before them.
-  runs = failed.group_by(job => (copy job.user, jobs.count(other => {
-    other.user == job.user
-      and other.outcome == "completed"
-      and (other.ended, other.line) < (job.ended, job.line)
-  })))
-
+  runs = failed.group_by(job => (copy job.user, completed_before(job, jobs)))
   runs.values()
     .filter(run => not is_widespread(run))
     .join([])
     .sorted_by(job => (job.ended, job.line))
+}
+
+fn completed_before(job: ListedJob, jobs: [ListedJob]) -> Int {
+  jobs.count(other => {
+    other.user == job.user
+      and other.outcome == "completed"
+      and (other.ended, other.line) < (job.ended, job.line)
+  })
 }
 
 fn is_widespread(run: [ListedJob]) -> Bool {

@@ -4,6 +4,9 @@
 // compares "this node ruins three jobs in four" with "its users fail here as often as they do
 // elsewhere", and ten points double the odds. Starting again from zero means that a long good
 // record can't hide a node that has just gone bad.
+//
+// Nor does a user's long good record make newly broken code look like bad nodes, since a widespread
+// run of failures counts against none of them.
 import ./jobs { History, Job }
 import ./nodes { Node }
 
@@ -13,6 +16,7 @@ const success_points = 20  // A bad node spares one job in four, which halves th
 // Even the best user makes mistakes, so no failure is worth more than 39 points.
 const least_failure_rate = 0.05
 
+const min_widespread_jobs = 8
 const successes_for_trust = 3
 const max_listed_failures = 20
 
@@ -37,11 +41,12 @@ pub data Standing { node: Node, suspicion: Suspicion, is_trusted: Bool }
 // Returns every node that has run a job, with the most suspected first.
 pub fn rank(history: History, findings: Findings) -> List<Standing> {
   explained = explained_failures(history, findings)
+  widespread = widespread_failures(history, explained)
   var users = Map<Text, Tally>()
   for _, job in history.jobs { count(edit users, job, explained) }
 
   var standings = history.by_node.map((node, on_node) => {
-    assess(node, on_node, findings.judged_until.get(node), users, explained)
+    assess(node, on_node, findings.judged_until.get(node), users, explained, widespread)
   })
 
   standings.sort_by(standing => (-standing.suspicion.points, standing.node[..]))
@@ -67,6 +72,46 @@ fn is_explained(job: Job, explained: JobKeys) -> Bool {
   job.has_failed and explained.has((job.id, job.ended))
 }
 
+// Returns the jobs of each long run that has no node in half or more of them.
+fn widespread_failures(history: History, explained: JobKeys) -> JobKeys {
+  runs = failure_runs(history, explained).filter(run => run.size >= min_widespread_jobs)
+  var run_of = Map<(Text, Moment), Int>()
+  for at, run in runs {
+    for job in run { run_of[(job.id, job.ended)] = at }
+  }
+
+  var most_on_one_node = List.filled(runs.size, 0)
+  for _, on_node in history.by_node {
+    var jobs_here = Map<Int, Int>()
+    for job in on_node {
+      if job.has_failed and run_of.get((job.id, job.ended)) is some(at) { jobs_here.increment(at) }
+    }
+
+    for at, jobs in jobs_here { most_on_one_node[at] = max(most_on_one_node[at], jobs) }
+  }
+
+  var widespread = JobKeys()
+  for key, at in run_of {
+    if 2 * most_on_one_node[at] < runs[at].size { widespread.add(key) }
+  }
+
+  widespread
+}
+
+// A run is all of a user's unexplained failures with no completed job of theirs between.
+fn failure_runs(history: History, explained: JobKeys) -> List<List<Frozen<Job>>> {
+  var runs = List<List<Frozen<Job>>>(), unfinished = Map<Text, List<Frozen<Job>>>()
+  for job in history.oldest_first() {
+    if not job.has_failed {
+      if unfinished.swap_remove(job.user) is some(run) { runs.push(run) }
+    } else if not is_explained(job, explained) {
+      unfinished.get_or_insert(job.user, []).push(job)
+    }
+  }
+
+  runs + unfinished.values()
+}
+
 fn count(edit users: Map<Text, Tally>, job: Job, explained: JobKeys) {
   if is_explained(job, explained) { return }
   edit tally = users.get_or_insert(job.user, Tally {})
@@ -80,6 +125,7 @@ fn assess(
   judged_until: Moment?,
   users: Map<Text, Tally>,
   explained: JobKeys,
+  widespread: JobKeys,
 ) -> Standing {
   var users_here = Map<Text, Tally>()
   for job in on_node { count(edit users_here, job, explained) }
@@ -96,7 +142,7 @@ fn assess(
       }
     } else if is_explained(job, explained) {
       successes_in_a_row = 0  // The blame may be misplaced, so this node can't vouch for another.
-    } else {
+    } else if not widespread.has((job.id, job.ended)) {
       // A user's failures on this node mustn't excuse it, so the user is judged by the others. But
       // each repeat here counts as one more of those, since it may be the same broken job again.
       (all, here) = (users[job.user], users_here[job.user])

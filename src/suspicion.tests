@@ -85,6 +85,24 @@ test "a node is trusted after three successes in a row" {
   expect not standing(three + "bob failed a,b", "b", findings).is_trusted
 }
 
+fn failing_on(placements: Str) -> Text {
+  placements.words().map(nodes => "ann failed {nodes}\n").join("")
+}
+
+test "a widespread run is no repeat on its nodes, and doesn't break their successes" {
+  run = failing_on("a a a b b b c c") + "ann completed other\n"
+  expect points(good_record + run + "ann failed a", "a") == 38  // Three repeats would make it 32.
+  expect standing("bob completed a\n".repeat(2) + run + "bob completed a", "a").is_trusted
+}
+
+test "only the jobs within the window make up a run" {
+  var history = history_of(failing_on("a a a b b b c c") + good_record)
+  expect rank(history, Findings {})[0].suspicion.points == 0
+
+  history.forget_before(Moment.from_seconds(2))
+  expect rank(history, Findings {})[0].suspicion.failure_count == 3
+}
+
 test "only the latest failures are listed" {
   suspicion = standing(good_record + "ann failed a\n".repeat(30), "a").suspicion
   expect suspicion.failure_count == 30 and suspicion.failures.size == 20
