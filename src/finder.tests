@@ -294,6 +294,16 @@ test "a bad node is found during a widespread run, with partners that the run ha
     and evidence.failures.all(failure => failure.user != "ann")
 }
 
+test "a case that opened before its run was widespread carries on, and no other follows it" {
+  var site = Site()
+  site.earn_good_record()
+  site.fail_jobs("n5", 5)
+  site.run(1)
+  for node in ["n6", "n7"] { site.fail_jobs(node, 5) }
+  site.run(20)
+  expect site.commands() == "drain n5, drain n0, test n5 n0, resume n5, resume n0"
+}
+
 type Index = Int where 0 <= it < 6
 type Cap = Size where 3 <= it <= 7
 
