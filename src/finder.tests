@@ -1,5 +1,7 @@
 // These tests play whole investigations against a fake cluster, a round each minute.
+import random
 import ./fake_cluster { FakeCluster, Health }
+import ./runs_model
 import ./survey
 
 type Site { finder: Finder, cluster: FakeCluster, now: Moment, running: List<Order> = [] }
@@ -380,4 +382,36 @@ test "whatever happens, the rules hold and every node is accounted for in the en
     expect closed.ending is not :unrecorded
     if closed.case.is_convicted() { expect may_be_convicted.has(closed.case.node) }
   })
+}
+
+// Every node is good, so failures are put down only to the other open suspects.
+fn Site.expect_fair_evidence(self, case: Case) {
+  :failed_jobs(evidence) = case.reason else panic("no partner has failed")
+  accusing = runs_model.accusing_jobs(runs_model.read_listing(@cluster.job_lines), job => {
+    @finder.open.any(other => other.node != case.node and job.nodes.has(other.node))
+  })
+
+  expect evidence.failures.all(failure => accusing.any(job => job.id == failure.job))
+}
+
+test "however jobs and rounds interleave, no case opens on a job of a widespread run" (
+  cap: Cap,
+  seed: u64,
+) {
+  var site = Site(cap), rng = random.new(seed)
+  site.earn_good_record()
+  for _ in 0..20 {
+    match rng.below(12) {
+      0 => site.cluster.end_job("ann", "completed", "n11", site.now)
+      1 => site.accuse("n{rng.below(6)}", :good)
+      2 => site.play(:put_back(rng.below(6)))
+      3..=7 => site.fail_jobs("n{rng.below(6)}", 3 + rng.below(4))
+      else => {}
+    }
+
+    site.run(1)
+    for news in site.finder.take_news() {
+      if news is :opened(case) { site.expect_fair_evidence(case) }
+    }
+  }
 }
