@@ -82,9 +82,13 @@ pub fn Finder.plan(
   @hold_unrecorded_nodes(now)
   @past.retain(closed => now - closed.at <= max(keep_closed, @policy.window))
 
-  standings = suspicion.rank(history, @findings(now))
+  var standings = suspicion.rank(history, @findings(now))
   partners = @partners(standings, now)
+  open_count = @open.size
   for case in replace(edit @open, []) { @advance(case, partners, now) }
+
+  // A closed case may give its failures back to their runs, which can make those widespread.
+  if @open.size < open_count { standings = suspicion.rank(history, @findings(now)) }
 
   // One case a round, so that the next ranking can put the failures that they share down to it.
   if seats_needed(@open.size + 1) <= @policy.cap { @open_case(standings, now) }
