@@ -1,17 +1,11 @@
 # Notes
 
 ## Open questions
-SPEC.md is a brief, so these were decided here. The owner may want them otherwise.
-- **Which scheduler?** None is named. The operator supplies one program that speaks to theirs.
-- **What counts toward the cap?** Suspects and partners alike, from just before the drain until the
-  node is seen back in service. A node that's held for repair is no longer withdrawn for testing,
-  so it doesn't count, and nothing limits how many are held.
-- **Reboot or repair?** A first conviction gets a reboot and another test. A second gets a hold.
-- **What if the partner fails with another node too?** Nobody is convicted. After three such tries
-  the suspect returns to service, since the test itself may be what's broken.
-- **What about a partner whose fault comes and goes?** If it fails with a good suspect and then
-  passes with another node, SPEC.md's rule convicts the good one. That costs it a reboot, and it's
-  held only if that happens twice.
+- **Should a run that was once widespread stay so?** A run is judged afresh each time, from its jobs
+  that are within the window and not put down to a node. So as a widespread run leaves the window,
+  its last few jobs accuse their nodes again, unless successes there have cleared them. The same can
+  happen while a case is open on one of its nodes. Remembering the verdict would stop that in
+  `watch`, but `rank` keeps nothing, so the two would differ.
 
 ## Rules that must always hold
 1. No more nodes are withdrawn for testing than the cap, even across a crash.
@@ -26,6 +20,12 @@ SPEC.md is a brief, so these were decided here. The owner may want them otherwis
    that node in half or more of its jobs.
 
 ## Other rules
+- Suspects and partners alike count toward the cap, from just before the drain until the node is
+  seen back in service. Nothing limits how many nodes are held.
+- After three failed tests that convict nobody, a suspect returns to service, since the test itself
+  may be what's broken.
+- A partner that fails with a good suspect, recovers and passes with another node gets the good one
+  convicted. That costs it a reboot, and it's held only if that happens twice.
 - A failure is worth at most 39 points, and a success takes off 20. A user with no record starts at
   20 for a failure, and one user's repeats on the same node count for less and less.
 - A failed job accuses no other node if it ran on an open suspect, on a node that was later convicted
