@@ -1,12 +1,26 @@
 // A cluster for tests. It knows which nodes are really bad, and fails the test at any command that
 // would do harm.
-pub type Health = good | needs_reboot | broken
+pub type Health =
+  | good
+  | needs_reboot
+  | broken
+  | fails_to_reboot  // It's broken, and its reboot ends with an error.
+  | dies_on_reboot   // The same, and that leaves it unavailable.
 
 pub data Machine {
   state: Text = "up",
+  state_before_outage: Text = "up",
   jobs: Int = 0,
   health: Health = :good,
   is_in_use: Bool = false,
+}
+
+pub fn Machine.take_out(edit self) {
+  if @state != "unavailable" { @state_before_outage = replace(edit @state, "unavailable") }
+}
+
+pub fn Machine.end_outage(edit self) {
+  if @state == "unavailable" { @state = @state_before_outage }
 }
 
 pub data FakeCluster {
@@ -66,7 +80,11 @@ pub fn FakeCluster.finish(edit self, words: [Text]) -> Bool {
   edit machine = @machines[words[1]]
   match words[0] {
     "test" => return words[1..].all(name => @machines[name].health is :good)
-    "reboot" => if machine.health is :needs_reboot { machine.health = :good }
+    "reboot" => {
+      if machine.health is :needs_reboot { machine.health = :good }
+      if machine.health is :dies_on_reboot { machine.take_out() }
+      return machine.health is :good | :broken
+    }
     "drain" => if machine.state == "up" { machine.state = "drained" }
     else => if machine.state == "drained" { machine.state = "up" }
   }

@@ -1,10 +1,17 @@
 // These tests play whole investigations against a fake cluster, a round each minute.
 import random
 import ./fake_cluster { FakeCluster, Health }
+import ./referee { Referee }
 import ./runs_model
 import ./survey
 
-type Site { finder: Finder, cluster: FakeCluster, now: Moment, running: List<Order> = [] }
+type Site {
+  finder: Finder,
+  cluster: FakeCluster,
+  now: Moment,
+  running: List<Order> = [],
+  referee: Referee = Referee {},
+}
 
 fn policy_with(cap: Size) -> Policy {
   Policy { cap, threshold: 150, window: 72h, patience: 2h, max_down: 30m }
@@ -33,6 +40,7 @@ fn Site.accuse(edit self, node: Str, health: Health) {
 fn Site.finish(edit self, at: Int) {
   order = @running.remove(at)
   has_passed = @cluster.finish(words_of(order))
+  @referee.see_result(words_of(order), has_passed)
   @finder.record(order, Run { has_passed, ended: @now, took: 1m, note: "" })
 }
 
@@ -42,12 +50,29 @@ fn Site.start_round(edit self, is_overtaken: Bool = false) {
   var history = History.new()
   _ = history.add_listing(@cluster.job_lines, @now)
   (seen, running) = (survey.parse(@cluster.node_lines()), copy @running)
+  in_service = @cluster.machines.keys().filter(node => {
+    @cluster.machines[node].state == "up" and not @cluster.machines[node].is_in_use
+  })
+
   while is_overtaken and not @running.is_empty() { @finish(0) }
+  for node in in_service { @referee.see_in_service(node) }
 
   @finder.plan(history, seen, running, @now)
   for order in @finder.bench.orders {
+    @referee.see_command(words_of(order))
     @cluster.begin(words_of(order))
     @running.push(order)
+  }
+
+  @expect_true_records()
+}
+
+// Each withdrawn node is either counted or held, and is held as convicted only if it was.
+fn Site.expect_true_records(self) {
+  records = @finder.records()
+  for node in @referee.withdrawn { expect records.seats.has(node) != records.held.has(node) }
+  for node, closed in records.held {
+    if closed.ending is :convicted | :reboot_failed { expect @referee.convicted.has(node) }
   }
 }
 
@@ -90,6 +115,15 @@ test "a node that a reboot cures is put back, and held if it goes bad again" {
   site.run(20)
   expect site.endings() == "n5 convicted, n5 passed"
   expect site.cluster.commands.count(command => command == "reboot n5") == 1
+}
+
+test "a node whose reboot fails is held, and its partners go back" {
+  var site = Site()
+  site.accuse("n5", each(:fails_to_reboot, :dies_on_reboot))
+  site.run(20)
+  site.cluster.machines["n5"].end_outage()
+  site.run(5)
+  expect site.endings() == "n5 reboot_failed" and site.cluster.drained() == ["n5"]
 }
 
 test "a broken node is held, and the nodes that shared its jobs are left alone" {
@@ -318,6 +352,7 @@ type Move =
   | start_job(Index)
   | end_job(Index)
   | take_out(Index)
+  | end_outage(Index)
   | put_back(Index)
   | crash
 
@@ -336,7 +371,8 @@ fn Site.play(edit self, move: Move) {
       if machine.state == "up" { machine.jobs += 1 }
     }
     :end_job(at) => @cluster.machines["n{at}"].jobs = 0
-    :take_out(at) => @cluster.machines["n{at}"].state = "unavailable"
+    :take_out(at) => @cluster.machines["n{at}"].take_out()
+    :end_outage(at) => @cluster.machines["n{at}"].end_outage()
     :put_back(at) => @cluster.machines["n{at}"].state = "up"
     :crash => {
       while @running.pop() is some(order) { @cluster.abandon(words_of(order)) }
