@@ -49,6 +49,7 @@ fn Site.start_round(edit self, is_overtaken: Bool = false) {
   @now += 1m
   var history = History.new()
   _ = history.add_listing(@cluster.job_lines, @now)
+  history.forget_before(@now - @finder.policy.window)
   (seen, running) = (survey.parse(@cluster.node_lines()), copy @running)
   in_service = @cluster.machines.keys().filter(node => {
     @cluster.machines[node].state == "up" and not @cluster.machines[node].is_in_use
@@ -57,7 +58,12 @@ fn Site.start_round(edit self, is_overtaken: Bool = false) {
   while is_overtaken and not @running.is_empty() { @finish(0) }
   for node in in_service { @referee.see_in_service(node) }
 
+  earlier_news = @finder.news.size
   @finder.plan(history, seen, running, @now)
+  for news in @finder.news[earlier_news..] {
+    if news is :recruited(partner, _) { @expect_trusted(partner) }
+  }
+
   for order in @finder.bench.orders {
     @referee.see_command(words_of(order))
     @cluster.begin(words_of(order))
@@ -65,6 +71,24 @@ fn Site.start_round(edit self, is_overtaken: Bool = false) {
   }
 
   @expect_true_records()
+}
+
+fn Site.jobs_in_window(self) -> List<runs_model.ListedJob> {
+  since = (@now - @finder.policy.window).seconds()
+  runs_model.read_listing(@cluster.job_lines).filter(job => job.ended >= since)
+}
+
+// A user with fewer than eight failures is never the one to blame for them.
+fn Site.expect_trusted(self, partner: Node) {
+  jobs = @jobs_in_window()
+  failed = jobs.filter(job => job.outcome == "failed")
+  telling = jobs.filter(job => {
+    job.nodes.has(partner)
+      and (job.outcome == "completed" or failed.count(other => other.user == job.user) < 8)
+  })
+
+  expect telling.sorted_by(job => job.ended).last_items(3).map(job => job.outcome)
+    == ["completed", "completed", "completed"]
 }
 
 // Each withdrawn node is either counted or held, and is held as convicted only if it was.
@@ -340,8 +364,18 @@ test "a case that opened before its run was widespread carries on, and no other 
   expect site.commands() == "drain n5, drain n0, test n5 n0, resume n5, resume n0"
 }
 
-type Index = Int where 0 <= it < 6
+type Index = Int where 0 <= it < 8
 type Cap = Size where 3 <= it <= 7
+
+// Eve's jobs always fail. Each stranger runs only one.
+type User = ann | bob | stranger | eve
+
+// Long enough to outlast a reboot, a case's patience and the window.
+table Pause | length: Duration {
+  short     | 40m
+  medium    | 3h
+  long      | 80h
+}
 
 type Move =
   | rounds(Index)
@@ -349,11 +383,14 @@ type Move =
   | finish(Index)
   | lose(Index)
   | accuse(Index, Health)
+  | set_health(Index, Health)
   | start_job(Index)
   | end_job(Index)
+  | list_job(User, Index, Index)
   | take_out(Index)
   | end_outage(Index)
   | put_back(Index)
+  | pause(Pause)
   | crash
 
 fn Site.play(edit self, move: Move) {
@@ -366,20 +403,66 @@ fn Site.play(edit self, move: Move) {
       @cluster.accuse("n{at}", @now)
       @cluster.machines["n{at}"].health = health
     }
+    :set_health(at, health) => @cluster.machines["n{at}"].health = health
     :start_job(at) => {
       edit machine = @cluster.machines["n{at}"]
       if machine.state == "up" { machine.jobs += 1 }
     }
     :end_job(at) => @cluster.machines["n{at}"].jobs = 0
+    :list_job(user, from, to) => @list_job(user, min(from, to), max(from, to))
     :take_out(at) => @cluster.machines["n{at}"].take_out()
     :end_outage(at) => @cluster.machines["n{at}"].end_outage()
     :put_back(at) => @cluster.machines["n{at}"].state = "up"
+    :pause(pause) => @now += pause.length
     :crash => {
       while @running.pop() is some(order) { @cluster.abandon(words_of(order)) }
-      saved = json.encode(@finder.records())
+      (saved, news) = (json.encode(@finder.records()), @finder.take_news())
       @finder = Finder(@finder.policy, json.decode_saved<Records>(saved), @now)
+      @finder.news = news  // The tests read it as a log of the whole story.
     }
   }
+}
+
+// A job ends on a block of nodes, and has failed if any of them is bad.
+fn Site.list_job(edit self, user: User, first: Index, last: Index) {
+  nodes = List.filled_by(last + 1 - first, at => "n{first + at}")
+  has_failed = user is :eve or nodes.any(node => @cluster.machines[node].health is not :good)
+  name: Text = if user is :stranger { "user{@cluster.job_count}" } else { user.name }
+  @cluster.end_job(name, if has_failed { "failed" } else { "completed" }, nodes.join(","), @now)
+}
+
+// Plays the moves, and then rounds alone until no node is withdrawn.
+fn Site.play_to_the_end(edit self, moves: [Move]) {
+  var may_be_convicted = Set<Text>()
+  for move in moves {
+    if move is :accuse(at, health) | :set_health(at, health) {
+      if health is not :good { may_be_convicted.add("n{at}") }
+
+      // The rule for a conviction can't see through a partner that recovers by itself.
+      if health is :good and @cluster.machines["n{at}"].health is not :good {
+        for case in @finder.open {
+          if case.partner == "n{at}" { may_be_convicted.add(case.node) }
+        }
+      }
+    }
+
+    @play(move)
+    @expect_cap_is_kept()
+  }
+
+  for _, edit machine in @cluster.machines { machine.jobs = 0 }
+  for _ in 0..100 {
+    @run(2)
+    if @finder.bench.seats.is_empty() { break }
+    if @finder.bench.orders.is_empty() { @now += 20m }
+  }
+
+  expect @finder.open.is_empty() and @finder.bench.seats.is_empty()
+  expect @cluster.drained().all(node => @finder.held.has(node))
+  @finder.each_closed(closed => {
+    expect closed.ending is not :unrecorded
+    if closed.case.is_convicted() { expect may_be_convicted.has(closed.case.node) }
+  })
 }
 
 test "whatever happens, the rules hold and every node is accounted for in the end" (
@@ -387,37 +470,83 @@ test "whatever happens, the rules hold and every node is accounted for in the en
   faults: [Health; 3],
   moves: List<Move>,
 ) {
-  var site = Site(cap), may_be_convicted = Set<Text>()
-  script = List.filled_by(3, at => Move.accuse(at + 3, faults[at])) + [Move.rounds(1)] + moves
-  for move in script {
-    if move is :accuse(at, health) {
-      if health is not :good { may_be_convicted.add("n{at}") }
+  var site = Site(cap)
+  site.play_to_the_end(
+    List.filled_by(3, at => Move.accuse(at + 3, faults[at])) + [Move.rounds(1)] + moves
+  )
+}
 
-      // The rule for a conviction can't see through a partner that recovers by itself.
-      if health is :good and site.cluster.machines["n{at}"].health is not :good {
-        for case in site.finder.open {
-          if case.partner == "n{at}" { may_be_convicted.add(case.node) }
-        }
+fn drawn_job(edit rng: random.Rng) -> Move {
+  first = rng.below(8)
+  user = if rng.below(10) == 0 { User.eve } else { User.all[rng.below(3)] }
+  :list_job(user, first, min(first + rng.below(4), 7))
+}
+
+// Most moves are rounds and jobs, so that cases get far between the upsets.
+fn drawn_move(edit rng: random.Rng) -> Move {
+  (at, health) = (rng.below(8), Health.all[rng.below(Health.all.size)])
+  match rng.below(40) {
+    0..=4 => :rounds(rng.below(3))
+    5..=11 => :round_left_running(rng.below(2) == 0)
+    12..=15 => :finish(rng.below(2))
+    16..=25 => drawn_job(edit rng)
+    26 => :lose(rng.below(2))
+    27 => :accuse(at, health)
+    28 | 29 => :set_health(at, if rng.below(2) == 0 { :good } else { health })
+    30 => :start_job(at)
+    31 | 32 => :end_job(at)
+    33 => :take_out(at)
+    34 | 35 => :end_outage(at)
+    36 | 37 => :put_back(at)
+    38 => :pause(if rng.below(8) == 0 { :long } else { Pause.all[rng.below(2)] })
+    else => :crash
+  }
+}
+
+// No node has a record at first, so the drawn jobs decide which are suspected and which are
+// trusted. Some go bad only after that.
+fn play_drawn_story(cap: Cap, seed: u64) -> Site {
+  var site = Site(cap), rng = random.new(seed), moves = List<Move>()
+  site.cluster = FakeCluster { machines: FakeCluster(8, site.now).machines }
+  for _ in 0..10 + rng.below(40) { moves.push(drawn_job(edit rng)) }
+
+  // This is how it looks when the test itself is broken. A case then needs six partners in turn.
+  if rng.below(6) == 0 {
+    moves.append(List.filled_by(8, at => Move.set_health(at, :broken)))
+    moves.append([:accuse(rng.below(8), :broken), :rounds(7), :rounds(7)])
+  }
+
+  for count in 0..3 {
+    (at, health) = (rng.below(8), Health.all[rng.below(Health.all.size)])
+    moves.push(if rng.below(3) >= count { :accuse(at, health) } else { :set_health(at, health) })
+    for _ in 0..rng.below(4) { moves.push(drawn_job(edit rng)) }
+    moves.push(:rounds(rng.below(8)))
+  }
+
+  for _ in 0..80 { moves.push(drawn_move(edit rng)) }
+  site.play_to_the_end(moves)
+  site
+}
+
+test "the rules hold on a cluster with any history of jobs" (cap: Cap, seed: u64) {
+  _ = play_drawn_story(cap, seed)
+}
+
+test "the drawn stories reach every ending, and make a partner of every node" {
+  var endings = Set<Text>(), partners = Set<Node>(), has_accused_partner = false
+  for seed in 0..60 {
+    for news in play_drawn_story(3 + seed % 5, u64(seed)).finder.news {
+      match news {
+        :closed(closed) => { _ = endings.add(closed.ending.name) }
+        :recruited(partner, _) => { _ = partners.add(partner) }
+        :opened(case) => if case.reason is :failed_as_partner(_) { has_accused_partner = true }
+        else => {}
       }
     }
-
-    site.play(move)
-    site.expect_cap_is_kept()
   }
 
-  for _, edit machine in site.cluster.machines { machine.jobs = 0 }
-  for _ in 0..100 {
-    site.run(2)
-    if site.finder.bench.seats.is_empty() { break }
-    if site.finder.bench.orders.is_empty() { site.now += 20m }
-  }
-
-  expect site.finder.open.is_empty() and site.finder.bench.seats.is_empty()
-  expect site.cluster.drained().all(node => site.finder.held.has(node))
-  site.finder.each_closed(closed => {
-    expect closed.ending is not :unrecorded
-    if closed.case.is_convicted() { expect may_be_convicted.has(closed.case.node) }
-  })
+  expect cases.Ending.all.filter(ending => not endings.has(ending.name)) == [:unrecorded]
+  expect partners.size == 8 and has_accused_partner
 }
 
 // Every node is good, so failures are put down only to the other open suspects.
