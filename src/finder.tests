@@ -62,6 +62,7 @@ fn Site.start_round(edit self, is_overtaken: Bool = false) {
   @finder.plan(history, seen, running, @now)
   for news in @finder.news[earlier_news..] {
     if news is :recruited(partner, _) { @expect_trusted(partner) }
+    if news is :opened(case) { @expect_fair_evidence(case) }
   }
 
   for order in @finder.bench.orders {
@@ -89,6 +90,28 @@ fn Site.expect_trusted(self, partner: Node) {
 
   expect telling.sorted_by(job => job.ended).last_items(3).map(job => job.outcome)
     == ["completed", "completed", "completed"]
+}
+
+// The jobs that README.md lets count against their nodes, as the case against `suspect` opens.
+fn Site.accusing_jobs(self, suspect: Node) -> List<runs_model.ListedJob> {
+  records = @finder.records()
+  closed_cases = records.past + records.held.values()
+  runs_model.accusing_jobs(@jobs_in_window(), job => job.nodes.any(node => {
+    @finder.bench.survey.nodes[node].state is :unavailable
+      or records.open.any(case => case.node == node and node != suspect)
+      or closed_cases.any(closed => {
+        closed.case.node == node
+          and (closed.ending.is_held or closed.case.is_convicted())
+          and job.ended <= closed.at.seconds()
+      })
+  }))
+}
+
+fn Site.expect_fair_evidence(self, case: Case) {
+  :failed_jobs(evidence) = case.reason else return
+  accusing = @accusing_jobs(case.node).filter(job => job.nodes.has(case.node))
+  expect evidence.points >= @finder.policy.threshold and evidence.failure_count <= accusing.size
+  expect evidence.failures.all(failure => accusing.any(job => job.id == failure.job))
 }
 
 // Each withdrawn node is either counted or held, and is held as convicted only if it was.
@@ -549,16 +572,6 @@ test "the drawn stories reach every ending, and make a partner of every node" {
   expect partners.size == 8 and has_accused_partner
 }
 
-// Every node is good, so failures are put down only to the other open suspects.
-fn Site.expect_fair_evidence(self, case: Case) {
-  :failed_jobs(evidence) = case.reason else panic("no partner has failed")
-  accusing = runs_model.accusing_jobs(runs_model.read_listing(@cluster.job_lines), job => {
-    @finder.open.any(other => other.node != case.node and job.nodes.has(other.node))
-  })
-
-  expect evidence.failures.all(failure => accusing.any(job => job.id == failure.job))
-}
-
 test "however jobs and rounds interleave, no case opens on a job of a widespread run" (
   cap: Cap,
   seed: u64,
@@ -575,8 +588,94 @@ test "however jobs and rounds interleave, no case opens on a job of a widespread
     }
 
     site.run(1)
-    for news in site.finder.take_news() {
-      if news is :opened(case) { site.expect_fair_evidence(case) }
-    }
   }
+
+  // Every node is good, so no partner fails.
+  for news in site.finder.news {
+    if news is :opened(case) { expect case.reason is :failed_jobs(_) }
+  }
+}
+
+// A window of a few rounds, so that jobs leave it while cases are open. A user can earn little of a
+// record in that time, so the threshold is low too.
+fn Site.with_short_window(cap: Cap, minutes: Int) -> Site {
+  var site = Site(cap)
+  policy = Policy { ..policy_with(cap), window: 1m * minutes, threshold: 50 }
+  site.finder = Finder(policy, Records {}, site.now)
+  site
+}
+
+// Bob's jobs keep the nodes from n6 on trusted.
+fn Site.run_with_partners(edit self) {
+  for _ in 0..3 {
+    @cluster.end_job("bob", "completed", "n6,n7,n8,n9,n10,n11", @now)
+  }
+
+  @run(1)
+}
+
+// Ann's code is mostly broken, while nodes go bad or down and her jobs leave the window.
+fn play_broken_code(cap: Cap, seed: u64) -> Site {
+  var rng = random.new(seed)
+  var site = Site.with_short_window(cap, 4 + rng.below(12))
+  for _ in 0..30 {
+    at = rng.below(6)
+    match rng.below(16) {
+      0 | 1 => for _ in 0..30 { site.cluster.end_job("ann", "completed", "n11", site.now) }
+      2 => site.play(:set_health(at, Health.all[rng.below(Health.all.size)]))
+      3 => site.play(:accuse(at, Health.all[rng.below(Health.all.size)]))
+      4 => site.list_job(:stranger, at, min(at + 1, 5))
+      5 => site.play(if rng.below(2) == 0 { :take_out(at) } else { :put_back(at) })
+      6..=12 => for _ in 0..1 + rng.below(3) { site.fail_jobs("n{rng.below(6)}", 1 + rng.below(3)) }
+      else => {}
+    }
+
+    site.run_with_partners()
+  }
+
+  site
+}
+
+test "no case opens on a widespread run as nodes go bad and jobs leave the window" (
+  cap: Cap,
+  seed: u64,
+) {
+  _ = play_broken_code(cap, seed)
+}
+
+test "the stories of broken code have convictions, and cases that outlast their jobs" {
+  var has_conviction = false, has_outlasted = false, has_believed_ann = false
+  for seed in 0..20 {
+    site = play_broken_code(3 + seed % 5, u64(seed))
+    site.finder.each_closed(closed => if closed.case.reason is :failed_jobs(evidence) {
+      if closed.case.is_convicted() { has_conviction = true }
+      for failure in evidence.failures {
+        if closed.at - failure.ended > site.finder.policy.window { has_outlasted = true }
+        if failure.user == "ann" { has_believed_ann = true }
+      }
+    })
+  }
+
+  expect has_conviction and has_outlasted and has_believed_ann
+}
+
+// She fails on all six nodes in every round, so her run is widespread wherever the window starts.
+test "however long broken code goes on, the bad node is the only one that gets a case" (
+  cap: Cap,
+  seed: u64,
+) {
+  var rng = random.new(seed)
+  var site = Site.with_short_window(cap, 4 + rng.below(12))
+  (bad, goes_bad_in) = ("n{rng.below(6)}", rng.below(20))
+  for _ in 0..100 { site.cluster.end_job("ann", "completed", "n11", site.now) }
+  for round in 0..40 {
+    for at in 0..6 {
+      for _ in 0..2 + rng.below(2) { site.cluster.end_job("ann", "failed", "n{at}", site.now) }
+    }
+
+    if round == goes_bad_in { site.accuse(bad, :broken) }
+    site.run_with_partners()
+  }
+
+  expect site.endings() == "{bad} convicted" and site.finder.open.is_empty()
 }

@@ -162,6 +162,25 @@ test "two suspects are tested at the same time" with scenarios {
   })
 }
 
+test "a failure stops counting once it has left the window" with scenarios {
+  (wait, commands) = each((5m, "drain n5"), (15m, ""))
+  with_cluster([], () => {
+    _ = start_command("watch --cluster site --state state --cap 3 --window 10m")
+    for _ in 0..2 {
+      // Two of these are just enough to make a suspect.
+      change_site(
+        site => for _ in 0..4 {
+          site.cluster.end_job("user{site.cluster.job_count}", "failed", "n5", Clock.now())
+        }
+      )
+
+      pause(wait)
+    }
+
+    expect Machines.get().cluster.commands.first_items(1).join("") == commands
+  })
+}
+
 test "a test that hangs has failed" with scenarios {
   with_cluster([("n5", :good)], () => {
     change_site(site => site.overrides["test"] = (24h, 0))
