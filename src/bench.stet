@@ -1,5 +1,6 @@
-// The nodes that are withdrawn for testing. Every order to the cluster is made here, so the rules
-// below hold whatever the rest of the program asks for.
+// The nodes that are withdrawn for testing or held for repair. Every order to the cluster is made
+// here, so the rules below hold whatever the rest of the program asks for.
+import ./cases { Closed }
 import ./nodes { Node }
 import ./survey { State, Survey }
 
@@ -18,6 +19,7 @@ pub fn Order.involves(self, node: Node) -> Bool {
 pub type Bench {
   pub readonly cap: Int,
   pub readonly seats: Map<Node, Seat>,
+  pub readonly held: Map<Node, Closed>,
   pub readonly survey: Survey = Survey {},
   // The orders that were running when the survey began, so that it may be wrong about their nodes.
   running: List<Order> = [],
@@ -27,6 +29,29 @@ pub type Bench {
   // The number of nodes withdrawn for testing never exceeds the cap.
   claim @seats.size <= @cap
   claim every order in @orders { is_safe(order, @seats, @survey) }
+
+  // A held node is listed with the case that says why, and has no seat, so it gets no order.
+  claim every node, closed in @held {
+    closed.case.node == node and closed.ending.is_held and not @seats.has(node)
+  }
+
+  // No node is forgotten: it's counted or held until it's back in service.
+  claim every method { forgets_no_node(old self, self) }
+
+pub spec fn forgets_no_node(before: Bench, after: Bench) -> Bool {
+  (every node, _ in before.seats {
+    after.seats.has(node) or after.held.has(node) or is_back_in_service(node, after)
+  }) and (every node, _ in before.held { after.held.has(node) or is_up(node, after.survey) })
+}
+
+// It's up, with no order under way that could drain it.
+pub spec fn is_back_in_service(node: Node, bench: Bench) -> Bool {
+  is_up(node, bench.survey) and not bench.running.has(:drain(node))
+}
+
+pub spec fn is_up(node: Node, seen: Survey) -> Bool {
+  seen.nodes.get(node) is some(status) and status.state is :up
+}
 
 spec fn is_safe(order: Order, seats: Map<Node, Seat>, seen: Survey) -> Bool {
   match order {
@@ -47,9 +72,21 @@ spec fn is_drained_and_empty(node: Node, seen: Survey) -> Bool {
   seen.nodes.get(node) is some(status) and status.jobs == 0 and status.state is :drained
 }
 
-// Returns none if the seats don't fit under the cap.
-pub fn Bench.with_seats(cap: Int, take seats: Map<Node, Seat>) -> Bench? {
-  if seats.size <= cap { Bench { cap, seats } } else { none }
+// Returns none if the seats don't fit under the cap, or no bench could have had those held nodes.
+pub fn Bench.restore(
+  cap: Int,
+  take seats: Map<Node, Seat>,
+  take held: Map<Node, Closed>,
+) -> Bench? {
+  claim if result is some(bench) {
+    bench.cap == cap and identical(bench.seats, old seats) and identical(bench.held, old held)
+  }
+
+  is_sound = held.all((node, closed) => {
+    closed.case.node == node and closed.ending.is_held and not seats.has(node)
+  })
+
+  if is_sound and seats.size <= cap { Bench { cap, seats, held } } else { none }
 }
 
 // Begins a round, and frees the seats of the nodes that are back in service. That includes any that
@@ -70,7 +107,7 @@ pub fn Bench.observe(edit self, take seen: Survey, take running: List<Order>) {
     seats[node] = next
   }
 
-  self = Bench { cap: @cap, seats, survey: seen, running }
+  self = Bench { cap: @cap, seats, held: @held, survey: seen, running }
 }
 
 table next_seat(seat: Seat, state: State) -> Seat? {
@@ -85,10 +122,15 @@ pub fn Bench.is_busy(self, node: Node) -> Bool {
 
 // Gives a seat to a node that's in service. Returns false if there's no room, or it isn't.
 pub fn Bench.withdraw(edit self, node: Node) -> Bool {
-  claim result == old (@seats.size < @cap and not @seats.has(node) and @survey.state(node) is :up)
+  claim result
+    == old (@seats.size < @cap
+      and not @seats.has(node)
+      and not @held.has(node)
+      and is_up(node, @survey))
   claim if result { @seats.get(node) is some(:draining) } else { identical(self, old self) }
 
-  if @seats.size >= @cap or @seats.has(node) or @survey.state(node) is not :up { return false }
+  if @seats.size >= @cap or @seats.has(node) or @held.has(node) { return false }
+  if @survey.state(node) is not :up { return false }
   @seats[node] = :draining
   true
 }
@@ -98,11 +140,19 @@ pub fn Bench.release(edit self, node: Node) {
   if @seats.has(node) { @seats[node] = :returning }
 }
 
-// Stops counting a node that stays out of service for repair. Returns false while it's busy.
-pub fn Bench.hand_over(edit self, node: Node) -> Bool {
-  if @is_busy(node) { return false }
+// Stops counting a node that stays out of service for repair.
+pub fn Bench.hold(edit self, take closed: Closed) {
+  require closed.ending.is_held and not @is_busy(closed.case.node)
+  claim @held.get((old closed).case.node) == old closed
+
+  node = copy closed.case.node
   _ = @seats.swap_remove(node)
-  true
+  @held[node] = closed
+}
+
+// Stops holding a node if the operator has put it back in service, and returns its case.
+pub fn Bench.end_hold_if_up(edit self, node: Node) -> Closed? {
+  if @survey.state(node) is :up { @held.swap_remove(node) } else { none }
 }
 
 pub fn Bench.is_ready(self, node: Node) -> Bool {

@@ -1,7 +1,8 @@
+import ./cases { Case }
 import ./survey
 
 fn bench_with(seats: [(Node, Seat)], listing: Str, running: [Order] = []) -> Bench {
-  var bench = Bench.with_seats(3, Map.of_pairs(copy seats)) else panic("too many seats")
+  var bench = Bench.restore(3, Map.of_pairs(copy seats), Map()) else panic("too many seats")
   bench.observe(survey.parse(listing), copy running)
   bench
 }
@@ -33,7 +34,22 @@ test "a node does one thing at a time" {
   bench.order_if_ready(:reboot("a"))
   bench.release("b")
   bench.order_moves()
-  expect bench.orders == [:pair_test("a", "b")] and not bench.hand_over("a")
+  expect bench.orders == [:pair_test("a", "b")] and bench.is_busy("a")
+}
+
+fn found_down(node: Node) -> Closed {
+  Case { node, opened: Moment.epoch(), reason: :not_suspected }.close(:down, Moment.epoch())
+}
+
+test "a held node gives up its seat, and gets no order until it's back in service" {
+  var bench = bench_with([("a", :returning)], "a drained 0")
+  bench.hold(found_down("a"))
+  bench.order_moves()
+  expect bench.seats.is_empty() and bench.orders == [] and bench.end_hold_if_up("a") is none
+
+  bench.observe(survey.parse("a up 0"), [])
+  expect not bench.withdraw("a")
+  expect bench.end_hold_if_up("a") == found_down("a") and bench.withdraw("a")
 }
 
 test "a survey isn't believed about a node whose order was still running" {
@@ -49,5 +65,16 @@ test "a node that someone else took out is left alone" {
 }
 
 test "saved seats have to fit under the cap" {
-  expect Bench.with_seats(1, Map.of_pairs([("a", Seat.out), ("b", Seat.out)])) is none
+  expect Bench.restore(1, Map.of_pairs([("a", Seat.out), ("b", Seat.out)]), Map()) is none
+}
+
+test "a saved hold has to be of its own node, which has no seat" {
+  (node, closed, is_sound) = each(
+    (Node("b"), found_down("b"), true),
+    (Node("b"), found_down("c"), false),
+    (Node("a"), found_down("a"), false),
+  )
+
+  bench = Bench.restore(3, Map.of_pairs([("a", Seat.out)]), Map.of_pairs([(node, closed)]))
+  expect (bench is not none) == is_sound
 }

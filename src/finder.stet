@@ -41,14 +41,14 @@ pub type Finder {
   started: Moment,
   pub readonly bench: Bench,
   open: List<Case>,
-  held: Map<Node, Closed>,
   past: List<Closed>,
   news: List<News> = [],
   down_since: Map<Node, Moment> = Map(),
   reclaimed: Map<Node, Moment> = Map(),  // when the operator last took each node out of a case
 }
 
-pub data CapTooLow { needed: Int }
+// Why a finder can't carry on from the records that it's given.
+pub type Refusal = cap_too_low(needed: Int) | bad_hold
 
 // Each case can have its suspect and a partner, with one seat to spare. The cases take turns to use
 // that for a witness, so they can never all be stuck waiting for room.
@@ -57,13 +57,13 @@ fn seats_needed(case_count: Int) -> Int { 2 * case_count + 1 }
 pub fn Finder.new(policy: Policy, take records: Records, now: Moment) -> Finder {
   Records { seats, open, held, past } = take records
   needed = max(seats.size, seats_needed(open.size))
-  if policy.cap < needed { fail CapTooLow { needed } }
-  bench = Bench.with_seats(policy.cap, seats) else panic("the seats were just counted")
-  Finder { policy, started: now, bench, open, held, past }
+  if policy.cap < needed { fail Refusal.cap_too_low(needed) }
+  bench = Bench.restore(policy.cap, seats, held) else fail Refusal.bad_hold
+  Finder { policy, started: now, bench, open, past }
 }
 
 pub fn Finder.records(self) -> Records {
-  Records { seats: @bench.seats, open: @open, held: @held, past: @past }
+  Records { seats: @bench.seats, open: @open, held: @bench.held, past: @past }
 }
 
 pub fn Finder.take_news(edit self) -> List<News> { replace(edit @news, []) }
@@ -124,9 +124,8 @@ fn Finder.follow_operator(edit self, now: Moment) {
     if @remove_from_cases(node) is some(case) { @file(case.close(:overruled, now)) }
   }
 
-  for node in @held.keys() {
-    if @bench.survey.state(node) is not :up { continue }
-    @past.push(@held.swap_remove(node) else panic("it's one of the keys"))
+  for node in @bench.held.keys() {
+    @past.push(@bench.end_hold_if_up(node) else continue)
     @news.push(:repaired(node))
   }
 
@@ -155,7 +154,7 @@ fn Finder.hold_unrecorded_nodes(edit self, now: Moment) {
   })
 
   for node in drained {
-    if @bench.seats.has(node) or @held.has(node) { continue }
+    if @bench.seats.has(node) or @bench.held.has(node) { continue }
     @file(Case { node, opened: now, reason: :not_suspected }.close(:unrecorded, now))
   }
 }
@@ -170,7 +169,7 @@ fn Finder.is_in_case(self, node: Node) -> Bool { @open.any(case => case.nodes().
 
 fn Finder.each_closed(self, visit: fn(Closed)) {
   for closed in @past { visit(closed) }
-  for _, closed in @held { visit(closed) }
+  for _, closed in @bench.held { visit(closed) }
 }
 
 fn Finder.each_case(self, visit: fn(Case)) {
@@ -266,11 +265,7 @@ fn Finder.recruit(edit self, partners: [Node], suspect: Node) -> Node? {
 
 fn Finder.file(edit self, take closed: Closed) {
   @news.push(:closed(closed))
-  if not closed.ending.is_held { return @past.push(closed) }
-
-  node = copy closed.case.node
-  if not @bench.hand_over(node) { panic("a case isn't closed while its node is busy") }
-  @held[node] = closed
+  if closed.ending.is_held { @bench.hold(closed) } else { @past.push(closed) }
 }
 
 fn Finder.open_case(edit self, standings: [Standing], now: Moment) {

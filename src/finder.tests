@@ -132,7 +132,7 @@ fn Site.run(edit self, rounds: Int) {
 }
 
 fn Site.expect_cap_is_kept(self) {
-  expect @cluster.drained().count(node => not @finder.held.has(node)) <= @finder.policy.cap
+  expect @cluster.drained().count(node => not @finder.bench.held.has(node)) <= @finder.policy.cap
 }
 
 fn Site.commands(self) -> Text { @cluster.commands.join(", ") }
@@ -241,7 +241,7 @@ test "a cap that's too low for the open cases is refused" {
   var site = Site(cap: 5)
   for node in ["n4", "n5"] { site.accuse(node, :broken) }
   site.run(2)
-  expect Finder(policy_with(4), site.finder.records(), site.now) fails CapTooLow { needed: 5 }
+  expect Finder(policy_with(4), site.finder.records(), site.now) fails :cap_too_low(5)
 }
 
 test "a held node that the operator puts back starts afresh" {
@@ -250,7 +250,7 @@ test "a held node that the operator puts back starts afresh" {
   site.run(20)
   site.cluster.machines["n5"].state = "up"
   site.run(10)
-  expect site.finder.held.is_empty() and site.cluster.drained() == []
+  expect site.finder.bench.held.is_empty() and site.cluster.drained() == []
 
   site.accuse("n5", :needs_reboot)
   site.run(20)
@@ -372,7 +372,7 @@ test "a bad node is found during a widespread run, with partners that the run ha
   site.accuse("n5", :broken)
   site.run(20)
   expect site.endings() == "n5 convicted" and site.commands().contains("test n5 n0")
-  expect site.finder.held["n5"].case.reason is :failed_jobs(evidence)
+  expect site.finder.bench.held["n5"].case.reason is :failed_jobs(evidence)
     and evidence.failure_count == 8
     and evidence.failures.all(failure => failure.user != "ann")
 }
@@ -481,7 +481,7 @@ fn Site.play_to_the_end(edit self, moves: [Move]) {
   }
 
   expect @finder.open.is_empty() and @finder.bench.seats.is_empty()
-  expect @cluster.drained().all(node => @finder.held.has(node))
+  expect @cluster.drained().all(node => @finder.bench.held.has(node))
   @finder.each_closed(closed => {
     expect closed.ending is not :unrecorded
     if closed.case.is_convicted() { expect may_be_convicted.has(closed.case.node) }

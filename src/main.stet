@@ -4,7 +4,7 @@ import io
 import sockets
 import system
 import ./cluster { Cluster, Timeouts }
-import ./finder { CapTooLow, Policy, Records }
+import ./finder { Policy, Records, Refusal }
 import ./jobs { History }
 import ./nodes { Node }
 import ./report
@@ -67,8 +67,15 @@ fn watch(options: Watch) {
 
   var site = Cluster(options.cluster)
   _ = sockets.until_signal([:int, :term, :hup], cluster.grace * 4, () => {
-    watcher.run(edit site, settings) catch CapTooLow(e) {
-      fail error.other("--cap has to be at least {e.needed} until the open cases have closed")
+    watcher.run(edit site, settings) catch Refusal(refusal) {
+      fail match refusal {
+        :cap_too_low(needed) => {
+          error.other("--cap has to be at least {needed} until the open cases have closed")
+        }
+        :bad_hold => {
+          error.other("the records in {settings.folder.display()} are damaged: a hold is wrong")
+        }
+      }
     }
   })
 }

@@ -256,6 +256,20 @@ test "damaged records stop the watch, and aren't overwritten" with scenarios {
   })
 }
 
+test "records that both count and hold a node stop the watch" with scenarios {
+  with_cluster([("n5", :broken)], () => {
+    watch = start_watch()
+    pause(20m)
+    stop(watch)
+    saved = scenarios.read_file("state/records.json") else panic("the watch saves its records")
+    write_file("state/records.json", saved.replace(`"seats":{}`, `"seats":{"n5":"returning"}`))
+    expect run_command("watch --cluster site --state state --cap 3") == CommandResult {
+      exit_code: 1,
+      stderr: "error: the records in state are damaged: a hold is wrong\n",
+    }
+  })
+}
+
 test "a cap has to leave room for a conviction, and for the open cases" with scenarios {
   with_cluster([("n5", :broken), ("n6", :broken)], () => {
     expect run_command("watch --cluster site --state state --cap 2").exit_code == 2
