@@ -44,6 +44,24 @@ pub spec fn forgets_no_node(before: Bench, after: Bench) -> Bool {
   }) and (every node, _ in before.held { after.held.has(node) or is_up(node, after.survey) })
 }
 
+// Both go by the same survey, and each node that was counted or held still is.
+pub spec fn keeps_every_node(before: Bench, after: Bench) -> Bool {
+  identical(after.survey, before.survey)
+    and identical(after.running, before.running)
+    and after.cap == before.cap
+    and (every node, _ in before.seats { after.seats.has(node) or after.held.has(node) })
+    and (every node, _ in before.held { after.held.has(node) })
+}
+
+// Nothing has changed but which nodes are held.
+pub spec fn has_same_seats(before: Bench, after: Bench) -> Bool {
+  identical(after.survey, before.survey)
+    and identical(after.running, before.running)
+    and after.cap == before.cap
+    and identical(after.seats, before.seats)
+    and identical(after.orders, before.orders)
+}
+
 // It's up, with no order under way that could drain it.
 pub spec fn is_back_in_service(node: Node, bench: Bench) -> Bool {
   is_up(node, bench.survey) and not bench.running.has(:drain(node))
@@ -135,11 +153,6 @@ pub fn Bench.withdraw(edit self, node: Node) -> Bool {
   true
 }
 
-// Marks a node to be put back in service.
-pub fn Bench.release(edit self, node: Node) {
-  if @seats.has(node) { @seats[node] = :returning }
-}
-
 // Stops counting a node that stays out of service for repair.
 pub fn Bench.hold(edit self, take closed: Closed) {
   require closed.ending.is_held and not @is_busy(closed.case.node)
@@ -180,10 +193,29 @@ fn Bench.is_due(self, node: Node, seat: Seat, state: State) -> Bool {
   @seats.get(node) == seat and @survey.state(node) == state and not @is_busy(node)
 }
 
-// Orders the drains and resumes that haven't taken effect, so one that failed is tried again.
-pub fn Bench.order_moves(edit self) {
+// Drains the nodes that are needed, and puts the others back in service. That goes by what has
+// taken effect, so an order that failed is made again.
+pub fn Bench.order_moves(edit self, needed: [Node]) {
+  claim keeps_every_node(old self, self) and identical(@held, old @held)
+  claim every order in @orders { (old @orders).has(order) or is_fair_move(order, needed) }
+
   for node in @seats.keys() {
-    @order_if_ready(:drain(node))
-    @order_if_ready(:resume(node))
+    invariant keeps_every_node(old self, self) and identical(@held, old @held)
+    invariant every order in @orders { (old @orders).has(order) or is_fair_move(order, needed) }
+
+    if needed.has(node) {
+      @order_if_ready(:drain(node))
+    } else {
+      @release(node)
+      @order_if_ready(:resume(node))
+    }
   }
+}
+
+pub spec fn is_fair_move(order: Order, needed: [Node]) -> Bool {
+  order is :drain(_) or (order is :resume(node) and not needed.has(node))
+}
+
+fn Bench.release(edit self, node: Node) {
+  if @seats.has(node) { @seats[node] = :returning }
 }

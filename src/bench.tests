@@ -10,12 +10,12 @@ fn bench_with(seats: [(Node, Seat)], listing: Str, running: [Order] = []) -> Ben
 test "nodes are withdrawn up to the cap, counting those that are on their way back" {
   var bench = bench_with([("a", :returning)], "a drained 0\nb up 1\nc up 0\nd up 0")
   expect bench.withdraw("b") and bench.withdraw("c") and not bench.withdraw("d")
-  bench.order_moves()
+  bench.order_moves(["b", "c"])
   expect bench.orders == [:resume("a"), :drain("b"), :drain("c")]
 
   bench.observe(survey.parse("a up 0\nb drained 1\nc up 0\nd up 0"), [])
   expect bench.withdraw("d")
-  bench.order_moves()
+  bench.order_moves(["b", "c", "d"])
   expect bench.orders == [:drain("c"), :drain("d")]  // The first drain of c failed.
 }
 
@@ -32,8 +32,7 @@ test "a node does one thing at a time" {
   var bench = bench_with([("a", :out), ("b", :out)], "a drained 0\nb drained 0")
   bench.order_if_ready(:pair_test("a", "b"))
   bench.order_if_ready(:reboot("a"))
-  bench.release("b")
-  bench.order_moves()
+  bench.order_moves(["a"])
   expect bench.orders == [:pair_test("a", "b")] and bench.is_busy("a")
 }
 
@@ -44,7 +43,7 @@ fn found_down(node: Node) -> Closed {
 test "a held node gives up its seat, and gets no order until it's back in service" {
   var bench = bench_with([("a", :returning)], "a drained 0")
   bench.hold(found_down("a"))
-  bench.order_moves()
+  bench.order_moves([])
   expect bench.seats.is_empty() and bench.orders == [] and bench.end_hold_if_up("a") is none
 
   bench.observe(survey.parse("a up 0"), [])
@@ -60,7 +59,7 @@ test "a survey isn't believed about a node whose order was still running" {
 test "a node that someone else took out is left alone" {
   var bench = bench_with([("a", :returning)], "a unavailable 0\nb unavailable 0")
   expect not bench.withdraw("b")
-  bench.order_moves()
+  bench.order_moves([])
   expect bench.orders == []
 }
 

@@ -81,6 +81,9 @@ spec fn ends_in_pass(case: Case) -> Bool {
   case.events.last() is some(:trial(trial)) and trial.first == case.node and trial.run.has_passed
 }
 
+// The node is known to be bad, and hasn't passed the test that would close its case.
+pub spec fn stands_convicted(case: Case) -> Bool { has_conviction(case) and not ends_in_pass(case) }
+
 // What the evidence has to show before a case may end in each way.
 pub spec fn is_justified(case: Case, ending: Ending) -> Bool {
   match ending {

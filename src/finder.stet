@@ -1,8 +1,8 @@
 // Decides, a round at a time, which nodes to withdraw and what to do with them. It uses no ports:
 // the caller brings the news from the cluster, and carries out the bench's orders.
 import json { Json }
-import ./bench { Bench, Order, Seat }
-import ./cases { Case, Closed, Event, Reason, Run, Trial }
+import ./bench { Bench, Order, Seat, forgets_no_node, has_same_seats, is_up, keeps_every_node }
+import ./cases { Case, Closed, Event, Reason, Run, Trial, stands_convicted }
 import ./jobs { History }
 import ./nodes { Node }
 import ./survey { Survey }
@@ -68,6 +68,28 @@ pub fn Finder.records(self) -> Records {
 
 pub fn Finder.take_news(edit self) -> List<News> { replace(edit @news, []) }
 
+// The node is held, or is the suspect of an open case that shows its conviction.
+spec fn is_kept_out(node: Node, open: [Case], held: Map<Node, Closed>) -> Bool {
+  held.has(node) or any case in open { case.node == node and stands_convicted(case) }
+}
+
+spec fn keeps_convicts(earlier: [Case], after: Finder) -> Bool {
+  every case in earlier {
+    if stands_convicted(case) {
+      is_kept_out(case.node, after.open, after.bench.held) or is_up(case.node, after.bench.survey)
+    }
+  }
+}
+
+// What each step of a round preserves, once the operator has had their say.
+spec fn carries_on(before: Finder, after: Finder) -> Bool {
+  keeps_every_node(before.bench, after.bench) and keeps_convicts(before.open, after)
+}
+
+spec fn resumes_none(orders: [Order]) -> Bool {
+  every order in orders { order is not :resume(_) }
+}
+
 // Plans one round. `running` has the orders that hadn't finished when the survey began.
 pub fn Finder.plan(
   edit self,
@@ -76,6 +98,23 @@ pub fn Finder.plan(
   take running: List<Order>,
   now: Moment,
 ) {
+  claim identical(@bench.survey, old seen) and @bench.cap == old @bench.cap
+  claim forgets_no_node(old @bench, @bench)
+
+  // No suspect is put back in service while its case is open, and no held node gets any order.
+  claim every case in @open { not @bench.orders.has(:resume(case.node)) }
+  claim every order in @bench.orders {
+    every node, _ in @bench.held { not order.involves(node) }
+  }
+
+  // A convicted node stays one or the other until it passes a test or the operator puts it back.
+  claim keeps_convicts(old @open, self)
+
+  // So it gets no `resume`.
+  claim every case in old @open {
+    if stands_convicted(case) { not @bench.orders.has(:resume(case.node)) }
+  }
+
   @bench.observe(seen, running)
   @follow_operator(now)
   @hold_down_nodes(now)
@@ -85,7 +124,7 @@ pub fn Finder.plan(
   var standings = suspicion.rank(history, @findings(now))
   partners = @partners(standings, now)
   open_count = @open.size
-  for case in replace(edit @open, []) { @advance(case, partners, now) }
+  @advance_cases(partners, now)
 
   // A closed case may give its failures back to their runs, which can make those widespread.
   if @open.size < open_count { standings = suspicion.rank(history, @findings(now)) }
@@ -93,11 +132,7 @@ pub fn Finder.plan(
   // One case a round, so that the next ranking can put the failures that they share down to it.
   if seats_needed(@open.size + 1) <= @policy.cap { @open_case(standings, now) }
 
-  for node in @bench.seats.keys() {
-    if not @is_in_case(node) { @bench.release(node) }
-  }
-
-  @bench.order_moves()
+  @bench.order_moves(@nodes_in_cases())
 }
 
 // Adds the result of a test or a reboot to its case.
@@ -118,13 +153,21 @@ pub fn Finder.record(edit self, order: Order, run: Run) {
 
 // The operator has the last word on a node, by putting it back in service.
 fn Finder.follow_operator(edit self, now: Moment) {
-  for node in @open.flat_map(case => case.nodes()) {
-    if @bench.seats.has(node) { continue }
+  claim has_same_seats(old @bench, @bench)
+  claim forgets_no_node(old @bench, @bench) and keeps_convicts(old @open, self)
+
+  for node in @nodes_in_cases() {
+    invariant identical(@bench, old @bench) and keeps_convicts(old @open, self)
+
+    if @bench.seats.has(node) or @bench.survey.state(node) is not :up { continue }
     @reclaimed[node] = now
     if @remove_from_cases(node) is some(case) { @file(case.close(:overruled, now)) }
   }
 
   for node in @bench.held.keys() {
+    invariant has_same_seats(old @bench, @bench)
+    invariant forgets_no_node(old @bench, @bench) and keeps_convicts(old @open, self)
+
     @past.push(@bench.end_hold_if_up(node) else continue)
     @news.push(:repaired(node))
   }
@@ -134,8 +177,12 @@ fn Finder.follow_operator(edit self, now: Moment) {
 
 // A node that stays down can be neither tested nor put back, and mustn't keep its seat forever.
 fn Finder.hold_down_nodes(edit self, now: Moment) {
+  claim carries_on(old self, self) and identical(@bench.orders, old @bench.orders)
+
   earlier = replace(edit @down_since, Map())
   for node in @bench.seats.keys() {
+    invariant carries_on(old self, self) and identical(@bench.orders, old @bench.orders)
+
     if @bench.survey.state(node) is not :unavailable or @bench.is_busy(node) { continue }
     since = earlier.get(node) else now
     if now - since < @policy.max_down {
@@ -149,11 +196,15 @@ fn Finder.hold_down_nodes(edit self, now: Moment) {
 
 // If the records were lost, such a node may have been convicted, so it isn't just put back.
 fn Finder.hold_unrecorded_nodes(edit self, now: Moment) {
+  claim carries_on(old self, self) and identical(@bench.orders, old @bench.orders)
+
   drained: List<Node> = @bench.survey.nodes.filter_map((node, status) => {
     if status.state is :drained { copy node } else { none }
   })
 
   for node in drained {
+    invariant carries_on(old self, self) and identical(@bench.orders, old @bench.orders)
+
     if @bench.seats.has(node) or @bench.held.has(node) { continue }
     @file(Case { node, opened: now, reason: :not_suspected }.close(:unrecorded, now))
   }
@@ -161,11 +212,20 @@ fn Finder.hold_unrecorded_nodes(edit self, now: Moment) {
 
 // Returns the node's own case, if it's a suspect.
 fn Finder.remove_from_cases(edit self, node: Node) -> Case? {
+  claim if result is some(case) { case.node == node }
+  claim every case in old @open {
+    if stands_convicted(case) and case.node != node { is_kept_out(case.node, @open, @bench.held) }
+  }
+
   for edit case in @open { case.lose_helper(node) }
   @open.remove(try @open.find_where(case => case.node == node))
 }
 
-fn Finder.is_in_case(self, node: Node) -> Bool { @open.any(case => case.nodes().has(node)) }
+fn Finder.nodes_in_cases(self) -> List<Node> {
+  claim every case in @open { result.has(case.node) }
+
+  @open.flat_map(case => case.nodes())
+}
 
 fn Finder.each_closed(self, visit: fn(Closed)) {
   for closed in @past { visit(closed) }
@@ -226,8 +286,24 @@ fn Finder.latest_runs(self) -> Map<Node, Run> {
   latest
 }
 
+fn Finder.advance_cases(edit self, partners: [Node], now: Moment) {
+  claim carries_on(old self, self)
+  claim if resumes_none(old @bench.orders) { resumes_none(@bench.orders) }
+
+  for at, case in replace(edit @open, []) {
+    invariant keeps_every_node(old @bench, @bench) and keeps_convicts((old @open)[..at], self)
+    invariant if resumes_none(old @bench.orders) { resumes_none(@bench.orders) }
+
+    @advance(case, partners, now)
+  }
+}
+
 // Takes the case's next step, and puts it back among the open ones unless that closes it.
 fn Finder.advance(edit self, take case: Case, partners: [Node], now: Moment) {
+  claim carries_on(old self, self)
+  claim if stands_convicted(old case) { is_kept_out((old case).node, @open, @bench.held) }
+  claim if resumes_none(old @bench.orders) { resumes_none(@bench.orders) }
+
   if case.nodes().any(node => @bench.is_busy(node)) { return @open.push(case) }
 
   // The time when no watch was running isn't held against the case.
@@ -253,6 +329,8 @@ fn Finder.advance(edit self, take case: Case, partners: [Node], now: Moment) {
 }
 
 fn Finder.recruit(edit self, partners: [Node], suspect: Node) -> Node? {
+  claim keeps_every_node(old @bench, @bench) and identical(@bench.orders, old @bench.orders)
+
   for node in partners {
     if @bench.withdraw(node) {
       @news.push(:recruited(node, suspect))
@@ -269,6 +347,8 @@ fn Finder.file(edit self, take closed: Closed) {
 }
 
 fn Finder.open_case(edit self, standings: [Standing], now: Moment) {
+  claim carries_on(old self, self) and identical(@bench.orders, old @bench.orders)
+
   // A partner that has just failed may still have its seat.
   for (node, suspect) in @failed_partners(now) {
     if @bench.seats.get(node) is some(:out) or @bench.withdraw(node) {
@@ -292,7 +372,7 @@ fn Finder.failed_partners(self, now: Moment) -> List<(Node, Node)> {
     for Trial { first: node, run, .. } in case.trials() {
       if node == case.node or run.has_passed or now - run.ended > @policy.window { continue }
       is_judged = judged_until.get(node) is some(at) and at >= run.ended
-      if not is_judged and not @is_in_case(node) { failed.push((node, case.node)) }
+      if not is_judged and not @nodes_in_cases().has(node) { failed.push((node, case.node)) }
     }
   })
 

@@ -345,6 +345,18 @@ test "a node that was drained by a watch whose records are lost is held" {
   expect site.endings() == "n5 unrecorded" and site.commands() == ""
 }
 
+test "a conviction isn't overruled just because the records have lost the node's seat" {
+  var site = Site()
+  site.accuse("n5", :broken)
+  while not site.commands().contains("reboot") { site.run(1) }
+
+  var records = site.finder.records()
+  _ = records.seats.swap_remove("n5")
+  site.finder = Finder(policy_with(3), records, site.now)
+  site.run(130)
+  expect site.endings() == "n5 convicted" and site.cluster.drained() == ["n5"]
+}
+
 // The user's record is as good as any, so a failure of hers is worth the most points.
 fn Site.earn_good_record(edit self) {
   for _ in 0..400 { @cluster.end_job("ann", "completed", "n11", @now) }
