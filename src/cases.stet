@@ -66,13 +66,13 @@ spec fn is_conviction(node: Node, earlier: Event, later: Event) -> Bool {
     and passed.second != passed.first
 }
 
-spec fn has_conviction(case: Case) -> Bool {
+pub spec fn has_conviction(case: Case) -> Bool {
   any at in 1..case.events.size {
     is_conviction(case.node, case.events[at - 1], case.events[at])
   }
 }
 
-spec fn ends_in_conviction(case: Case) -> Bool {
+pub spec fn ends_in_conviction(case: Case) -> Bool {
   size = case.events.size
   size >= 2 and is_conviction(case.node, case.events[size - 2], case.events[size - 1])
 }

@@ -135,8 +135,39 @@ pub fn Finder.plan(
   @bench.order_moves(@nodes_in_cases())
 }
 
+// A case waits for the reboot of its suspect, for the test of that with its partner, and for the
+// test of the partner with its witness.
+spec fn is_own_order(case: Case, order: Order) -> Bool {
+  match order {
+    :drain(_) | :resume(_) => false
+    :reboot(node) => node == case.node
+    :pair_test(first, second) => (first == case.node and case.partner == second)
+      or (case.partner == first and case.witness == second)
+  }
+}
+
+spec fn tells_of(event: Event, order: Order, run: Run) -> Bool {
+  match event {
+    :reboot(told) => order is :reboot(_) and told == run
+    :trial(trial) => order == :pair_test(trial.first, trial.second) and trial.run == run
+  }
+}
+
+// The result goes at the end of the case's evidence if the order was its own, and otherwise
+// nowhere.
+spec fn has_recorded(before: Case, after: Case, order: Order, run: Run) -> Bool {
+  if not is_own_order(before, order) { return identical(after, before) }
+  after.node == before.node
+    and after.events.last() is some(event)
+    and tells_of(event, order, run)
+    and after.events == before.events + [event]
+}
+
 // Adds the result of a test or a reboot to its case.
 pub fn Finder.record(edit self, order: Order, run: Run) {
+  claim identical(@bench, old @bench) and @open.size == (old @open).size
+  claim every at, case in old @open { has_recorded(case, @open[at], order, run) }
+
   for edit case in @open {
     event: Event = match order {
       :reboot(node) if case.node == node => :reboot(run)

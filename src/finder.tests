@@ -118,6 +118,11 @@ fn Site.expect_fair_evidence(self, case: Case) {
 fn Site.expect_true_records(self) {
   records = @finder.records()
   for node in @referee.withdrawn { expect records.seats.has(node) != records.held.has(node) }
+
+  // No node is in two cases, so no result can go to two.
+  in_cases = records.open.flat_map(case => case.nodes())
+  expect Set.of(in_cases).size == in_cases.size
+
   for node, closed in records.held {
     if closed.ending is :convicted | :reboot_failed { expect @referee.convicted.has(node) }
   }

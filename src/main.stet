@@ -12,6 +12,10 @@ import ./store
 import ./suspicion
 import ./watcher
 
+// A case gets evidence only from the reply to the command that was ordered.
+claim never uses finder.Finder.record except [watcher.Watcher.finish_order]
+claim before watcher.Watcher.finish_order(_, order, reply) { reply.call == :order(order) }
+
 // Finds the nodes of a cluster that make jobs fail.
 data Options { command: Subcommand }
 

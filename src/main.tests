@@ -190,6 +190,18 @@ test "a test that hangs has failed" with scenarios {
   })
 }
 
+test "a reboot that fails or hangs gets its node held" with scenarios {
+  (delay, how) = each((1m, "60s (exit code 1"), (24h, "1800s (out of time"))
+  with_cluster([("n5", :needs_reboot)], () => {
+    change_site(site => site.overrides["reboot"] = (delay, 1))
+    watch = start_watch()
+    pause(45m)
+    expect watch.stdout().contains("n5: reboot failed after {how}")
+    expect watch.stdout().ends_with("n5: held for repair: its reboot failed\n")
+    expect Machines.get().cluster.drained() == ["n5"]
+  })
+}
+
 test "a command that can't do its job is no evidence, and is tried again" with scenarios {
   verb = each("jobs", "nodes", "drain", "test", "reboot", "resume")
   with_cluster([("n5", :needs_reboot)], () => {

@@ -1,4 +1,5 @@
 // The event loop. It follows the jobs, surveys the nodes and runs the orders, all at the same time.
+import exec
 import io
 import tasks
 import ./bench { Order }
@@ -99,7 +100,26 @@ fn Watcher.run_round(edit self, edit cluster: Cluster, reply: Reply) {
   cluster.start_orders(@finder.bench, @settings.timeouts)
 }
 
+spec fn is_failure(status: exec.ExitStatus) -> Bool { status is :exited(1) or status is :timed_out }
+
 fn Watcher.finish_order(edit self, order: Order, reply: Reply) {
+  // Only exit code 0 is a pass, and only 1 or running out of time is a failure.
+  claim before Finder.record(_, recorded, run) {
+    recorded == order
+      and (if run.has_passed { reply.status is :exited(0) } else { is_failure(reply.status) })
+  }
+
+  // Each such result of a test or a reboot is recorded once, and then saved.
+  claim Finder.record.calls.size <= 1
+  claim if order is :pair_test(_, _) | :reboot(_)
+      and (reply.status is :exited(0) or is_failure(reply.status)) {
+    Finder.record called
+  }
+
+  claim if succeeds {
+    after Finder.record(_, _, _) returned _ { Watcher.save returned _ }
+  }
+
   // Anything else is no evidence about the nodes, and the next round orders it again.
   has_passed = match (order, reply.status) {
     (:drain(_) | :resume(_), :exited(0)) => return
