@@ -66,7 +66,7 @@ spec fn is_conviction(node: Node, earlier: Event, later: Event) -> Bool {
     and passed.second != passed.first
 }
 
-pub spec fn has_conviction(case: Case) -> Bool {
+spec fn has_conviction(case: Case) -> Bool {
   any at in 1..case.events.size {
     is_conviction(case.node, case.events[at - 1], case.events[at])
   }

@@ -2,7 +2,7 @@
 // the caller brings the news from the cluster, and carries out the bench's orders.
 import json { Json }
 import ./bench { Bench, Order, Seat, forgets_no_node, has_same_seats, is_up, keeps_every_node }
-import ./cases { Case, Closed, Event, Reason, Run, Trial, stands_convicted }
+import ./cases { Case, Closed, Event, Reason, Run, Trial, ends_in_conviction, stands_convicted }
 import ./jobs { History }
 import ./nodes { Node }
 import ./survey { Survey }
@@ -81,13 +81,37 @@ spec fn keeps_convicts(earlier: [Case], after: Finder) -> Bool {
   }
 }
 
-// What each step of a round preserves, once the operator has had their say.
-spec fn carries_on(before: Finder, after: Finder) -> Bool {
-  keeps_every_node(before.bench, after.bench) and keeps_convicts(before.open, after)
+// The case has no evidence yet, or has just what an earlier case against its node had.
+spec fn has_true_evidence(case: Case, earlier: [Case]) -> Bool {
+  case.events.is_empty() or any other in earlier {
+    other.node == case.node and identical(other.events, case.events)
+  }
 }
 
-spec fn resumes_none(orders: [Order]) -> Bool {
-  every order in orders { order is not :resume(_) }
+// Each open case, and each hold that's new, has its evidence from the cases that were open.
+spec fn invents_nothing(earlier: [Case], earlier_held: Map<Node, Closed>, after: Finder) -> Bool {
+  (every case in after.open { has_true_evidence(case, earlier) })
+    and (every node, closed in after.bench.held {
+      has_true_evidence(closed.case, earlier) or identical(earlier_held.get(node), closed)
+    })
+}
+
+// What each step of a round preserves, once the operator has had their say.
+spec fn carries_on(before: Finder, after: Finder) -> Bool {
+  keeps_every_node(before.bench, after.bench)
+    and keeps_convicts(before.open, after)
+    and invents_nothing(before.open, before.bench.held, after)
+}
+
+// A reboot follows straight on its node's conviction, and some case is waiting for each test.
+spec fn is_called_for(order: Order, open: [Case]) -> Bool {
+  any case in open {
+    is_own_order(case, order) and (order is not :reboot(_) or ends_in_conviction(case))
+  }
+}
+
+spec fn has_only_case_orders(finder: Finder) -> Bool {
+  every order in finder.bench.orders { is_called_for(order, finder.open) }
 }
 
 // Plans one round. `running` has the orders that hadn't finished when the survey began.
@@ -115,11 +139,37 @@ pub fn Finder.plan(
     if stands_convicted(case) { not @bench.orders.has(:resume(case.node)) }
   }
 
+  // Only `record` adds to the evidence, and only a conviction there gets a node rebooted.
+  claim invents_nothing(old @open, old @bench.held, self)
+  claim every order in @bench.orders {
+    order is :drain(_) | :resume(_) or is_called_for(order, @open)
+  }
+
+  @take_stock(seen, running, now)
+  @pursue_cases(history, now)
+  @bench.order_moves(@nodes_in_cases())
+}
+
+// Brings the records into line with what the survey shows.
+fn Finder.take_stock(edit self, take seen: Survey, take running: List<Order>, now: Moment) {
+  claim identical(@bench.survey, old seen) and @bench.cap == old @bench.cap
+  claim forgets_no_node(old @bench, @bench) and @bench.orders.is_empty()
+  claim keeps_convicts(old @open, self) and invents_nothing(old @open, old @bench.held, self)
+
   @bench.observe(seen, running)
   @follow_operator(now)
+  prove invents_nothing(old @open, old @bench.held, self)
   @hold_down_nodes(now)
+  prove invents_nothing(old @open, old @bench.held, self)
   @hold_unrecorded_nodes(now)
+  prove invents_nothing(old @open, old @bench.held, self)
   @past.retain(closed => now - closed.at <= max(keep_closed, @policy.window))
+}
+
+// Takes the next step of each open case, and opens another if there's room.
+fn Finder.pursue_cases(edit self, history: History, now: Moment) {
+  claim carries_on(old self, self)
+  claim if (old @bench.orders).is_empty() { has_only_case_orders(self) }
 
   var standings = suspicion.rank(history, @findings(now))
   partners = @partners(standings, now)
@@ -131,8 +181,6 @@ pub fn Finder.plan(
 
   // One case a round, so that the next ranking can put the failures that they share down to it.
   if seats_needed(@open.size + 1) <= @policy.cap { @open_case(standings, now) }
-
-  @bench.order_moves(@nodes_in_cases())
 }
 
 // A case waits for the reboot of its suspect, for the test of that with its partner, and for the
@@ -184,11 +232,11 @@ pub fn Finder.record(edit self, order: Order, run: Run) {
 
 // The operator has the last word on a node, by putting it back in service.
 fn Finder.follow_operator(edit self, now: Moment) {
-  claim has_same_seats(old @bench, @bench)
+  claim has_same_seats(old @bench, @bench) and invents_nothing(old @open, old @bench.held, self)
   claim forgets_no_node(old @bench, @bench) and keeps_convicts(old @open, self)
 
   for node in @nodes_in_cases() {
-    invariant identical(@bench, old @bench) and keeps_convicts(old @open, self)
+    invariant identical(@bench, old @bench) and carries_on(old self, self)
 
     if @bench.seats.has(node) or @bench.survey.state(node) is not :up { continue }
     @reclaimed[node] = now
@@ -197,6 +245,7 @@ fn Finder.follow_operator(edit self, now: Moment) {
 
   for node in @bench.held.keys() {
     invariant has_same_seats(old @bench, @bench)
+      and invents_nothing(old @open, old @bench.held, self)
     invariant forgets_no_node(old @bench, @bench) and keeps_convicts(old @open, self)
 
     @past.push(@bench.end_hold_if_up(node) else continue)
@@ -243,7 +292,8 @@ fn Finder.hold_unrecorded_nodes(edit self, now: Moment) {
 
 // Returns the node's own case, if it's a suspect.
 fn Finder.remove_from_cases(edit self, node: Node) -> Case? {
-  claim if result is some(case) { case.node == node }
+  claim if result is some(case) { case.node == node and has_true_evidence(case, old @open) }
+  claim every case in @open { has_true_evidence(case, old @open) }
   claim every case in old @open {
     if stands_convicted(case) and case.node != node { is_kept_out(case.node, @open, @bench.held) }
   }
@@ -319,11 +369,12 @@ fn Finder.latest_runs(self) -> Map<Node, Run> {
 
 fn Finder.advance_cases(edit self, partners: [Node], now: Moment) {
   claim carries_on(old self, self)
-  claim if resumes_none(old @bench.orders) { resumes_none(@bench.orders) }
+  claim if (old @bench.orders).is_empty() { has_only_case_orders(self) }
 
   for at, case in replace(edit @open, []) {
     invariant keeps_every_node(old @bench, @bench) and keeps_convicts((old @open)[..at], self)
-    invariant if resumes_none(old @bench.orders) { resumes_none(@bench.orders) }
+    invariant invents_nothing(old @open, old @bench.held, self)
+    invariant if (old @bench.orders).is_empty() { has_only_case_orders(self) }
 
     @advance(case, partners, now)
   }
@@ -331,9 +382,10 @@ fn Finder.advance_cases(edit self, partners: [Node], now: Moment) {
 
 // Takes the case's next step, and puts it back among the open ones unless that closes it.
 fn Finder.advance(edit self, take case: Case, partners: [Node], now: Moment) {
-  claim carries_on(old self, self)
+  claim keeps_every_node(old @bench, @bench) and keeps_convicts(old @open, self)
+  claim invents_nothing(old @open + [old case], old @bench.held, self)
   claim if stands_convicted(old case) { is_kept_out((old case).node, @open, @bench.held) }
-  claim if resumes_none(old @bench.orders) { resumes_none(@bench.orders) }
+  claim if has_only_case_orders(old self) { has_only_case_orders(self) }
 
   if case.nodes().any(node => @bench.is_busy(node)) { return @open.push(case) }
 
@@ -361,6 +413,7 @@ fn Finder.advance(edit self, take case: Case, partners: [Node], now: Moment) {
 
 fn Finder.recruit(edit self, partners: [Node], suspect: Node) -> Node? {
   claim keeps_every_node(old @bench, @bench) and identical(@bench.orders, old @bench.orders)
+  claim identical(@bench.held, old @bench.held)
 
   for node in partners {
     if @bench.withdraw(node) {
@@ -379,6 +432,7 @@ fn Finder.file(edit self, take closed: Closed) {
 
 fn Finder.open_case(edit self, standings: [Standing], now: Moment) {
   claim carries_on(old self, self) and identical(@bench.orders, old @bench.orders)
+  claim if has_only_case_orders(old self) { has_only_case_orders(self) }
 
   // A partner that has just failed may still have its seat.
   for (node, suspect) in @failed_partners(now) {
