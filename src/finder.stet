@@ -54,7 +54,18 @@ pub type Refusal = cap_too_low(needed: Int) | bad_hold
 // that for a witness, so they can never all be stuck waiting for room.
 fn seats_needed(case_count: Int) -> Int { 2 * case_count + 1 }
 
+pub spec fn is_saved_in(records: Records, finder: Finder) -> Bool {
+  records.seats == finder.bench.seats
+    and records.held == finder.bench.held
+    and records.open == finder.open
+}
+
 pub fn Finder.new(policy: Policy, take records: Records, now: Moment) -> Finder {
+  // A restart loses no seat, hold or open case.
+  claim if succeeds {
+    result.bench.cap == policy.cap and is_saved_in(old records, result)
+  }
+
   Records { seats, open, held, past } = take records
   needed = max(seats.size, seats_needed(open.size))
   if policy.cap < needed { fail Refusal.cap_too_low(needed) }
@@ -63,6 +74,8 @@ pub fn Finder.new(policy: Policy, take records: Records, now: Moment) -> Finder 
 }
 
 pub fn Finder.records(self) -> Records {
+  claim is_saved_in(result, self)
+
   Records { seats: @bench.seats, open: @open, held: @bench.held, past: @past }
 }
 

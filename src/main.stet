@@ -12,6 +12,15 @@ import ./store
 import ./suspicion
 import ./watcher
 
+// The cluster gets no command but the two listings, and the bench's orders at the end of a round.
+claim never uses Cluster.start except [
+  Cluster.ask_for_jobs,
+  Cluster.ask_for_nodes,
+  Cluster.start_orders,
+]
+
+claim never uses Cluster.start_orders except [watcher.Watcher.run_round]
+
 // A case gets evidence only from the reply to the command that was ordered.
 claim never uses finder.Finder.record except [watcher.Watcher.finish_order]
 claim before watcher.Watcher.finish_order(_, order, reply) { reply.call == :order(order) }

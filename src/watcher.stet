@@ -5,7 +5,7 @@ import tasks
 import ./bench { Order }
 import ./cases { Run }
 import ./cluster { Cluster, Reply, Timeouts }
-import ./finder { Finder, Policy, Records }
+import ./finder { Finder, Policy, Records, is_saved_in }
 import ./jobs { History }
 import ./report
 import ./store
@@ -89,7 +89,15 @@ fn Watcher.add_jobs(edit self, reply: Reply) {
 
 fn Watcher.run_round(edit self, edit cluster: Cluster, reply: Reply) {
   // The plan is on disk before any of it is done, so a crash can't lose track of a drained node.
-  claim before Cluster.start_orders(_, _, _) { Watcher.save returned _ }
+  claim before Cluster.start_orders(_, bench, _) {
+    any Watcher.save(watcher) returned _ { identical(watcher.finder.bench, bench) }
+  }
+
+  // It's the plan for the listing in this reply, and it's carried out only once.
+  claim before Cluster.start_orders(_, bench, _) {
+    not Cluster.start_orders called
+      and any survey.parse(_) returned seen { identical(bench.survey, seen) }
+  }
 
   listing = reply.listing else return warn("nodes: {reply.note}")
   seen = survey.parse(listing.utf8_lossy()) catch e { return warn("nodes: {e.message()}") }
@@ -133,6 +141,12 @@ fn Watcher.finish_order(edit self, order: Order, reply: Reply) {
 }
 
 fn Watcher.save(edit self) {
+  claim identical(@finder, old @finder)
+  claim if succeeds { @saved is some(records) and is_saved_in(records, @finder) }
+
+  // `saved` changes only to what has just been written.
+  claim @saved == old @saved or any store.save(_, records) returned _ { @saved == records }
+
   records = @finder.records()
   if @saved == records { return }
   store.save(@settings.folder, records)
