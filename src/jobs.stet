@@ -6,6 +6,11 @@ const clock_skew = 1m
 
 pub data Job { id: Text, user: Text, ended: Moment, has_failed: Bool }
 
+// A job's id may be used again when it's requeued, so the time is a part of its key.
+pub type JobKey = (Text, Moment)
+
+pub fn Job.key(self) -> JobKey { (@id, @ended) }
+
 pub table Problem | message: Str {
   fields          | "expected ID USER ENDED OUTCOME NODES"
   time            | "ENDED isn't a time in seconds since 1970"
@@ -16,11 +21,11 @@ pub table Problem | message: Str {
 
 pub data BadLine { number: Int, problem: Problem }
 
-// A job's id may be used again when it's requeued, so the time is a part of its key.
 pub type History {
-  pub readonly jobs: Map<(Text, Moment), Frozen<Job>> = Map(),
+  pub readonly jobs: Map<JobKey, Frozen<Job>> = Map(),
   pub readonly by_node: Map<Node, List<Frozen<Job>>> = Map(),  // Each list is oldest first.
 }
+  claim every key, job in @jobs { key == job.key() }
 
 pub fn History.new() -> History { History {} }
 
@@ -63,8 +68,17 @@ fn History.add_line(edit self, line: Str, now: Moment) {
   for node in used { @by_node.get_or_insert(node, []).push(job) }
 }
 
+pub spec fn has_distinct_keys(jobs: [Frozen<Job>]) -> Bool {
+  every a, job in jobs {
+    every b in 0..a { jobs[b].key() != job.key() }
+  }
+}
+
 // Jobs that ended at the same time stay in the order in which they were first listed.
 pub fn History.oldest_first(self) -> List<Frozen<Job>> {
+  claim is_permutation(result, @jobs.values()) and has_distinct_keys(result)
+  claim every at in 1..result.size { result[at - 1].ended <= result[at].ended }
+
   var jobs = @jobs.values()
   jobs.sort_by(job => job.ended)
   jobs

@@ -9,6 +9,7 @@
 // run of failures counts against none of them.
 import ./jobs { History, Job }
 import ./nodes { Node }
+import ./runs { JobKeys, is_explained, widespread_failures }
 
 const ruined_share = 0.75
 const success_points = 20  // A bad node spares one job in four, which halves the odds twice.
@@ -16,7 +17,6 @@ const success_points = 20  // A bad node spares one job in four, which halves th
 // Even the best user makes mistakes, so no failure is worth more than 39 points.
 const least_failure_rate = 0.05
 
-const min_widespread_jobs = 8
 const successes_for_trust = 3
 const max_listed_failures = 20
 
@@ -53,7 +53,6 @@ pub fn rank(history: History, findings: Findings) -> List<Standing> {
   standings
 }
 
-type JobKeys = Set<(Text, Moment)>
 data Tally { jobs: Int = 0, failures: Int = 0 }
 
 fn explained_failures(history: History, findings: Findings) -> JobKeys {
@@ -66,50 +65,6 @@ fn explained_failures(history: History, findings: Findings) -> JobKeys {
   }
 
   explained
-}
-
-fn is_explained(job: Job, explained: JobKeys) -> Bool {
-  job.has_failed and explained.has((job.id, job.ended))
-}
-
-// Returns the jobs of each long run that has no node in half or more of them.
-fn widespread_failures(history: History, explained: JobKeys) -> JobKeys {
-  runs = failure_runs(history, explained).filter(run => run.size >= min_widespread_jobs)
-  var run_of = Map<(Text, Moment), Int>()
-  for at, run in runs {
-    for job in run { run_of[(job.id, job.ended)] = at }
-  }
-
-  var most_on_one_node = List.filled(runs.size, 0)
-  for _, on_node in history.by_node {
-    var jobs_here = Map<Int, Int>()
-    for job in on_node {
-      if job.has_failed and run_of.get((job.id, job.ended)) is some(at) { jobs_here.increment(at) }
-    }
-
-    for at, jobs in jobs_here { most_on_one_node[at] = max(most_on_one_node[at], jobs) }
-  }
-
-  var widespread = JobKeys()
-  for key, at in run_of {
-    if 2 * most_on_one_node[at] < runs[at].size { widespread.add(key) }
-  }
-
-  widespread
-}
-
-// A run is all of a user's unexplained failures with no completed job of theirs between.
-fn failure_runs(history: History, explained: JobKeys) -> List<List<Frozen<Job>>> {
-  var runs = List<List<Frozen<Job>>>(), unfinished = Map<Text, List<Frozen<Job>>>()
-  for job in history.oldest_first() {
-    if not job.has_failed {
-      if unfinished.swap_remove(job.user) is some(run) { runs.push(run) }
-    } else if not is_explained(job, explained) {
-      unfinished.get_or_insert(job.user, []).push(job)
-    }
-  }
-
-  runs + unfinished.values()
 }
 
 fn count(edit users: Map<Text, Tally>, job: Job, explained: JobKeys) {
