@@ -440,6 +440,8 @@ fn Finder.recruit(edit self, partners: [Node], suspect: Node) -> Node? {
 
 fn Finder.file(edit self, take closed: Closed) {
   @news.push(:closed(closed))
+
+  // allow(slow-guard): The check only goes through the orders that are under way.
   if closed.ending.is_held { @bench.hold(closed) } else { @past.push(closed) }
 }
 

@@ -9,7 +9,7 @@
 // run of failures counts against none of them.
 import ./jobs { History, Job }
 import ./nodes { Node }
-import ./runs { JobKeys, is_explained, widespread_failures }
+import ./runs { JobKeys, is_explained, is_in_widespread_run, widespread_failures }
 
 const ruined_share = 0.75
 const success_points = 20  // A bad node spares one job in four, which halves the odds twice.
@@ -38,8 +38,72 @@ pub data Suspicion {
 
 pub data Standing { node: Node, suspicion: Suspicion, is_trusted: Bool }
 
+// The evidence is of jobs that failed on the node, and are neither put down to a node nor in a
+// widespread run.
+pub spec fn is_fair(
+  node: Node,
+  suspicion: Suspicion,
+  history: History,
+  findings: Findings,
+) -> Bool {
+  (jobs, explained) = (history.oldest_first(), explained_failures(history, findings))
+  is_accounted_for(suspicion)
+    and history.by_node.get(node) is some(on_node)
+    and every failure in suspicion.failures {
+      is_own = any job in on_node { job.has_failed and tells_of(failure, job) }
+      is_excused = any at, job in jobs {
+        tells_of(failure, job)
+          and (explained.has(job.key())
+            or is_in_widespread_run(jobs, history.by_node, explained, at))
+      }
+
+      is_own and not is_excused
+    }
+}
+
+spec fn tells_of(failure: Failure, job: Job) -> Bool {
+  failure.job == job.id and failure.ended == job.ended
+}
+
+// Every point comes from a failure that's listed, unless there are too many to list.
+spec fn is_accounted_for(suspicion: Suspicion) -> Bool {
+  suspicion.failures.size == min(suspicion.failure_count, max_listed_failures)
+    and (suspicion.failure_count > max_listed_failures
+      or suspicion.points <= suspicion.failures.sum(failure => failure.points))
+}
+
+spec fn may_accuse(job: Job, explained: JobKeys, widespread: JobKeys) -> Bool {
+  job.has_failed and not explained.has(job.key()) and not widespread.has(job.key())
+}
+
+// The suspicion is made of nothing but those of the jobs that may accuse their nodes.
+spec fn rests_on(
+  suspicion: Suspicion,
+  jobs: [Frozen<Job>],
+  explained: JobKeys,
+  widespread: JobKeys,
+) -> Bool {
+  is_accounted_for(suspicion)
+    and suspicion.failure_count <= jobs.count(job => may_accuse(job, explained, widespread))
+    and every failure in suspicion.failures {
+      any job in jobs {
+        tells_of(failure, job) and may_accuse(job, explained, widespread)
+      }
+    }
+}
+
+spec fn fails_only_in(widespread: JobKeys, jobs: [Frozen<Job>], explained: JobKeys) -> Bool {
+  every job in jobs {
+    if job.has_failed { widespread.has(job.key()) and not explained.has(job.key()) }
+  }
+}
+
 // Returns every node that has run a job, with the most suspected first.
 pub fn rank(history: History, findings: Findings) -> List<Standing> {
+  claim every standing in result {
+    is_fair(standing.node, standing.suspicion, history, findings)
+  }
+
   explained = explained_failures(history, findings)
   widespread = widespread_failures(history, explained)
   var users = Map<Text, Tally>()
@@ -82,11 +146,25 @@ fn assess(
   explained: JobKeys,
   widespread: JobKeys,
 ) -> Standing {
+  claim result.node == node and rests_on(result.suspicion, on_node, explained, widespread)
+
+  // A node with no other failures is clear, and three successes still make it trusted.
+  claim if judged_until is none and fails_only_in(widespread, on_node, explained) {
+    result.suspicion.points == 0
+      and result.is_trusted == (on_node.count(job => not job.has_failed) >= 3)
+  }
+
   var users_here = Map<Text, Tally>()
   for job in on_node { count(edit users_here, job, explained) }
 
   var suspicion = Suspicion {}, repeats = Map<Text, Int>(), successes_in_a_row = 0
-  for job in on_node {
+  for at, job in on_node {
+    invariant rests_on(suspicion, on_node[..at], explained, widespread)
+    invariant if judged_until is none and fails_only_in(widespread, on_node, explained) {
+      suspicion.points == 0
+        and successes_in_a_row == on_node[..at].count(other => not other.has_failed)
+    }
+
     if judged_until is some(until) and job.ended <= until { continue }
     if not job.has_failed {
       successes_in_a_row += 1
