@@ -6,7 +6,7 @@ import ./cases { Case, Closed, Event, Reason, Run, Trial, ends_in_conviction, st
 import ./jobs { History }
 import ./nodes { Node }
 import ./survey { Survey }
-import ./suspicion { Findings, Standing }
+import ./suspicion { Findings, Standing, is_fair }
 
 // Closed cases are kept this long, or for the window if that's longer.
 const keep_closed = 24h * 30
@@ -127,6 +127,14 @@ spec fn has_only_case_orders(finder: Finder) -> Bool {
   every order in finder.bench.orders { is_called_for(order, finder.open) }
 }
 
+// The same nodes are suspects as in `open`, and no case has been filed.
+spec fn has_closed_none(before: Finder, open: [Case], after: Finder) -> Bool {
+  identical(after.past, before.past)
+    and identical(after.bench.held, before.bench.held)
+    and after.open.size == open.size
+    and every at, case in open { after.open[at].node == case.node }
+}
+
 // Plans one round. `running` has the orders that hadn't finished when the survey began.
 pub fn Finder.plan(
   edit self,
@@ -183,6 +191,15 @@ fn Finder.take_stock(edit self, take seen: Survey, take running: List<Order>, no
 fn Finder.pursue_cases(edit self, history: History, now: Moment) {
   claim carries_on(old self, self)
   claim if (old @bench.orders).is_empty() { has_only_case_orders(self) }
+
+  // Jobs get a node withdrawn only if it has enough points, from evidence that's fair as its case
+  // opens. That includes what the cases that have just closed have found.
+  claim before Finder.accuse(finder, node, reason, _) {
+    if reason is :failed_jobs(evidence) {
+      evidence.points >= finder.policy.threshold
+        and is_fair(node, evidence, history, finder.findings(now))
+    }
+  }
 
   var standings = suspicion.rank(history, @findings(now))
   partners = @partners(standings, now)
@@ -331,22 +348,37 @@ fn Finder.each_case(self, visit: fn(Case)) {
   for case in @open { visit(case) }
 }
 
+fn Finder.suspects(self) -> List<Node> { @open.map(case => copy case.node) }
+
 fn Finder.findings(self, now: Moment) -> Findings {
+  findings_from(@past, @bench.held, @bench.survey, @suspects(), now)
+}
+
+fn findings_from(
+  past: [Closed],
+  held: Map<Node, Closed>,
+  seen: Survey,
+  suspects: [Node],
+  now: Moment,
+) -> Findings {
   var findings = Findings {}
-  @each_closed(closed => {
-    findings.judged_until[closed.case.node] = closed.at
-    if closed.ending.is_held or closed.case.is_convicted() {
-      findings.blamed_until[closed.case.node] = closed.at
-    }
-  })
+  for closed in past { add_finding(edit findings, closed) }
+  for _, closed in held { add_finding(edit findings, closed) }
 
   // A job that failed on a node that has since gone down needs no other explanation.
-  for node, status in @bench.survey.nodes {
+  for node, status in seen.nodes {
     if status.state is :unavailable { findings.blamed_until[node] = now + forever }
   }
 
-  for case in @open { findings.blamed_until[case.node] = now + forever }
+  for node in suspects { findings.blamed_until[node] = now + forever }
   findings
+}
+
+fn add_finding(edit findings: Findings, closed: Closed) {
+  findings.judged_until[closed.case.node] = closed.at
+  if closed.ending.is_held or closed.case.is_convicted() {
+    findings.blamed_until[closed.case.node] = closed.at
+  }
 }
 
 // Returns the nodes that are known to be good, with those that will drain soonest first.
@@ -383,11 +415,13 @@ fn Finder.latest_runs(self) -> Map<Node, Run> {
 fn Finder.advance_cases(edit self, partners: [Node], now: Moment) {
   claim carries_on(old self, self)
   claim if (old @bench.orders).is_empty() { has_only_case_orders(self) }
+  claim @open.size < (old @open).size or has_closed_none(old self, old @open, self)
 
   for at, case in replace(edit @open, []) {
     invariant keeps_every_node(old @bench, @bench) and keeps_convicts((old @open)[..at], self)
     invariant invents_nothing(old @open, old @bench.held, self)
     invariant if (old @bench.orders).is_empty() { has_only_case_orders(self) }
+    invariant @open.size < at or has_closed_none(old self, (old @open)[..at], self)
 
     @advance(case, partners, now)
   }
@@ -397,6 +431,7 @@ fn Finder.advance_cases(edit self, partners: [Node], now: Moment) {
 fn Finder.advance(edit self, take case: Case, partners: [Node], now: Moment) {
   claim keeps_every_node(old @bench, @bench) and keeps_convicts(old @open, self)
   claim invents_nothing(old @open + [old case], old @bench.held, self)
+  claim identical(@open, old @open) or has_closed_none(old self, old @open + [old case], self)
   claim if stands_convicted(old case) { is_kept_out((old case).node, @open, @bench.held) }
   claim if has_only_case_orders(old self) { has_only_case_orders(self) }
 
