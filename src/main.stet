@@ -65,6 +65,8 @@ Saved is cli.Cli { state as "--state FOLDER" }
 Rank is cli.Cli { cluster as "--cluster PROGRAM" }
 
 fn watch(options: Watch) {
+  claim before watcher.run(_, given) { given.policy.cap == options.cap }
+
   settings = watcher.Settings {
     folder: options.state.path(),
     policy: Policy {

@@ -21,6 +21,13 @@ fn change_site(change: fn(edit Site)) {
   Machines.set(site)
 }
 
+fn jobs_since(since: Str, site: Site) -> Text {
+  first = since.to_int() else panic("SINCE is a number")
+  site.cluster.job_lines.lines()
+    .filter(line => line.words().get(2)?.to_int() is some(ended) and ended >= first)
+    .join("\n")
+}
+
 // Listings are made first and printed later, so they're always a little out of date.
 fn cluster_program() -> u8 {
   words = Env.args().map(word => "{word}")
@@ -34,7 +41,7 @@ fn cluster_program() -> u8 {
   if words[0] is "jobs" | "nodes" {
     if tasks.sleep(5s) is not :woke { return 2 }
     Console.print(
-      if words[0] == "jobs" { site.cluster.job_lines } else { site.cluster.node_lines() }
+      if words is [_, since] { jobs_since(since, site) } else { site.cluster.node_lines() }
     )
     return 0
   }
@@ -159,6 +166,70 @@ test "two suspects are tested at the same time" with scenarios {
     expect not watch.stdout().contains("passed")
     pause(5m)
     expect Machines.get().cluster.drained() == []
+  })
+}
+
+test "the cap that's given is used to the full, and never exceeded" with scenarios {
+  cap = each(3, 4, 5)
+  with_cluster([("n5", :needs_reboot), ("n6", :needs_reboot)], () => {
+    _ = start_watch(cap)
+    var most = 0
+    for _ in 0..120 {
+      pause(10s)
+      most = max(most, Machines.get().cluster.drained().size)
+    }
+
+    // Four seats are too few for a second case.
+    expect most == if cap == 5 { 5 } else { 3 }
+  })
+}
+
+test "a listing that an order overtook doesn't get that order made again" with scenarios {
+  with_cluster([("n5", :good)], () => {
+    _ = start_command("watch --cluster site --state state --cap 3 --interval 1s")
+    pause(3m)
+    expect Machines.get().cluster.commands
+      == ["drain n5", "drain n0", "test n5 n0", "resume n5", "resume n0"]
+  })
+}
+
+test "jobs that are listed up to an hour late still count" with scenarios {
+  with_cluster([], () => {
+    _ = start_watch()
+    pause(2m)
+
+    // It takes more than usual, since three jobs have completed there since.
+    change_site(site => for _ in 0..2 { site.cluster.accuse("n5", Clock.now() - 59m) })
+    pause(2m)
+    expect Machines.get().cluster.commands.first() == "drain n5"
+  })
+}
+
+test "a node is a suspect once it has just the threshold's points" with scenarios {
+  (threshold, drained) = each((160, "n5"), (161, ""))
+  with_cluster([("n5", :good)], () => {
+    change_site(site => site.cluster.machines["n5"].jobs = 1)
+    _ = start_command("watch --cluster site --state state --cap 3 --threshold {threshold}")
+    pause(2m)
+    expect Machines.get().cluster.drained().join("") == drained
+  })
+}
+
+test "a case waits for as long as the options say" with scenarios {
+  (option, state, ending) = each(
+    ("--patience", "drained", "returned to service: its tests couldn't be finished in time"),
+    ("--reboot-timeout", "unavailable", "held for repair: it became unavailable"),
+  )
+
+  with_cluster([("n5", :good)], () => {
+    change_site(site => site.cluster.machines["n5"].jobs = 1)
+    watch = start_command("watch --cluster site --state state --cap 3 {option} 5m")
+    pause(1m)
+    change_site(site => site.cluster.machines["n5"].state = state)
+    pause(3m)
+    expect not watch.stdout().contains(ending)
+    pause(3m)
+    expect watch.stdout().contains(ending)
   })
 }
 

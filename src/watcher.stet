@@ -28,6 +28,8 @@ type Watcher {
 
 // Runs until the task is canceled. A test that has to be stopped is run again by the next watch.
 pub fn run(edit cluster: Cluster, settings: Settings) {
+  claim before Watcher.watch(started, _) { started.finder.bench.cap == settings.policy.cap }
+
   _lock = store.lock(settings.folder)
   records = store.load(settings.folder) else Records {}
   finder = Finder(settings.policy, records, Clock.now())
@@ -98,6 +100,9 @@ fn Watcher.run_round(edit self, edit cluster: Cluster, reply: Reply) {
     not Cluster.start_orders called
       and any survey.parse(_) returned seen { identical(bench.survey, seen) }
   }
+
+  // An order that has ended since the survey began may still have made it wrong.
+  claim before Finder.plan(_, _, _, running, _) { running == old @running_at_survey }
 
   listing = reply.listing else return warn("nodes: {reply.note}")
   seen = survey.parse(listing.utf8_lossy()) catch e { return warn("nodes: {e.message()}") }
