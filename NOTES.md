@@ -35,12 +35,16 @@
 - A partner is withdrawn only once its suspect is empty. Those with the fewest jobs go first.
 - For the length of the window, a node isn't a partner if its last test failed, or if the operator
   took it out of a case. A restart forgets the second.
+- A node that's resumed before any listing has shown it drained is drained again, since that looks
+  just like a drain that failed.
 - A partner that fails with its suspect and with another node gets a case of its own. The partners
   in that case don't.
 - A node that a reboot cured, and that's convicted again within the window, is held with no reboot.
 - A case that waits longer than `--patience` for a test or a reboot is closed. Its node is held if it
   was convicted, and otherwise returns to service.
 - A watch refuses to start with a cap that's too low for the cases that are already open.
+- It also refuses records in which a held node is still counted as withdrawn, or is listed with a
+  case that doesn't hold it.
 - A job line that can't be read, or that ends over a minute in the future, is skipped with a warning.
   A job that the scheduler lists more than an hour late may be missed until the next start.
 - A node listing that's empty, or has a bad line, is refused whole, and that round does nothing. A

@@ -362,6 +362,61 @@ test "a conviction isn't overruled just because the records have lost the node's
   expect site.endings() == "n5 convicted" and site.cluster.drained() == ["n5"]
 }
 
+// Lets time pass, and then has every node earn its trust again.
+fn Site.wait(edit self, time: Duration) {
+  @now += time
+  for _ in 0..3 {
+    @cluster.end_job("bob", "completed", @cluster.machines.keys().join(","), @now)
+  }
+}
+
+test "a second conviction skips the reboot only if one cured the node within the window" {
+  (earlier, time, endings) = each(
+    (Health.needs_reboot, 71h, "n5 convicted, n5 passed"),
+    (Health.needs_reboot, 73h, "n5 passed, n5 passed"),
+    (Health.good, 1h, "n5 passed, n5 passed"),
+  )
+
+  var site = Site()
+  site.accuse("n5", earlier)
+  site.run(20)
+  site.wait(time)
+  site.accuse("n5", :needs_reboot)
+  site.run(20)
+  expect site.endings() == endings
+}
+
+test "a node that failed a test, or that the operator took back, is no partner for a window" {
+  (time, partner) = each((71h, "n1"), (73h, "n0"))
+  var site = Site()
+  site.accuse("n5", :broken)
+  site.run(2)
+
+  // The operator takes back the partner while a job delays its test, or the suspect after the test.
+  (jobs, taken) = each((1, "n0"), (0, "n5"))
+  site.cluster.machines["n0"].jobs = jobs
+  site.run(1)
+  site.cluster.machines["n0"].jobs = 0
+  site.cluster.machines[taken].state = "up"
+  site.cluster.machines["n5"].health = :good
+  site.run(20)
+  site.wait(time)
+  site.accuse("n6", :good)
+  site.run(20)
+  expect site.cluster.commands.has("test n6 {partner}")
+}
+
+test "a closed case is kept for 30 days, and for as long as its node is held" {
+  (time, endings) = each((24h * 29, "n5 convicted, n6 passed"), (24h * 31, "n5 convicted"))
+  var site = Site()
+  site.accuse("n5", :broken)
+  site.accuse("n6", :good)
+  site.run(40)
+  site.wait(time)
+  site.run(1)
+  expect site.endings() == endings
+}
+
 // The user's record is as good as any, so a failure of hers is worth the most points.
 fn Site.earn_good_record(edit self) {
   for _ in 0..400 { @cluster.end_job("ann", "completed", "n11", @now) }
