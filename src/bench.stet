@@ -62,6 +62,13 @@ pub spec fn has_same_seats(before: Bench, after: Bench) -> Bool {
     and identical(after.orders, before.orders)
 }
 
+// Each node that the survey shows as drained by this program is counted or held.
+pub spec fn accounts_for_drained(bench: Bench) -> Bool {
+  every node, status in bench.survey.nodes {
+    if status.state is :drained { bench.seats.has(node) or bench.held.has(node) }
+  }
+}
+
 // It's up, with no order under way that could drain it.
 pub spec fn is_back_in_service(node: Node, bench: Bench) -> Bool {
   is_up(node, bench.survey) and not bench.running.has(:drain(node))
@@ -153,9 +160,21 @@ pub fn Bench.withdraw(edit self, node: Node) -> Bool {
   true
 }
 
+pub spec fn fits_survey(closed: Closed, bench: Bench) -> Bool {
+  (node, state) = (closed.case.node, bench.survey.state(closed.case.node))
+  match closed.ending {
+    :down => state is :unavailable
+    :unrecorded => state is :drained and not bench.seats.has(node)
+    else => true
+  }
+}
+
 // Stops counting a node that stays out of service for repair.
 pub fn Bench.hold(edit self, take closed: Closed) {
   require closed.ending.is_held and not @is_busy(closed.case.node)
+
+  // Nothing limits the holds, so one that doesn't rest on tests has to rest on the survey.
+  proved require fits_survey(closed, self)
   claim @held.get((old closed).case.node) == old closed
 
   node = copy closed.case.node

@@ -1,7 +1,10 @@
 // Decides, a round at a time, which nodes to withdraw and what to do with them. It uses no ports:
 // the caller brings the news from the cluster, and carries out the bench's orders.
 import json { Json }
-import ./bench { Bench, Order, Seat, forgets_no_node, has_same_seats, is_up, keeps_every_node }
+import ./bench {
+  Bench, Order, Seat, accounts_for_drained, fits_survey, forgets_no_node, has_same_seats, is_up,
+  keeps_every_node,
+}
 import ./cases { Case, Closed, Event, Reason, Run, Trial, ends_in_conviction, stands_convicted }
 import ./jobs { History }
 import ./nodes { Node }
@@ -144,7 +147,7 @@ pub fn Finder.plan(
   now: Moment,
 ) {
   claim identical(@bench.survey, old seen) and @bench.cap == old @bench.cap
-  claim forgets_no_node(old @bench, @bench)
+  claim forgets_no_node(old @bench, @bench) and accounts_for_drained(@bench)
 
   // No suspect is put back in service while its case is open, and no held node gets any order.
   claim every case in @open { not @bench.orders.has(:resume(case.node)) }
@@ -175,6 +178,7 @@ pub fn Finder.plan(
 fn Finder.take_stock(edit self, take seen: Survey, take running: List<Order>, now: Moment) {
   claim identical(@bench.survey, old seen) and @bench.cap == old @bench.cap
   claim forgets_no_node(old @bench, @bench) and @bench.orders.is_empty()
+  claim accounts_for_drained(@bench)
   claim keeps_convicts(old @open, self) and invents_nothing(old @open, old @bench.held, self)
 
   @bench.observe(seen, running)
@@ -307,13 +311,15 @@ fn Finder.hold_down_nodes(edit self, now: Moment) {
 // If the records were lost, such a node may have been convicted, so it isn't just put back.
 fn Finder.hold_unrecorded_nodes(edit self, now: Moment) {
   claim carries_on(old self, self) and identical(@bench.orders, old @bench.orders)
+  claim accounts_for_drained(@bench)
 
   drained: List<Node> = @bench.survey.nodes.filter_map((node, status) => {
     if status.state is :drained { copy node } else { none }
   })
 
-  for node in drained {
+  for at, node in drained {
     invariant carries_on(old self, self) and identical(@bench.orders, old @bench.orders)
+    invariant every done in drained[..at] { @bench.seats.has(done) or @bench.held.has(done) }
 
     if @bench.seats.has(node) or @bench.held.has(node) { continue }
     @file(Case { node, opened: now, reason: :not_suspected }.close(:unrecorded, now))
@@ -474,6 +480,8 @@ fn Finder.recruit(edit self, partners: [Node], suspect: Node) -> Node? {
 }
 
 fn Finder.file(edit self, take closed: Closed) {
+  proved require fits_survey(closed, @bench)
+
   @news.push(:closed(closed))
 
   // allow(slow-guard): The check only goes through the orders that are under way.

@@ -40,6 +40,9 @@ fn parse_line(line: Str) -> (Node, Status)? {
 }
 
 pub fn Survey.state(self, node: Node) -> State {
+  claim (@nodes.get(node) is some(status) and result == status.state)
+    or (not @nodes.has(node) and result is :unavailable)
+
   if @nodes.get(node) is some(status) { status.state } else { :unavailable }
 }
 
