@@ -1,5 +1,7 @@
 // Decides, a round at a time, which nodes to withdraw and what to do with them. It uses no ports:
 // the caller brings the news from the cluster, and carries out the bench's orders.
+part finder_rules
+
 import json { Json }
 import ./bench {
   Bench, Order, Seat, accounts_for_drained, fits_survey, forgets_no_node, has_same_seats, is_up,
@@ -57,12 +59,6 @@ pub type Refusal = cap_too_low(needed: Int) | bad_hold
 // that for a witness, so they can never all be stuck waiting for room.
 fn seats_needed(case_count: Int) -> Int { 2 * case_count + 1 }
 
-pub spec fn is_saved_in(records: Records, finder: Finder) -> Bool {
-  records.seats == finder.bench.seats
-    and records.held == finder.bench.held
-    and records.open == finder.open
-}
-
 pub fn Finder.new(policy: Policy, take records: Records, now: Moment) -> Finder {
   // A restart loses no seat, hold or open case.
   claim if succeeds {
@@ -84,60 +80,6 @@ pub fn Finder.records(self) -> Records {
 
 pub fn Finder.take_news(edit self) -> List<News> { replace(edit @news, []) }
 
-// The node is held, or is the suspect of an open case that shows its conviction.
-spec fn is_kept_out(node: Node, open: [Case], held: Map<Node, Closed>) -> Bool {
-  held.has(node) or any case in open { case.node == node and stands_convicted(case) }
-}
-
-spec fn keeps_convicts(earlier: [Case], after: Finder) -> Bool {
-  every case in earlier {
-    if stands_convicted(case) {
-      is_kept_out(case.node, after.open, after.bench.held) or is_up(case.node, after.bench.survey)
-    }
-  }
-}
-
-// The case has no evidence yet, or has just what an earlier case against its node had.
-spec fn has_true_evidence(case: Case, earlier: [Case]) -> Bool {
-  case.events.is_empty() or any other in earlier {
-    other.node == case.node and identical(other.events, case.events)
-  }
-}
-
-// Each open case, and each hold that's new, has its evidence from the cases that were open.
-spec fn invents_nothing(earlier: [Case], earlier_held: Map<Node, Closed>, after: Finder) -> Bool {
-  (every case in after.open { has_true_evidence(case, earlier) })
-    and (every node, closed in after.bench.held {
-      has_true_evidence(closed.case, earlier) or identical(earlier_held.get(node), closed)
-    })
-}
-
-// What each step of a round preserves, once the operator has had their say.
-spec fn carries_on(before: Finder, after: Finder) -> Bool {
-  keeps_every_node(before.bench, after.bench)
-    and keeps_convicts(before.open, after)
-    and invents_nothing(before.open, before.bench.held, after)
-}
-
-// A reboot follows straight on its node's conviction, and some case is waiting for each test.
-spec fn is_called_for(order: Order, open: [Case]) -> Bool {
-  any case in open {
-    is_own_order(case, order) and (order is not :reboot(_) or ends_in_conviction(case))
-  }
-}
-
-spec fn has_only_case_orders(finder: Finder) -> Bool {
-  every order in finder.bench.orders { is_called_for(order, finder.open) }
-}
-
-// The same nodes are suspects as in `open`, and no case has been filed.
-spec fn has_closed_none(before: Finder, open: [Case], after: Finder) -> Bool {
-  identical(after.past, before.past)
-    and identical(after.bench.held, before.bench.held)
-    and after.open.size == open.size
-    and every at, case in open { after.open[at].node == case.node }
-}
-
 // Plans one round. `running` has the orders that hadn't finished when the survey began.
 pub fn Finder.plan(
   edit self,
@@ -155,7 +97,7 @@ pub fn Finder.plan(
     every node, _ in @bench.held { not order.involves(node) }
   }
 
-  // A convicted node stays one or the other until it passes a test or the operator puts it back.
+  // A convicted node stays a suspect or held, until it passes a test or the operator puts it back.
   claim keeps_convicts(old @open, self)
 
   // So it gets no `resume`.
@@ -215,34 +157,6 @@ fn Finder.pursue_cases(edit self, history: History, now: Moment) {
 
   // One case a round, so that the next ranking can put the failures that they share down to it.
   if seats_needed(@open.size + 1) <= @policy.cap { @open_case(standings, now) }
-}
-
-// A case waits for the reboot of its suspect, for the test of that with its partner, and for the
-// test of the partner with its witness.
-spec fn is_own_order(case: Case, order: Order) -> Bool {
-  match order {
-    :drain(_) | :resume(_) => false
-    :reboot(node) => node == case.node
-    :pair_test(first, second) => (first == case.node and case.partner == second)
-      or (case.partner == first and case.witness == second)
-  }
-}
-
-spec fn tells_of(event: Event, order: Order, run: Run) -> Bool {
-  match event {
-    :reboot(told) => order is :reboot(_) and told == run
-    :trial(trial) => order == :pair_test(trial.first, trial.second) and trial.run == run
-  }
-}
-
-// The result goes at the end of the case's evidence if the order was its own, and otherwise
-// nowhere.
-spec fn has_recorded(before: Case, after: Case, order: Order, run: Run) -> Bool {
-  if not is_own_order(before, order) { return identical(after, before) }
-  after.node == before.node
-    and after.events.last() is some(event)
-    and tells_of(event, order, run)
-    and after.events == before.events + [event]
 }
 
 // Adds the result of a test or a reboot to its case.
