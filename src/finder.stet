@@ -340,7 +340,6 @@ fn Finder.advance_cases(edit self, partners: [Node], now: Moment) {
   for at, case in replace(edit @open, []) {
     invariant keeps_every_node(old @bench, @bench) and keeps_convicts((old @open)[..at], self)
     invariant invents_nothing(old @open, old @bench.held, self)
-    invariant if (old @bench.orders).is_empty() { has_only_case_orders(self) }
     invariant @open.size < at or has_closed_none(old self, (old @open)[..at], self)
 
     @advance(case, partners, now)

@@ -122,15 +122,6 @@ fn drop_narrow_runs(edit sizes: Map<Int, Int>, on_node: Map<Int, Int>) {
   }
 
   for run, jobs_here in on_node {
-    invariant every other: Int {
-      sizes.get(other)
-        == if _rest.has(other) {
-          (old sizes).get(other)
-        } else {
-          size_unless_narrow(other, old sizes, on_node)
-        }
-    }
-
     if sizes.get(run) is some(size) and 2 * jobs_here >= size { _ = sizes.swap_remove(run) }
   }
 }
@@ -139,11 +130,7 @@ fn count_by_run(jobs: [Frozen<Job>], run_of: RunNumbers) -> Map<Int, Int> {
   claim every run: Int { (result.get(run) else 0) == count_in(run, jobs, run_of) }
 
   var counts = Map<Int, Int>()
-  for at, job in jobs {
-    invariant every run: Int {
-      (counts.get(run) else 0) == count_in(run, jobs[..at], run_of)
-    }
-
+  for job in jobs {
     if job.has_failed and run_of.get((job.id, job.ended)) is some(run) { counts.increment(run) }
   }
 

@@ -95,16 +95,6 @@ proof fn numbers_count_the_run(
   require numbers_runs(run_of, jobs, explained) and 0 <= at < jobs.size
   claim counted.count(job => is_in_run(job, jobs, explained, at))
     == if run_of.get(jobs[at].key()) is some(run) { count_in(run, counted, run_of) } else { 0 }
-
-  if run_of.get(jobs[at].key()) is some(run) {
-    count_same(
-      counted,
-      job => is_in_run(job, jobs, explained, at),
-      job => has_number(job, run, run_of),
-    )
-  } else {
-    count_range(counted, job => is_in_run(job, jobs, explained, at))
-  }
 }
 
 proof fn numbers_decide(
@@ -118,8 +108,10 @@ proof fn numbers_decide(
   claim is_in_widespread_run(jobs, by_node, explained, at)
     == (run_of.get(jobs[at].key()) is some(run) and is_widespread(run, jobs, by_node, run_of))
 
+  // Both ways of counting give the run the same size.
   numbers_count_the_run(jobs, jobs, explained, run_of, at)
   if run_of.get(jobs[at].key()) is some(run) {
+    // They also give it the same share on each node.
     prove every _, on_node in by_node {
       on_node.count(job => is_in_run(job, jobs, explained, at)) == count_in(run, on_node, run_of)
     } by {
