@@ -99,6 +99,10 @@ fn widespread_runs(jobs: [Frozen<Job>], by_node: Map<Node, Jobs>, run_of: RunNum
 
   var sizes = count_by_run(jobs, run_of)
   sizes.retain((_, size) => size >= min_widespread_jobs)
+
+  // Most runs are short, and counting those on every node would slow down each round.
+  var long_run_of = copy run_of
+  long_run_of.retain((_, run) => sizes.has(run))
   for _, on_node in by_node {
     invariant every run, size in sizes { size == count_in(run, jobs, run_of) }
     invariant every run: Int {
@@ -109,7 +113,17 @@ fn widespread_runs(jobs: [Frozen<Job>], by_node: Map<Node, Jobs>, run_of: RunNum
         })
     }
 
-    drop_narrow_runs(edit sizes, count_by_run(on_node, run_of))
+    prove every run, _ in sizes {
+      count_in(run, on_node, long_run_of) == count_in(run, on_node, run_of)
+    } by {
+      count_same(
+        on_node,
+        job => has_number(job, run, long_run_of),
+        job => has_number(job, run, run_of),
+      )
+    }
+
+    drop_narrow_runs(edit sizes, count_by_run(on_node, long_run_of))
   }
 
   Set.of(sizes.keys())
