@@ -101,8 +101,7 @@ fn widespread_runs(jobs: [Frozen<Job>], by_node: Map<Node, Jobs>, run_of: RunNum
   sizes.retain((_, size) => size >= min_widespread_jobs)
 
   // Most runs are short, and counting those on every node would slow down each round.
-  var long_run_of = copy run_of
-  long_run_of.retain((_, run) => sizes.has(run))
+  long_run_of = numbers_among(sizes, run_of)
   for _, on_node in by_node {
     invariant every run, size in sizes { size == count_in(run, jobs, run_of) }
     invariant every run: Int {
@@ -127,6 +126,19 @@ fn widespread_runs(jobs: [Frozen<Job>], by_node: Map<Node, Jobs>, run_of: RunNum
   }
 
   Set.of(sizes.keys())
+}
+
+fn numbers_among(sizes: Map<Int, Int>, run_of: RunNumbers) -> RunNumbers {
+  claim every key: JobKey {
+    result.get(key) == if run_of.get(key) is some(run) and sizes.has(run) { run } else { none }
+  }
+
+  var kept = RunNumbers()
+  for key, run in run_of {
+    if sizes.has(run) { kept[key] = run }
+  }
+
+  kept
 }
 
 // Drops the runs that had half or more of their jobs on this node.
