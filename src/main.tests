@@ -3,7 +3,7 @@ import exec { Script }
 import io
 import tasks
 import server/scenarios { CommandResult, HostProcess, run_command, start_command, write_file }
-import ./fake_cluster { FakeCluster, Health }
+import ./fake_cluster { FakeCluster, Health, Machine }
 
 // `overrides` has the commands that don't work, by their first word, with a delay and an exit code.
 type Site { cluster: FakeCluster, overrides: Map<Text, (Duration, u8)> = Map() }
@@ -190,6 +190,30 @@ test "a listing that an order overtook doesn't get that order made again" with s
     pause(3m)
     expect Machines.get().cluster.commands
       == ["drain n5", "drain n0", "test n5 n0", "resume n5", "resume n0"]
+  })
+}
+
+test "a watch that was suspended starts no test on nodes that have been given jobs since"
+    with scenarios {
+  with_cluster([("n5", :good)], () => {
+    watch = start_watch()
+    expect scenarios.becomes_true(5m, () => Machines.get().cluster.drained() == ["n0", "n5"])
+
+    // The listing that shows both as drained and empty is on its way.
+    pause(25s)
+    watch.signal(:stop)
+    pause(1m)
+    change_site(
+      site => for node in ["n0", "n5"] {
+        site.cluster.machines[node] = Machine { state: "up", jobs: 1 }
+      }
+    )
+
+    pause(5m)
+    watch.signal(:cont)
+    pause(2m)
+    expect Machines.get().cluster.commands == ["drain n5", "drain n0"]
+    expect watch.stdout().ends_with("n5: returned to service by someone else\n")
   })
 }
 
