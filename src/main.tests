@@ -6,7 +6,11 @@ import server/scenarios { CommandResult, HostProcess, run_command, start_command
 import ./fake_cluster { FakeCluster, Health, Machine }
 
 // `overrides` has the commands that don't work, by their first word, with a delay and an exit code.
-type Site { cluster: FakeCluster, overrides: Map<Text, (Duration, u8)> = Map() }
+type Site {
+  cluster: FakeCluster,
+  overrides: Map<Text, (Duration, u8)> = Map(),
+  nodes_listed_at: Moment = Moment.epoch(),
+}
 
 shared port Machines = Site { get, set }
 
@@ -39,12 +43,16 @@ fn cluster_program() -> u8 {
   }
 
   if words[0] is "jobs" | "nodes" {
+    made = Clock.now()
     if tasks.sleep(5s) is not :woke { return 2 }
+    if words[0] == "nodes" { change_site(now => now.nodes_listed_at = made) }
     Console.print(
       if words is [_, since] { jobs_since(since, site) } else { site.cluster.node_lines() }
     )
     return 0
   }
+
+  expect Clock.now() - site.nodes_listed_at <= 5m
 
   // This process may be killed, so it can't leave its nodes marked as in use.
   change_site(now => {
@@ -214,6 +222,41 @@ test "a watch that was suspended starts no test on nodes that have been given jo
     pause(2m)
     expect Machines.get().cluster.commands == ["drain n5", "drain n0"]
     expect watch.stdout().ends_with("n5: returned to service by someone else\n")
+  })
+}
+
+type HoldUp = suspended | slow_disk | machine_asleep
+type Second = Int where 0 <= it < 480  // A case with a reboot takes about this long.
+
+fn hold_up(watch: HostProcess, how: HoldUp, time: Duration) {
+  match how {
+    :suspended => {
+      watch.signal(:stop)
+      pause(time)
+      watch.signal(:cont)
+    }
+    :slow_disk => {
+      scenarios.set_disk_fault(:slow(time), optional: true)
+      pause(time)
+      scenarios.set_disk_fault(:ok)
+    }
+    :machine_asleep => scenarios.move_clock(time)
+  }
+}
+
+// The cluster program checks the age of the listing at every order.
+test "however a watch is held up, no order rests on an old listing and the case carries on" (
+  how: HoldUp,
+  second: Second,
+) with scenarios {
+  set_time_limit(120s)
+  with_cluster([("n5", :needs_reboot)], () => {
+    watch = start_watch()
+    pause(1s * second + 500ms)
+    hold_up(watch, how, 6m)
+    expect scenarios.becomes_true(20m, () => watch.stdout().contains("it passed a test"))
+    pause(2m)
+    expect Machines.get().cluster.drained() == []
   })
 }
 

@@ -23,6 +23,7 @@ type Watcher {
   saved: Records? = none,
   jobs_asked_at: Moment = Moment.epoch(),
   jobs_known_until: Moment = Moment.epoch(),
+  survey_began: Moment = Moment.epoch(),
   running_at_survey: List<Order> = [],
 }
 
@@ -78,6 +79,7 @@ fn Watcher.poll(edit self, edit cluster: Cluster) {
 
   // Orders start only when a survey ends, so no others can overlap this one.
   if not cluster.is_running(:nodes) {
+    @survey_began = Clock.now()
     @running_at_survey = cluster.running_orders()
     cluster.ask_for_nodes()
   }
@@ -103,6 +105,16 @@ fn Watcher.run_round(edit self, edit cluster: Cluster, reply: Reply) {
 
   // An order that has ended since the survey began may still have made it wrong.
   claim before Finder.plan(_, _, _, running, _) { running == old @running_at_survey }
+
+  // The survey is at most five minutes old when it's believed, and still so after the slow steps.
+  claim before Finder.plan(_, _, _, _, now) {
+    last Clock.now() returned now and now - old @survey_began <= 5m
+  }
+
+  claim before Cluster.start_orders(_, _, _) {
+    (last Clock.now() returned now and now - old @survey_began <= 5m)
+      and after Watcher.save(_) returned _ { Clock.now called }
+  }
 
   listing = reply.listing else return warn("nodes: {reply.note}")
   seen = survey.parse(listing.utf8_lossy()) catch e { return warn("nodes: {e.message()}") }
