@@ -14,6 +14,10 @@ import ./survey
 // A scheduler may record a job some time after it ends, so each listing overlaps the one before.
 const overlap = 1h
 
+// As long as `nodes` may take. A survey gets older than that only if the watch itself is held up.
+const max_survey_age = 5m
+const too_old = "nodes: the listing is over five minutes old, since the watch was held up"
+
 pub data Settings { folder: Path, policy: Policy, timeouts: Timeouts, interval: Duration }
 
 type Watcher {
@@ -119,9 +123,14 @@ fn Watcher.run_round(edit self, edit cluster: Cluster, reply: Reply) {
   listing = reply.listing else return warn("nodes: {reply.note}")
   seen = survey.parse(listing.utf8_lossy()) catch e { return warn("nodes: {e.message()}") }
   now = Clock.now()
+  if now - @survey_began > max_survey_age { return warn(too_old) }
+
   @history.forget_before(now - @settings.policy.window)
   @finder.plan(@history, seen, @running_at_survey, now)
   @save()
+
+  // The disk may have been slow. The next round makes any of these orders that are still due.
+  if Clock.now() - @survey_began > max_survey_age { return warn(too_old) }
   cluster.start_orders(@finder.bench, @settings.timeouts)
 }
 
