@@ -28,6 +28,7 @@ pub data FakeCluster {
   job_lines: Text = "",
   job_count: Int = 0,
   commands: List<Text> = [],
+  leaves_out_unavailable: Bool = false,  // from its listing of the nodes
 }
 
 // The nodes are n0, n1 and so on, and each has lately completed three jobs.
@@ -52,7 +53,13 @@ pub fn FakeCluster.accuse(edit self, nodes: Str, now: Moment) {
 }
 
 pub fn FakeCluster.node_lines(self) -> Text {
-  @machines.map((name, machine) => "{name} {machine.state} {machine.jobs}\n").join("")
+  var lines = ""
+  for name, machine in @machines {
+    if @leaves_out_unavailable and machine.state == "unavailable" { continue }
+    lines.add("{name} {machine.state} {machine.jobs}\n")
+  }
+
+  lines
 }
 
 pub fn FakeCluster.drained(self) -> List<Text> {

@@ -97,7 +97,7 @@ fn Site.accusing_jobs(self, suspect: Node) -> List<runs_model.ListedJob> {
   records = @finder.records()
   closed_cases = records.past + records.held.values()
   runs_model.accusing_jobs(@jobs_in_window(), job => job.nodes.any(node => {
-    @finder.bench.survey.nodes[node].state is :unavailable
+    @finder.bench.survey.state(node) is :unavailable
       or records.open.any(case => case.node == node and node != suspect)
       or closed_cases.any(closed => {
         closed.case.node == node
@@ -289,6 +289,15 @@ test "a partner that the operator puts back is replaced" {
 test "failures on a node that someone else took out don't accuse its neighbors" {
   var site = Site()
   site.cluster.machines["n5"].state = "unavailable"
+  site.cluster.accuse("n4,n5,n6", site.now)
+  site.run(5)
+  expect site.commands() == ""
+}
+
+test "failures on a node that's left out of the listing don't accuse its neighbors" {
+  var site = Site()
+  site.cluster.leaves_out_unavailable = true
+  site.cluster.machines["n5"].take_out()
   site.cluster.accuse("n4,n5,n6", site.now)
   site.run(5)
   expect site.commands() == ""
