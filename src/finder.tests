@@ -609,9 +609,9 @@ fn drawn_move(edit rng: random.Rng) -> Move {
 
 // No node has a record at first, so the drawn jobs decide which are suspected and which are
 // trusted. Some go bad only after that.
-fn play_drawn_story(cap: Cap, seed: u64) -> Site {
+fn play_drawn_story(cap: Cap, seed: u64, leaves_out_unavailable: Bool = false) -> Site {
   var site = Site(cap), rng = random.new(seed), moves = List<Move>()
-  site.cluster = FakeCluster { machines: FakeCluster(8, site.now).machines }
+  site.cluster = FakeCluster { machines: FakeCluster(8, site.now).machines, leaves_out_unavailable }
   for _ in 0..10 + rng.below(40) { moves.push(drawn_job(edit rng)) }
 
   // This is how it looks when the test itself is broken. A case then needs six partners in turn.
@@ -634,6 +634,15 @@ fn play_drawn_story(cap: Cap, seed: u64) -> Site {
 
 test "the rules hold on a cluster with any history of jobs" (cap: Cap, seed: u64) {
   _ = play_drawn_story(cap, seed)
+}
+
+test "a story is the same whether its unavailable nodes are listed or left out" (
+  cap: Cap,
+  seed: u64,
+) {
+  listed = play_drawn_story(cap, seed)
+  left_out = play_drawn_story(cap, seed, leaves_out_unavailable: true)
+  expect left_out.commands() == listed.commands() and left_out.finder.news == listed.finder.news
 }
 
 test "the drawn stories reach every ending, and make a partner of every node" {
