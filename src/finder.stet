@@ -143,17 +143,17 @@ fn Finder.pursue_cases(edit self, history: History, now: Moment) {
   claim before Finder.accuse(finder, node, reason, _) {
     if reason is :failed_jobs(evidence) {
       evidence.points >= finder.policy.threshold
-        and is_fair(node, evidence, history, finder.findings(now))
+        and is_fair(node, evidence, history, finder.findings(history, now))
     }
   }
 
-  var standings = suspicion.rank(history, @findings(now))
+  var standings = suspicion.rank(history, @findings(history, now))
   partners = @partners(standings, now)
   open_count = @open.size
   @advance_cases(partners, now)
 
   // A closed case may give its failures back to their runs, which can make those widespread.
-  if @open.size < open_count { standings = suspicion.rank(history, @findings(now)) }
+  if @open.size < open_count { standings = suspicion.rank(history, @findings(history, now)) }
 
   // One case a round, so that the next ranking can put the failures that they share down to it.
   if seats_needed(@open.size + 1) <= @policy.cap { @open_case(standings, now) }
@@ -270,27 +270,33 @@ fn Finder.each_case(self, visit: fn(Case)) {
 
 fn Finder.suspects(self) -> List<Node> { @open.map(case => copy case.node) }
 
-fn Finder.findings(self, now: Moment) -> Findings {
-  findings_from(@past, @bench.held, @bench.survey, @suspects(), now)
+fn Finder.findings(self, history: History, now: Moment) -> Findings {
+  findings_from(history, @past, @bench.held, @bench.survey, @suspects(), now)
 }
 
 fn findings_from(
+  history: History,
   past: [Closed],
   held: Map<Node, Closed>,
   seen: Survey,
   suspects: [Node],
   now: Moment,
 ) -> Findings {
-  var findings = Findings {}
-  for closed in past { add_finding(edit findings, closed) }
-  for _, closed in held { add_finding(edit findings, closed) }
+  var findings = closed_findings(past, held)
 
   // A job that failed on a node that has since gone down needs no other explanation.
-  for node, status in seen.nodes {
-    if status.state is :unavailable { findings.blamed_until[node] = now + forever }
+  for node, _ in history.by_node {
+    if seen.state(node) is :unavailable { findings.blamed_until[node] = now + forever }
   }
 
   for node in suspects { findings.blamed_until[node] = now + forever }
+  findings
+}
+
+fn closed_findings(past: [Closed], held: Map<Node, Closed>) -> Findings {
+  var findings = Findings {}
+  for closed in past { add_finding(edit findings, closed) }
+  for _, closed in held { add_finding(edit findings, closed) }
   findings
 }
 
@@ -422,7 +428,7 @@ fn Finder.open_case(edit self, standings: [Standing], now: Moment) {
 // case of its own since. Their own partners aren't followed up, or a broken test would send the
 // whole cluster through here.
 fn Finder.failed_partners(self, now: Moment) -> List<(Node, Node)> {
-  judged_until = @findings(now).judged_until
+  judged_until = closed_findings(@past, @bench.held).judged_until
   var failed = List<(Node, Node)>()
   @each_case(case => if case.reason is :failed_jobs(_) {
     for Trial { first: node, run, .. } in case.trials() {
