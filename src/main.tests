@@ -397,6 +397,17 @@ test "a second watch refuses to start" with scenarios {
   })
 }
 
+test "a watch that's told to stop while it waits for another exits with 0" with scenarios {
+  with_cluster([], () => {
+    _ = start_watch()
+    pause(1s)
+    second = start_watch()
+    pause(1s)
+    stop(second)
+    expect second.stderr() == ""
+  })
+}
+
 test "damaged records stop the watch, and aren't overwritten" with scenarios {
   with_cluster([], () => {
     write_file("state/records.json", "[1")
