@@ -408,6 +408,17 @@ test "a watch that's told to stop while it waits for another exits with 0" with 
   })
 }
 
+test "a watch that's told to stop at any step exits quietly with 0" with scenarios {
+  with_cluster([("n5", :good)], () => {
+    // With a slow disk, the signal can come during any call that makes the folder or saves.
+    scenarios.set_disk_fault(:slow(1s))
+    watch = start_watch()
+    pause(1s * each(0..14) + 500ms)
+    watch.signal(each(:term, :int, :hup))
+    expect watch.wait_for_exit(1m) == 0 and watch.stderr() == ""
+  })
+}
+
 test "damaged records stop the watch, and aren't overwritten" with scenarios {
   with_cluster([], () => {
     write_file("state/records.json", "[1")
