@@ -35,6 +35,14 @@ type Watcher {
 pub fn run(edit cluster: Cluster, settings: Settings) {
   claim before Watcher.watch(started, _) { started.finder.bench.cap == settings.policy.cap }
 
+  // Canceling the task also makes its file calls fail, which isn't worth reporting.
+  lock_and_watch(edit cluster, settings) catch e {
+    if not tasks.is_canceled() { fail e }
+  }
+}
+
+// Every command has ended by the time that the lock is released.
+fn lock_and_watch(edit cluster: Cluster, settings: Settings) {
   _lock = store.lock(settings.folder)
   records = store.load(settings.folder) else Records {}
   finder = Finder(settings.policy, records, Clock.now())
@@ -42,9 +50,7 @@ pub fn run(edit cluster: Cluster, settings: Settings) {
 
   watcher.watch(edit cluster) catch e {
     cluster.stop_all()
-
-    // Canceling the task also makes its file calls fail, which isn't worth reporting.
-    if not tasks.is_canceled() { fail e }
+    fail e
   }
 
   cluster.stop_all()
