@@ -415,6 +415,23 @@ test "a node that failed a test, or that the operator took back, is no partner f
   expect site.cluster.commands.has("test n6 {partner}")
 }
 
+test "a partner that failed twice gets its case only within the window" {
+  (time, endings) = each((71h, "n0 convicted, n5 passed"), (73h, "n5 passed"))
+  var site = Site()
+  site.accuse("n5", :good)
+  site.cluster.machines["n0"].health = :broken
+  while not site.commands().contains("resume n0") { site.run(1) }
+
+  // It's back in service, and someone takes it out before there's room for its case.
+  site.run(1)
+  site.cluster.machines["n0"].take_out()
+  site.run(20)
+  site.wait(time)
+  site.cluster.machines["n0"].end_outage()
+  site.run(30)
+  expect site.endings() == endings
+}
+
 test "a closed case is kept for 30 days, and for as long as its node is held" {
   (time, endings) = each((24h * 29, "n5 convicted, n6 passed"), (24h * 31, "n5 convicted"))
   var site = Site()

@@ -272,6 +272,24 @@ test "jobs that are listed up to an hour late still count" with scenarios {
   })
 }
 
+test "jobs that ended while they couldn't be listed count, however long that lasted"
+    with scenarios {
+  with_cluster([], () => {
+    _ = start_command("watch --cluster site --state state --cap 3 --interval 5m")
+    pause(1m)
+    change_site(site => {
+      site.overrides["jobs"] = (1s, 2)
+      site.cluster.accuse("n5", Clock.now())
+    })
+
+    pause(2h)
+    expect Machines.get().cluster.commands == []
+    change_site(site => site.overrides.clear())
+    pause(15m)
+    expect Machines.get().cluster.commands.first() == "drain n5"
+  })
+}
+
 test "a node is a suspect once it has just the threshold's points" with scenarios {
   (threshold, drained) = each((160, "n5"), (161, ""))
   with_cluster([("n5", :good)], () => {
