@@ -4,8 +4,24 @@
 - **Should a run that was once widespread stay so?** A run is judged afresh each time, from its jobs
   that are within the window and not put down to a node. So as a widespread run leaves the window,
   its last few jobs accuse their nodes again, unless successes there have cleared them. The same can
-  happen while a case is open on one of its nodes. Remembering the verdict would stop that in
-  `watch`, but `rank` keeps nothing, so the two would differ.
+  happen while one of its nodes is a suspect or unavailable: with five failures on each of three
+  blocks of four nodes, taking one node out gets the other two blocks tested. Remembering the verdict
+  would stop that in `watch`, but `rank` keeps nothing, so the two would differ.
+- **Should a partner that's slow to drain be replaced?** One whose job outlasts `--patience`, or whose
+  `drain` keeps failing, is waited for while other trusted nodes are idle. The suspect then returns
+  to service untested, and its failures stop counting. Swapping partners would cost more drains.
+- **Should a partner be replaced if a job fails on it as it drains?** It's trusted as of when it was
+  chosen. To be sure of its last job, each test would have to wait for the scheduler to list that.
+- **Should a node that was held for being unavailable go back by itself?** An outage longer than
+  `--reboot-timeout` gets every withdrawn node held, good partners too, until the operator resumes
+  each. They could instead be tested or put back once they're listed as drained again.
+- **Should a test that crashes count as failed?** One that's killed by a signal, or exits with 2 or
+  more, is no evidence. So a node that always crashes it returns to service after `--patience`.
+- **Should a listing be accepted if its command leaves a process behind?** It's refused, since it may
+  be cut short. So a cluster program that keeps an ssh connection open gets nothing done.
+- **Should a test's time run on while the watch is held up?** A test that prints more than a pipe
+  holds has to wait for the watch. If that's suspended for `--test-timeout`, the test has failed, and
+  a good node may be rebooted. Sending its output to a file would avoid that, but could fill the disk.
 
 ## Rules that must always hold
 1. No more nodes are withdrawn for testing than the cap, even across a crash.
@@ -39,7 +55,8 @@
   just like a drain that failed.
 - A partner that fails with its suspect and with another node gets a case of its own. The partners
   in that case don't.
-- A node that a reboot cured, and that's convicted again within the window, is held with no reboot.
+- A node that a reboot cured, and that's suspected again within the window, is held with no reboot if
+  that case convicts it.
 - A case that waits longer than `--patience` for a test or a reboot is closed. Its node is held if it
   was convicted, and otherwise returns to service.
 - A watch refuses to start with a cap that's too low for the cases that are already open.
@@ -49,5 +66,8 @@
   A job that the scheduler lists more than an hour late may be missed until the next start.
 - A node listing that's empty, or has a bad line, is refused whole, and that round does nothing. A
   node that it leaves out is unavailable.
+- A node's name is ASCII letters, digits, `-`, `_` and `.`, and starts with a letter or a digit. A line
+  with any other name is a bad line.
+- The last line that a test or a reboot prints is taken from the last 200 bytes of its output.
 - Closed cases are kept for 30 days or the window, whichever is longer, and always while their node
   is held. Each lists its latest 20 failed jobs.
