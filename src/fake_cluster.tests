@@ -13,6 +13,7 @@ pub data Machine {
   jobs: Int = 0,
   health: Health = :good,
   is_in_use: Bool = false,
+  can_drain: Bool = true,
 }
 
 pub fn Machine.take_out(edit self) {
@@ -92,6 +93,7 @@ pub fn FakeCluster.finish(edit self, words: [Text]) -> Bool {
       if machine.health is :dies_on_reboot { machine.take_out() }
       return machine.health is :good | :broken
     }
+    "drain" if not machine.can_drain => return false
     "drain" => if machine.state == "up" { machine.state = "drained" }
     else => if machine.state == "drained" { machine.state = "up" }
   }

@@ -318,6 +318,19 @@ test "a case waits for as long as the options say" with scenarios {
   })
 }
 
+test "a bad node is convicted though one partner never drains, and the next never empties"
+    with scenarios {
+  with_cluster([("n5", :broken)], () => {
+    change_site(site => site.cluster.machines["n0"].can_drain = false)
+    watch = start_command("watch --cluster site --state state --cap 3 --patience 30m")
+    expect scenarios.becomes_true(12m, () => Machines.get().cluster.commands.has("drain n1"))
+    change_site(site => site.cluster.machines["n1"].jobs = 1)
+    pause(25m)
+    expect watch.stdout().ends_with("n5: held for repair: it was convicted by its tests\n")
+    expect Machines.get().cluster.drained() == ["n5"]
+  })
+}
+
 test "a failure stops counting once it has left the window" with scenarios {
   (wait, commands) = each((5m, "drain n5"), (15m, ""))
   with_cluster([], () => {
