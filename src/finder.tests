@@ -4,6 +4,7 @@ import ./fake_cluster { FakeCluster, Health }
 import ./referee { Referee }
 import ./runs_model
 import ./survey
+import ./timekeeper { Round, Timekeeper }
 
 type Site {
   finder: Finder,
@@ -508,6 +509,7 @@ type Move =
   | start_job(Index)
   | end_job(Index)
   | list_job(User, Index, Index)
+  | break_drain(Index)
   | take_out(Index)
   | end_outage(Index)
   | put_back(Index)
@@ -531,6 +533,7 @@ fn Site.play(edit self, move: Move) {
     }
     :end_job(at) => @cluster.machines["n{at}"].jobs = 0
     :list_job(user, from, to) => @list_job(user, min(from, to), max(from, to))
+    :break_drain(at) => @cluster.machines["n{at}"].can_drain = false
     :take_out(at) => @cluster.machines["n{at}"].take_out()
     :end_outage(at) => @cluster.machines["n{at}"].end_outage()
     :put_back(at) => @cluster.machines["n{at}"].state = "up"
@@ -571,7 +574,11 @@ fn Site.play_to_the_end(edit self, moves: [Move]) {
     @expect_cap_is_kept()
   }
 
-  for _, edit machine in @cluster.machines { machine.jobs = 0 }
+  for _, edit machine in @cluster.machines {
+    machine.jobs = 0
+    machine.can_drain = true
+  }
+
   for _ in 0..100 {
     @run(2)
     if @finder.bench.seats.is_empty() { break }
@@ -606,7 +613,7 @@ fn drawn_job(edit rng: random.Rng) -> Move {
 // Most moves are rounds and jobs, so that cases get far between the upsets.
 fn drawn_move(edit rng: random.Rng) -> Move {
   (at, health) = (rng.below(8), Health.all[rng.below(Health.all.size)])
-  match rng.below(40) {
+  match rng.below(41) {
     0..=4 => :rounds(rng.below(3))
     5..=11 => :round_left_running(rng.below(2) == 0)
     12..=15 => :finish(rng.below(2))
@@ -620,6 +627,7 @@ fn drawn_move(edit rng: random.Rng) -> Move {
     34 | 35 => :end_outage(at)
     36 | 37 => :put_back(at)
     38 => :pause(if rng.below(8) == 0 { :long } else { Pause.all[rng.below(2)] })
+    39 => :break_drain(at)
     else => :crash
   }
 }
@@ -677,6 +685,72 @@ test "the drawn stories reach every ending, and make a partner of every node" {
 
   expect cases.Ending.all.filter(ending => not endings.has(ending.name)) == [:unrecorded]
   expect partners.size == 8 and has_accused_partner
+}
+
+fn Site.start_timed_round(edit self, edit timekeepers: Map<Node, Timekeeper>) {
+  before = copy @finder.open
+  in_use = @finder.bench.seats.keys().filter(node => {
+    @running.any(order => order is :pair_test(_, _) | :reboot(_) and order.involves(node))
+  })
+
+  @start_round()
+  (seen, seats) = (@finder.bench.survey, @finder.bench.seats)
+  latest = @finder.latest_runs()
+  spare = seen.nodes.keys()[3..].filter(node => {
+    seen.state(node) is :up and not seats.has(node) and latest.get(node)?.has_passed != false
+  })
+
+  round = Round { now: @now, seen, in_use, spare, has_room: seats.size < @finder.policy.cap }
+  for case in @finder.open {
+    earlier = before.first_where(other => other.node == case.node) else continue
+    edit keeper = timekeepers.get_or_insert(case.node, Timekeeper { started: @finder.started })
+    keeper.see(earlier, case, round)
+  }
+}
+
+// The first three nodes are the suspects. The rest are good, but they get long jobs, and their
+// drains fail or hang.
+fn play_slow_partners(cap: Cap, seed: u64) -> Site {
+  var site = Site(cap), rng = random.new(seed), timekeepers = Map<Node, Timekeeper>()
+  size = 5 + rng.below(7)
+  site.cluster = FakeCluster(size, site.now)
+  for at in 0..3 { site.accuse("n{at}", Health.all[rng.below(3)]) }
+  for at in 3..size {
+    site.cluster.machines["n{at}"].jobs = rng.below(3)
+    site.cluster.machines["n{at}"].can_drain = rng.below(3) > 0
+  }
+
+  hanging: Order = :drain("n{3 + rng.below(3)}")
+  for _ in 0..100 {
+    edit machine = site.cluster.machines["n{3 + rng.below(size - 3)}"]
+    match rng.below(60) {
+      0..=7 => machine.jobs = 0
+      8..=29 => if machine.state == "up" { machine.jobs += 1 }
+      30 | 31 => machine.can_drain = not machine.can_drain
+      32 => {
+        site.play(:crash)
+        timekeepers.clear()
+      }
+      else => {}
+    }
+
+    site.start_timed_round(edit timekeepers)
+    for at in reverse 0..site.running.size {
+      if rng.below(if site.running[at] == hanging { 15 } else { 2 }) == 0 { site.finish(at) }
+    }
+
+    site.expect_cap_is_kept()
+  }
+
+  site.play_to_the_end([])
+  site
+}
+
+test "however partners are held up, no suspect waits on one that another could replace" (
+  cap: Cap,
+  seed: u64,
+) {
+  _ = play_slow_partners(cap, seed)
 }
 
 test "however jobs and rounds interleave, no case opens on a job of a widespread run" (
