@@ -7,9 +7,12 @@
   happen while one of its nodes is a suspect or unavailable: with five failures on each of three
   blocks of four nodes, taking one node out gets the other two blocks tested. Remembering the verdict
   would stop that in `watch`, but `rank` keeps nothing, so the two would differ.
-- **Should a partner that's slow to drain be replaced?** One whose job outlasts `--patience`, or whose
-  `drain` keeps failing, is waited for while other trusted nodes are idle. The suspect then returns
-  to service untested, and its failures stop counting. Swapping partners would cost more drains.
+- **What if the idle node is given a job while a replacement waits for room?** With a full cap, the
+  slow partner has to go back first, which takes a round or two. By then the idle node may be busy,
+  or in another case. The case waits for another idle one, since it may take neither a busy node nor
+  the one that it replaced. If none comes within `--patience`, it stalls.
+- **Should a partner that's unavailable be replaced too?** `--partner-wait` covers only one that's up
+  or has jobs. So it's waited for until `--reboot-timeout`, and another is chosen once it's held.
 - **Should a partner be replaced if a job fails on it as it drains?** It's trusted as of when it was
   chosen. To be sure of its last job, each test would have to wait for the scheduler to list that.
 - **Should a node that was held for being unavailable go back by itself?** An outage longer than
@@ -34,6 +37,10 @@
 7. A node that someone else took out of service is never tested, rebooted or put back.
 8. Other users' failures still accuse a bad node during a widespread run, and so does a run with
    that node in half or more of its jobs.
+9. A suspect isn't kept waiting on one slow partner past `--partner-wait` while an idle trusted node
+   could replace it and the cap has room.
+10. A replaced node is never forgotten, and counts toward the cap until it's seen back in service,
+    even across a crash.
 
 ## Other rules
 - Suspects and partners alike count toward the cap, from just before the drain until the node is
@@ -49,6 +56,9 @@
 - Once a node's case has closed, its earlier jobs count neither for it nor against it.
 - At most one case opens in a round, and at most (cap - 1) / 2 are open.
 - A partner is withdrawn only once its suspect is empty. Those with the fewest jobs go first.
+- A partner that has drained, and is listed with a job again, gets `--partner-wait` from its case's
+  last test or reboot, since the job may be the test's own. Its replacement has to be tested with the
+  suspect afresh, so it's kept if the suspect isn't empty or has had its three tries.
 - For the length of the window, a node isn't a partner if its last test failed, or if the operator
   took it out of a case. A restart forgets the second.
 - A node that's resumed before any listing has shown it drained is drained again, since that looks

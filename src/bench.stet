@@ -145,6 +145,14 @@ pub fn Bench.is_busy(self, node: Node) -> Bool {
   @running.any(order => order.involves(node)) or @orders.any(order => order.involves(node))
 }
 
+pub fn Bench.is_in_test(self, node: Node) -> Bool {
+  @running.any(order => order is :pair_test(_, _) and order.involves(node))
+}
+
+pub fn Bench.is_in_service(self, node: Node) -> Bool {
+  @survey.state(node) is :up and not @seats.has(node) and not @held.has(node)
+}
+
 // Gives a seat to a node that's in service. Returns false if there's no room, or it isn't.
 pub fn Bench.withdraw(edit self, node: Node) -> Bool {
   claim result
@@ -154,8 +162,7 @@ pub fn Bench.withdraw(edit self, node: Node) -> Bool {
       and is_up(node, @survey))
   claim if result { @seats.get(node) is some(:draining) } else { identical(self, old self) }
 
-  if @seats.size >= @cap or @seats.has(node) or @held.has(node) { return false }
-  if @survey.state(node) is not :up { return false }
+  if @seats.size >= @cap or not @is_in_service(node) { return false }
   @seats[node] = :draining
   true
 }

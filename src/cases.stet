@@ -185,6 +185,8 @@ pub fn Case.nodes(self) -> List<Node> {
   nodes
 }
 
+pub fn Case.helpers(self) -> List<Node> { copy @nodes()[1..] }
+
 // Returns true if these two are the suspect and its partner, or the partner and its witness.
 pub fn Case.is_pair(self, first: Node, second: Node) -> Bool {
   (@node == first and @partner == second) or (@partner == first and @witness == second)

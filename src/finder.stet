@@ -7,9 +7,12 @@ import ./bench {
   Bench, Order, Seat, accounts_for_drained, fits_survey, forgets_no_node, has_same_seats, is_up,
   keeps_every_node,
 }
-import ./cases { Case, Closed, Event, Reason, Run, Trial, ends_in_conviction, stands_convicted }
+import ./cases {
+  Case, Closed, Event, Reason, Run, Step, Trial, ends_in_conviction, stands_convicted,
+}
 import ./jobs { History }
 import ./nodes { Node }
+import ./roster { Roster }
 import ./survey { Survey }
 import ./suspicion { Findings, Standing, is_fair }
 
@@ -20,8 +23,9 @@ pub data Policy {
   cap: Int,
   threshold: Int,
   window: Duration,
-  patience: Duration,  // how long a case may wait for its next test or reboot
-  max_down: Duration,  // how long a withdrawn node may be unavailable
+  patience: Duration,      // how long a case may wait for its next test or reboot
+  partner_wait: Duration,  // how long a partner may take to drain before it's replaced
+  max_down: Duration,      // how long a withdrawn node may be unavailable
 }
 
 // All that has to outlast a restart.
@@ -37,6 +41,7 @@ pub Records is Json { is_saved = true }
 pub type News =
   | opened(Case)
   | recruited(Node, suspect: Node)
+  | replaced(Node, suspect: Node)
   | ran(suspect: Node, Event)
   | closed(Closed)
   | repaired(Node)
@@ -50,6 +55,7 @@ pub type Finder {
   news: List<News> = [],
   down_since: Map<Node, Moment> = Map(),
   reclaimed: Map<Node, Moment> = Map(),  // when the operator last took each node out of a case
+  rosters: Map<Node, Roster> = Map(),    // for the open cases, by suspect
 }
 
 // Why a finder can't carry on from the records that it's given.
@@ -360,21 +366,33 @@ fn Finder.advance(edit self, take case: Case, partners: [Node], now: Moment) {
   claim if stands_convicted(old case) { is_kept_out((old case).node, @open, @bench.held) }
   claim if has_only_case_orders(old self) { has_only_case_orders(self) }
 
-  if case.nodes().any(node => @bench.is_busy(node)) { return @open.push(case) }
+  // A partner's drain isn't waited for here, since it may hang.
+  if @bench.is_busy(case.node) or case.nodes().any(node => @bench.is_in_test(node)) {
+    return @open.push(case)
+  }
 
   // The time when no watch was running isn't held against the case.
-  is_overdue = now - max(case.last_progress(), @started) > @policy.patience
+  waiting_since = max(case.last_progress(), @started)
+  is_overdue = now - waiting_since > @policy.patience
+  if not is_overdue { @drop_slow_helper(edit case, partners, waiting_since, now) }
+
   match case.next_step() {
     :close(ending) => return @file(case.close(ending, now))
     _ if is_overdue => return @file(case.give_up(now))
     :reboot => @bench.order_if_ready(:reboot(case.node))
     // The suspect may take a day to drain, and no good node is kept waiting for that.
     :test_suspect => if @bench.is_ready(case.node) {
-      if case.partner is none { case.partner = @recruit(partners, case.node) }
+      if case.partner is none {
+        case.partner = @recruit(:test_suspect, partners, case.node, now)
+      }
+
       if case.partner is some(partner) { @bench.order_if_ready(:pair_test(case.node, partner)) }
     }
     :check_partner => {
-      if case.witness is none { case.witness = @recruit(partners, case.node) }
+      if case.witness is none {
+        case.witness = @recruit(:check_partner, partners, case.node, now)
+      }
+
       if (case.partner, case.witness) is (some(partner), some(witness)) {
         @bench.order_if_ready(:pair_test(partner, witness))
       }
@@ -384,24 +402,48 @@ fn Finder.advance(edit self, take case: Case, partners: [Node], now: Moment) {
   @open.push(case)
 }
 
-fn Finder.recruit(edit self, partners: [Node], suspect: Node) -> Node? {
+// This doesn't wait for room under the cap, since the helper's own seat may be the only one to be
+// had. `recruit` then fills its place.
+fn Finder.drop_slow_helper(
+  edit self,
+  edit case: Case,
+  partners: [Node],
+  waiting_since: Moment,
+  now: Moment,
+) {
+  edit roster = @rosters.get_or_insert(case.node, Roster())
+  for helper in case.helpers() {
+    if roster.waited_for(helper, waiting_since, now) < @policy.partner_wait { continue }
+
+    // A replacement is no use unless it has a test to run.
+    var without = copy case
+    without.lose_helper(helper)
+    step = without.next_step()
+    has_test = step is :check_partner or (step is :test_suspect and @bench.is_ready(case.node))
+    if has_test and roster.let_go(helper, step, partners, @bench) {
+      case = without
+      return @news.push(:replaced(helper, case.node))
+    }
+  }
+}
+
+fn Finder.recruit(edit self, step: Step, partners: [Node], suspect: Node, now: Moment) -> Node? {
   claim keeps_every_node(old @bench, @bench) and identical(@bench.orders, old @bench.orders)
   claim identical(@bench.held, old @bench.held)
 
-  for node in partners {
-    if @bench.withdraw(node) {
-      @news.push(:recruited(node, suspect))
-      return node
-    }
-  }
-
-  none
+  edit roster = @rosters.get_or_insert(suspect, Roster())
+  node = try roster.choose(step, partners, @bench)
+  if not @bench.withdraw(node) { return none }
+  roster.add(node, now)
+  @news.push(:recruited(node, suspect))
+  node
 }
 
 fn Finder.file(edit self, take closed: Closed) {
   proved require fits_survey(closed, @bench)
 
   @news.push(:closed(closed))
+  _ = @rosters.swap_remove(closed.case.node)
 
   // allow(slow-guard): The check only goes through the orders that are under way.
   if closed.ending.is_held { @bench.hold(closed) } else { @past.push(closed) }

@@ -15,7 +15,7 @@ type Site {
 }
 
 fn policy_with(cap: Size) -> Policy {
-  Policy { cap, threshold: 150, window: 72h, patience: 2h, max_down: 30m }
+  Policy { cap, threshold: 150, window: 72h, patience: 2h, partner_wait: 10m, max_down: 30m }
 }
 
 fn Site.new(cap: Size = 3) -> Site {
@@ -147,6 +147,16 @@ fn Site.endings(self) -> Text {
   var endings = List<Text>()
   @finder.each_closed(closed => endings.push("{closed.case.node} {closed.ending}"))
   endings.sorted().join(", ")
+}
+
+fn Site.give_jobs(edit self, except: [Str]) {
+  for name, edit machine in @cluster.machines {
+    if not except.has(name) { machine.jobs = 1 }
+  }
+}
+
+fn Site.replaced(self) -> List<Node> {
+  @finder.news.filter_map(news => if news is :replaced(node, _) { copy node } else { none })
 }
 
 test "a good node is tested once and put back, and its old failures don't accuse it again" {
@@ -287,6 +297,118 @@ test "a partner that the operator puts back is replaced" {
   expect site.commands() == "drain n5, drain n0, drain n1"
 }
 
+test "a partner that's still up after the wait is replaced, even by a busy node" {
+  var site = Site()
+  site.accuse("n5", :good)
+  site.give_jobs(except: ["n5"])
+  site.cluster.machines["n0"].can_drain = false
+  site.run(11)
+  expect site.replaced() == []
+  site.run(1)
+  expect site.replaced() == ["n0"] and site.commands().ends_with("drain n0, drain n1")
+}
+
+test "a partner that still has jobs is kept until a trusted node is idle" {
+  var site = Site()
+  site.accuse("n5", :good)
+  site.give_jobs(except: ["n5"])
+  site.run(30)
+  site.cluster.machines["n7"].jobs = 0
+  site.run(2)
+  expect site.commands() == "drain n5, drain n0, resume n0, drain n7, test n5 n7"
+}
+
+// The cap is full, and the witness n1 has just been let go for n7, the only idle node.
+fn Site.with_witness_let_go() -> Site {
+  var site = Site()
+  site.accuse("n5", :broken)
+  site.give_jobs(except: ["n0", "n5"])
+  site.run(30)
+  site.cluster.machines["n7"].jobs = 0
+  site.start_round()
+  expect site.commands() == "drain n5, drain n0, test n5 n0, drain n1, resume n1"
+  site
+}
+
+test "a replaced node counts toward the cap until it's back, even across a crash" {
+  var site = Site.with_witness_let_go()
+  site.play(each(:crash, :lose(0)))
+  site.run(3)
+  expect site.commands().ends_with("resume n1, resume n1, drain n7, test n0 n7")
+}
+
+test "a replacement that has to wait for room still has to be idle" {
+  var site = Site.with_witness_let_go()
+  site.cluster.machines["n7"].jobs = 1
+  site.run(30)
+  site.cluster.machines["n8"].jobs = 0
+  site.run(2)
+  expect site.commands().ends_with("resume n1, drain n8, test n0 n8")
+}
+
+test "a replaced node is chosen last in its own case, and as usual in the next" {
+  var site = Site()
+  site.accuse("n5", :needs_reboot)
+  site.cluster.machines["n0"].can_drain = false
+  site.run(12)
+  site.cluster.machines["n0"].can_drain = true
+  site.run(20)
+  expect site.commands().contains("test n5 n1, drain n10, test n1 n10")
+
+  next = each("n5", "n6")
+  site.accuse(next, :good)
+  site.run(3)
+  expect site.commands().ends_with("test {next} n0") and site.endings() == "n5 passed"
+}
+
+test "a replaced node is the witness if no other is left" {
+  var site = Site()
+  site.cluster = FakeCluster(3, site.now)
+  site.accuse("n2", :broken)
+  site.cluster.machines["n0"].can_drain = false
+  site.run(12)
+  site.cluster.machines["n0"].can_drain = true
+  site.run(20)
+  expect site.endings() == "n2 convicted" and site.commands().contains("test n1 n0")
+}
+
+test "replacing partners doesn't restart a case's patience" {
+  var site = Site()
+  site.cluster = FakeCluster(20, site.now)
+  site.accuse("n5", :broken)
+  for name, edit machine in site.cluster.machines { machine.can_drain = name == "n5" }
+  site.run(121)
+  expect site.endings() == ""
+  site.run(1)
+  expect site.endings() == "n5 stalled" and Set.of(site.replaced()).size == 11
+}
+
+test "a partner gets the wait again for a job that's left over from a long test" {
+  (minutes, replaced) = each((9, ""), (10, "n0"))
+  var site = Site()
+  site.accuse("n5", :broken)
+  site.run(2)
+  for _ in 0..15 { site.start_round() }
+  site.finish(0)
+  site.cluster.machines["n0"].jobs = 1
+  site.run(minutes)
+  site.cluster.machines["n0"].jobs = 0
+  site.run(20)
+  expect site.replaced().join("") == replaced and site.endings() == "n5 convicted"
+}
+
+test "the partner of a suspect's last try is kept for its check" {
+  var site = Site()
+  site.accuse("n5", :broken)
+  for node in ["n0", "n10"] { site.cluster.machines[node].health = :broken }
+  while site.commands().count("test n5") < 3 { site.run(1) }
+  site.cluster.machines["n2"].jobs = 1
+  site.run(30)
+  site.cluster.machines["n2"].jobs = 0
+  site.run(2)
+  expect site.commands().ends_with("test n5 n2, drain n3, test n2 n3, reboot n5, resume n3")
+}
+
 test "failures on a node that someone else took out don't accuse its neighbors" {
   var site = Site()
   site.cluster.machines["n5"].state = "unavailable"
@@ -338,9 +460,10 @@ test "a convicted node whose case stalls is held" {
   var site = Site()
   site.accuse("n5", :broken)
   while not site.commands().contains("reboot") { site.run(1) }
-  site.cluster.machines["n0"].jobs = 1
+  site.give_jobs(except: ["n5"])  // so that its partner can't be replaced
   site.run(130)
   expect site.endings() == "n5 convicted" and site.cluster.drained() == ["n5"]
+  expect site.commands().ends_with("reboot n5, resume n1, resume n0")
 }
 
 test "a case isn't given up because the watch was stopped for a while" {
@@ -574,6 +697,10 @@ fn Site.play_to_the_end(edit self, moves: [Move]) {
     @expect_cap_is_kept()
   }
 
+  @run_to_the_end(may_be_convicted)
+}
+
+fn Site.run_to_the_end(edit self, may_be_convicted: Set<Text>) {
   for _, edit machine in @cluster.machines {
     machine.jobs = 0
     machine.can_drain = true
@@ -688,7 +815,7 @@ test "the drawn stories reach every ending, and make a partner of every node" {
 }
 
 fn Site.start_timed_round(edit self, edit timekeepers: Map<Node, Timekeeper>) {
-  before = copy @finder.open
+  (before, held_count) = (copy @finder.open, @finder.bench.held.size)
   in_use = @finder.bench.seats.keys().filter(node => {
     @running.any(order => order is :pair_test(_, _) | :reboot(_) and order.involves(node))
   })
@@ -700,7 +827,9 @@ fn Site.start_timed_round(edit self, edit timekeepers: Map<Node, Timekeeper>) {
     seen.state(node) is :up and not seats.has(node) and latest.get(node)?.has_passed != false
   })
 
-  round = Round { now: @now, seen, in_use, spare, has_room: seats.size < @finder.policy.cap }
+  // A hold may free its seat after the other cases have had their turn in this round.
+  has_room = seats.size + @finder.bench.held.size - held_count < @finder.policy.cap
+  round = Round { now: @now, seen, in_use, spare, has_room }
   for case in @finder.open {
     earlier = before.first_where(other => other.node == case.node) else continue
     edit keeper = timekeepers.get_or_insert(case.node, Timekeeper { started: @finder.started })
@@ -720,6 +849,7 @@ fn play_slow_partners(cap: Cap, seed: u64) -> Site {
     site.cluster.machines["n{at}"].can_drain = rng.below(3) > 0
   }
 
+  bad = site.cluster.machines.keys().filter(node => site.cluster.machines[node].health is not :good)
   hanging: Order = :drain("n{3 + rng.below(3)}")
   for _ in 0..100 {
     edit machine = site.cluster.machines["n{3 + rng.below(size - 3)}"]
@@ -742,7 +872,7 @@ fn play_slow_partners(cap: Cap, seed: u64) -> Site {
     site.expect_cap_is_kept()
   }
 
-  site.play_to_the_end([])
+  site.run_to_the_end(Set.of(bad))
   site
 }
 
@@ -751,6 +881,11 @@ test "however partners are held up, no suspect waits on one that another could r
   seed: u64,
 ) {
   _ = play_slow_partners(cap, seed)
+}
+
+test "the stories of slow partners replace some under every cap" {
+  cap = each(3..=7)
+  expect any seed in 0..10 { play_slow_partners(cap, u64(seed)).replaced().size >= 3 }
 }
 
 test "however jobs and rounds interleave, no case opens on a job of a widespread run" (

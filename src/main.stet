@@ -44,6 +44,7 @@ data Watch {
   test_timeout: Period = 10m,    // a pair test that takes longer has failed
   reboot_timeout: Period = 30m,  // how long a reboot, or any other time down, may last
   patience: Period = 48h,        // how long a case may wait for its next test
+  partner_wait: Period = 10m,    // how long a partner may take to drain before it's replaced
 }
 
 data Saved {
@@ -74,6 +75,7 @@ fn watch(options: Watch) {
       threshold: options.threshold,
       window: options.window,
       patience: options.patience,
+      partner_wait: options.partner_wait,
       max_down: options.reboot_timeout,
     },
     timeouts: Timeouts { pair_test: options.test_timeout, reboot: options.reboot_timeout },

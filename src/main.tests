@@ -331,6 +331,29 @@ test "a bad node is convicted though one partner never drains, and the next neve
   })
 }
 
+test "--partner-wait is a time above zero, after which the log names the replaced node"
+    with scenarios {
+  with_cluster([("n5", :good)], () => {
+    refused = run_command("watch --cluster site --state state --cap 3 --partner-wait 0s")
+    expect refused.exit_code == 2 and refused.stderr.contains("must be more than 0s")
+
+    change_site(site => site.cluster.machines["n0"].can_drain = false)
+    watch = start_command("watch --cluster site --state state --cap 3 --partner-wait 2m")
+    pause(2m)
+    expect not watch.stdout().contains("replacing")
+    pause(4m)
+    expect without_times(watch.stdout()) == """
+      n5: suspected, with 160 points from 8 failed jobs
+      n5: withdrawing n0 as a trusted partner
+      n5: replacing n0, which is slow to drain
+      n5: withdrawing n1 as a trusted partner
+      n5: test of n5 with n1 passed after 62s
+      n5: returned to service: it passed a test
+
+      """
+  })
+}
+
 test "a failure stops counting once it has left the window" with scenarios {
   (wait, commands) = each((5m, "drain n5"), (15m, ""))
   with_cluster([], () => {

@@ -109,6 +109,7 @@ pub fn news(item: News, now: Moment) -> Text {
   (node, text): (Text, Text) = match item {
     :opened(case) => (case.node, reason_text(case.reason))
     :recruited(helper, suspect) => (suspect, "withdrawing {helper} as a trusted partner")
+    :replaced(helper, suspect) => (suspect, "replacing {helper}, which is slow to drain")
     :ran(suspect, event) => (suspect, event_text(event))
     :repaired(held) => (held, "no longer held, since it's back in service")
     :closed(closed) => (closed.case.node, closed.ending.description)

@@ -10,7 +10,7 @@ pub data Round {
   seen: Survey,
   in_use: List<Node>,  // the nodes that were being tested or rebooted as it began
   spare: List<Node>,   // the trusted nodes that it left in service
-  has_room: Bool,      // under the cap, as it ended
+  has_room: Bool,      // under the cap, all through it
 }
 
 // There's one for each case.
