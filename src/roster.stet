@@ -1,6 +1,6 @@
 // Chooses the partners of one case, and says when one is too slow to drain. Here a witness counts
 // as a partner. None of this is saved, so a restart forgets it.
-import ./bench { Bench }
+import ./bench { Bench, is_up }
 import ./cases { Step }
 import ./nodes { Node }
 import ./survey { Survey }
@@ -20,8 +20,24 @@ pub type Roster {
 
 pub fn Roster.new() -> Roster { Roster {} }
 
+// The node is in service and hasn't been replaced in this case. It has no jobs, if the slow partner
+// had only its jobs to finish.
+spec fn may_replace(node: Node, delay: Delay, roster: Roster, bench: Bench) -> Bool {
+  bench.survey.nodes.get(node) is some(status)
+    and status.state is :up
+    and not (delay is :jobs and status.jobs > 0)
+    and not (bench.seats.has(node) or bench.held.has(node) or roster.replaced.has(node))
+}
+
 // Returns the partner for a step, from the trusted nodes, which are in order of preference.
 pub fn Roster.choose(self, step: Step, trusted: [Node], bench: Bench) -> Node? {
+  claim if result is some(node) { trusted.has(node) }
+
+  // However long a replacement has waited for room, it's a node that may replace the slow one.
+  claim if @vacancy is some(vacancy) and vacancy.step == step and result is some(node) {
+    may_replace(node, vacancy.delay, self, bench)
+  }
+
   if @vacancy is some(vacancy) and vacancy.step == step {
     return @replacement(vacancy.delay, trusted, bench)
   }
@@ -51,6 +67,15 @@ pub fn Roster.waited_for(self, partner: Node, began: Moment, now: Moment) -> Dur
 
 // Gives up on a partner if it hasn't drained and another node would do, and returns whether it did.
 pub fn Roster.let_go(edit self, partner: Node, step: Step, trusted: [Node], bench: Bench) -> Bool {
+  spec cause = if is_up(partner, bench.survey) { Delay.drain } else { Delay.jobs }
+  claim result
+    == (bench.survey.nodes.get(partner) is some(status)
+      and (status.state is :up or (status.state is :drained and status.jobs > 0))
+      and any node in trusted { may_replace(node, cause, old self, bench) })
+  claim if result {
+    @replaced.has(partner) and @vacancy == Vacancy { step, delay: cause }
+  }
+
   delay = delay_of(partner, bench.survey) else return false
   if @replacement(delay, trusted, bench) is none { return false }
   @replaced.add(partner)
