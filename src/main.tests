@@ -2,14 +2,18 @@
 import exec { Script }
 import io
 import tasks
+import unix
 import server/scenarios { CommandResult, HostProcess, run_command, start_command, write_file }
 import ./fake_cluster { FakeCluster, Health, Machine }
+
+type Exit = code(u8) | signal(unix.SignalKind)
 
 // `overrides` has the commands that don't work, by their first word, with a delay and an exit code.
 type Site {
   cluster: FakeCluster,
   overrides: Map<Text, (Duration, u8)> = Map(),
   nodes_listed_at: Moment = Moment.epoch(),
+  failed_test: Exit = :code(1),  // how a test ends on a bad node
 }
 
 shared port Machines = Site { get, set }
@@ -68,7 +72,15 @@ fn cluster_program() -> u8 {
 
   var has_passed = false
   change_site(now => has_passed = now.cluster.finish(words))
-  if has_passed { 0 } else { 1 }
+  if has_passed { return 0 }
+  if words[0] != "test" { return 1 }
+  match site.failed_test {
+    :code(code) => code
+    :signal(kind) => {
+      Signals.exit_with_signal(kind)
+      0
+    }
+  }
 }
 
 fn with_cluster(suspects: [(Str, Health)], story: fn()) {
@@ -379,6 +391,19 @@ test "a test that hangs has failed" with scenarios {
     watch = start_watch()
     pause(14m)
     expect watch.stdout().contains("test of n5 with n0 failed after 600s (out of time")
+  })
+}
+
+test "a node that crashes its tests is convicted, and the evidence says how they ended"
+    with scenarios {
+  (exit, how) = each((Exit.code(139), "exit code 139"), (Exit.signal(:kill), "killed by signal 9"))
+  with_cluster([("n5", :broken)], () => {
+    change_site(site => site.failed_test = exit)
+    _ = start_watch()
+    pause(20m)
+    evidence = run_command("evidence n5 --state state").stdout
+    expect evidence.count("test of n5 with n0 failed after 62s ({how})") == 2
+    expect evidence.ends_with("held for repair: it was convicted by its tests\n")
   })
 }
 
