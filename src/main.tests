@@ -14,6 +14,7 @@ type Site {
   overrides: Map<Text, (Duration, u8)> = Map(),
   nodes_listed_at: Moment = Moment.epoch(),
   failed_test: Exit = :code(1),  // how a test ends on a bad node
+  test_began: Moment? = none,
 }
 
 shared port Machines = Site { get, set }
@@ -62,6 +63,7 @@ fn cluster_program() -> u8 {
   change_site(now => {
     now.cluster.begin(words)
     now.cluster.abandon(words)
+    if words[0] == "test" { now.test_began = Clock.now() }
   })
 
   is_slow = words[0] is "test" | "reboot"
@@ -396,7 +398,14 @@ test "a test that hangs has failed" with scenarios {
 
 test "a node that crashes its tests is convicted, and the evidence says how they ended"
     with scenarios {
-  (exit, how) = each((Exit.code(139), "exit code 139"), (Exit.signal(:kill), "killed by signal 9"))
+  (exit, how) = each(
+    (Exit.code(128), "exit code 128"),
+    (Exit.code(139), "exit code 139"),
+    (Exit.code(255), "exit code 255"),
+    (Exit.signal(:kill), "killed by signal 9"),
+    (Exit.signal(:term), "killed by signal 15"),
+  )
+
   with_cluster([("n5", :broken)], () => {
     change_site(site => site.failed_test = exit)
     _ = start_watch()
@@ -404,6 +413,31 @@ test "a node that crashes its tests is convicted, and the evidence says how they
     evidence = run_command("evidence n5 --state state").stdout
     expect evidence.count("test of n5 with n0 failed after 62s ({how})") == 2
     expect evidence.ends_with("held for repair: it was convicted by its tests\n")
+  })
+}
+
+test "a test that crashes on every node convicts none" with scenarios {
+  with_cluster([("n5", :broken)], () => {
+    change_site(site => site.overrides["test"] = (1s, 139))
+    watch = start_command("watch --cluster site --state state --cap 9 --patience 3m")
+    pause(20m)
+    expect watch.stdout().contains("n5: returned to service: its tests convicted nobody")
+    expect not watch.stdout().contains("reboot") and Machines.get().cluster.drained() == []
+  })
+}
+
+// A test may die by the signal, or catch it and exit as a shell, ssh or anything else does.
+test "a stop fails no test, however the test ends and even if it's hit first" with scenarios {
+  exit: Exit = each(:signal(:term), :signal(:kill), :code(143), :code(255), :code(1))
+  with_cluster([("n5", :broken)], () => {
+    change_site(site => site.failed_test = exit)
+    watch = start_watch()
+    pause(90s)
+    began = Machines.get().test_began else panic("the first test is running")
+    pause(began + 62s + each(-1ms, 0s, 10ms, 490ms) - Clock.now())
+    watch.signal(each(:term, :kill))
+    expect watch.wait_for_exit(1m) is not none
+    expect not run_command("evidence n5 --state state").stdout.contains("test of")
   })
 }
 
@@ -421,12 +455,13 @@ test "a reboot that fails or hangs gets its node held" with scenarios {
 
 test "a command that can't do its job is no evidence, and is tried again" with scenarios {
   verb = each("jobs", "nodes", "drain", "test", "reboot", "resume")
+  code: u8 = each(2, if verb == "test" { 127 } else { 139 })
   with_cluster([("n5", :needs_reboot)], () => {
-    change_site(site => site.overrides[verb] = (1s, 2))
+    change_site(site => site.overrides[verb] = (1s, code))
     watch = start_watch()
     pause(12m)
     expect watch.stderr().contains("warning: {verb}")
-    expect watch.stderr().contains(": exit code 2: no luck")
+    expect watch.stderr().contains(": exit code {code}: no luck")
 
     change_site(site => site.overrides.clear())
     pause(12m)

@@ -140,19 +140,26 @@ fn Watcher.run_round(edit self, edit cluster: Cluster, reply: Reply) {
   cluster.start_orders(@finder.bench, @settings.timeouts)
 }
 
-spec fn is_failure(status: exec.ExitStatus) -> Bool { status is :exited(1) or status is :timed_out }
+spec fn is_failure(order: Order, status: exec.ExitStatus) -> Bool {
+  has_crashed = status is :killed(_) or (status is :exited(code) and code >= 128)
+  status is :exited(1) or status is :timed_out or (order is :pair_test(_, _) and has_crashed)
+}
 
 fn Watcher.finish_order(edit self, order: Order, reply: Reply) {
-  // Only exit code 0 is a pass, and only 1 or running out of time is a failure.
+  // Only exit code 0 is a pass, and only 1, running out of time or a test's crash is a failure.
   claim before Finder.record(_, recorded, run) {
     recorded == order
-      and (if run.has_passed { reply.status is :exited(0) } else { is_failure(reply.status) })
+      and (if run.has_passed {
+        reply.status is :exited(0)
+      } else {
+        is_failure(order, reply.status)
+      })
   }
 
   // Each such result of a test or a reboot is recorded once, and then saved.
   claim Finder.record.calls.size <= 1
   claim if order is :pair_test(_, _) | :reboot(_)
-      and (reply.status is :exited(0) or is_failure(reply.status)) {
+      and (reply.status is :exited(0) or is_failure(order, reply.status)) {
     Finder.record called
   }
 

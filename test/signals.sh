@@ -1,0 +1,68 @@
+#!/bin/sh
+# With real signals: a test that one kills has failed, unless the same signal stops the watch.
+set -eu
+
+now=$(date +%s)
+for id in 1 2 3; do echo "$id ann $now completed p1,p2"; done > jobs
+for id in 4 5 6 7 8 9 10 11; do echo "$id user$id $now failed a"; done >> jobs
+
+cat > cluster <<'END'
+#!/bin/sh
+case $1 in
+  jobs) cat jobs ;;
+  nodes)
+    for node in a p1 p2; do
+      if [ -e "$node.out" ]; then echo "$node drained 0"; else echo "$node up 0"; fi
+    done
+    ;;
+  drain) touch "$2.out" ;;
+  resume) rm "$2.out" ;;
+  test) if [ "$2" = a ]; then echo $$ > test.pid; exec sleep 60; fi ;;
+esac
+END
+chmod +x cluster
+
+fail() { echo "$1"; cat log; exit 1; }
+
+start_watch() {
+  rm -f test.pid
+  "$PROGRAM" watch --cluster ./cluster --state state --cap 3 --interval 50ms >> log 2>&1 &
+  watch=$!
+}
+
+wait_until() {
+  for _ in $(seq 600); do
+    if eval "$1"; then return; fi
+    sleep 0.05
+  done
+  fail "timed out waiting for: $1"
+}
+
+wait_for_test() {
+  wait_until '[ -s test.pid ]'
+  read -r pair_test < test.pid
+  rm test.pid
+}
+
+trap 'kill "$watch" 2> /dev/null || true' EXIT
+for signal in TERM HUP TERM HUP TERM HUP; do
+  start_watch
+  wait_for_test
+  kill -s "$signal" "$pair_test" "$watch"
+  wait "$watch" || fail "$signal should end the watch with exit code 0"
+done
+
+if "$PROGRAM" evidence a --state state | grep 'test of'; then fail "a stop failed a test"; fi
+
+start_watch
+for signal in TERM KILL; do
+  wait_for_test
+  kill -s "$signal" "$pair_test"
+done
+
+wait_until 'grep -q "a: held for repair: it was convicted" log'
+kill "$watch"
+wait "$watch"
+"$PROGRAM" evidence a --state state > evidence
+grep -q 'failed after .* (killed by signal 15)' evidence
+grep -q 'failed after .* (killed by signal 9)' evidence
