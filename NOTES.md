@@ -18,8 +18,6 @@
 - **Should a node that was held for being unavailable go back by itself?** An outage longer than
   `--reboot-timeout` gets every withdrawn node held, good partners too, until the operator resumes
   each. They could instead be tested or put back once they're listed as drained again.
-- **Should a test that crashes count as failed?** One that's killed by a signal, or exits with 2 or
-  more, is no evidence. So a node that always crashes it returns to service after `--patience`.
 - **Should a listing be accepted if its command leaves a process behind?** It's refused, since it may
   be cut short. So a cluster program that keeps an ssh connection open gets nothing done.
 - **Should a test's time run on while the watch is held up?** A test that prints more than a pipe
@@ -41,6 +39,8 @@
    could replace it and the cap has room.
 10. A replaced node is never forgotten, and counts toward the cap until it's seen back in service,
     even across a crash.
+11. A crashed test convicts a node only if its partner then passes with another, and stopping the
+    watch never fails a test.
 
 ## Other rules
 - Suspects and partners alike count toward the cap, from just before the drain until the node is

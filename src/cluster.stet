@@ -5,6 +5,7 @@ import cli
 import exec { any_argument }
 import printf
 import streams
+import tasks
 import ./bench { Bench, Order }
 
 // The time limit for a command that only talks to the scheduler.
@@ -12,6 +13,11 @@ const scheduler_timeout = 5m
 
 // How long a command has to clean up, between SIGTERM and SIGKILL.
 pub const grace = 5s
+
+// The signal that stops a watch may reach its tests first, as when a whole service is stopped, and
+// they may then end in any way. So a failed test is reported only once the watch has outlived it by
+// this long.
+const signal_lag = 500ms
 
 const max_note_bytes = 200
 
@@ -29,7 +35,23 @@ pub data Reply {
 
 type Progress { started: MonotonicTime, listing: List<u8> = [], messages: streams.Tail }
 
-pub type Cluster { program: cli.Setting, commands: Children<Call>, progress: Map<Call, Progress> }
+type FailedTest { due: MonotonicTime, reply: Reply }
+
+pub type Cluster {
+  program: cli.Setting,
+  commands: Children<Call>,
+  progress: Map<Call, Progress>,
+  failed_tests: List<FailedTest> = [],  // not yet reported, and oldest first
+}
+
+// A shell exits with 128 or more if the program that it ran was killed.
+pub fn fails_test(status: exec.ExitStatus) -> Bool {
+  match status {
+    :exited(code) => code == 1 or code >= 128
+    :killed(_) | :timed_out => true
+    else => false
+  }
+}
 
 pub fn Cluster.new(program: cli.Setting) -> Cluster {
   Cluster { program, commands: Children<Call>.new(0), progress: Map() }
@@ -37,8 +59,10 @@ pub fn Cluster.new(program: cli.Setting) -> Cluster {
 
 pub fn Cluster.is_running(self, call: Call) -> Bool { @progress.has(call) }
 
+// The orders whose replies are still to come.
 pub fn Cluster.running_orders(self) -> List<Order> {
-  @progress.filter_map((call, _) => if call is :order(order) { order } else { none })
+  calls = @progress.keys() + @failed_tests.map(failed => copy failed.reply.call)
+  calls.filter_map(call => if call is :order(order) { order } else { none })
 }
 
 pub fn Cluster.ask_for_jobs(edit self, since: Moment) {
@@ -89,7 +113,10 @@ fn Cluster.start(edit self, call: Call, command: Command, timeout: Duration) {
 }
 
 // Waits until a command has done something, or the task is canceled or out of time.
-pub fn Cluster.wait(edit self) { @commands.wait() }
+pub fn Cluster.wait(edit self) {
+  due = @failed_tests.first()?.due else return @commands.wait()
+  tasks.limit_waits(due - Clock.monotonic(), () => @commands.wait())
+}
 
 pub fn Cluster.wait_for_reply(edit self) -> Reply {
   loop {
@@ -100,8 +127,22 @@ pub fn Cluster.wait_for_reply(edit self) -> Reply {
 
 pub fn Cluster.stop_all(edit self) { @commands.stop_all() }
 
-// Returns the reply of the next command that `wait` has seen end.
+// Returns the next reply that's due.
 pub fn Cluster.next_reply(edit self) -> Reply? {
+  while @next_ended() is some(reply) {
+    if reply.call is not :order(:pair_test(_, _)) or not fails_test(reply.status) { return reply }
+    @failed_tests.push(FailedTest { due: Clock.monotonic() + signal_lag, reply })
+  }
+
+  if Clock.monotonic() < (try @failed_tests.first()).due { return none }
+
+  // A signal that came while the watch was busy is noticed only at a wait.
+  if tasks.sleep(1ms) is not :woke { return none }
+  @failed_tests.remove(0).reply
+}
+
+// Returns the reply of the next command that `wait` has seen end.
+fn Cluster.next_ended(edit self) -> Reply? {
   loop {
     match try @commands.next() {
       :output(call, bytes) if call is :jobs | :nodes => @progress[call].listing.extend(bytes)

@@ -419,8 +419,8 @@ test "a node that crashes its tests is convicted, and the evidence says how they
 test "a test that crashes on every node convicts none" with scenarios {
   with_cluster([("n5", :broken)], () => {
     change_site(site => site.overrides["test"] = (1s, 139))
-    watch = start_command("watch --cluster site --state state --cap 9 --patience 3m")
-    pause(20m)
+    watch = start_command("watch --cluster site --state state --cap 3 --patience 3m")
+    pause(25m)
     expect watch.stdout().contains("n5: returned to service: its tests convicted nobody")
     expect not watch.stdout().contains("reboot") and Machines.get().cluster.drained() == []
   })

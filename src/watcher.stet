@@ -4,7 +4,7 @@ import io
 import tasks
 import ./bench { Order }
 import ./cases { Run }
-import ./cluster { Cluster, Reply, Timeouts }
+import ./cluster { Cluster, Reply, Timeouts, fails_test }
 import ./finder { Finder, Policy, Records, is_saved_in }
 import ./jobs { History }
 import ./report
@@ -171,7 +171,8 @@ fn Watcher.finish_order(edit self, order: Order, reply: Reply) {
   has_passed = match (order, reply.status) {
     (:drain(_) | :resume(_), :exited(0)) => return
     (:pair_test(_, _) | :reboot(_), :exited(0)) => true
-    (:pair_test(_, _) | :reboot(_), :exited(1) | :timed_out) => false
+    (:pair_test(_, _), status) if fails_test(status) => false
+    (:reboot(_), :exited(1) | :timed_out) => false
     else => return warn("{report.order(order)}: {reply.note}")
   }
 
