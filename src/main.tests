@@ -387,6 +387,17 @@ test "a failure stops counting once it has left the window" with scenarios {
   })
 }
 
+test "a host that failed jobs name, and that's never listed, gets one warning" with scenarios {
+  with_cluster([], () => {
+    change_site(site => site.cluster.accuse("login1,n5", Clock.now()))
+    watch = start_watch()
+    pause(5m)
+    expect watch.stdout() == ""
+      and without_times(watch.stderr())
+        == "warning: nodes: login1 isn't listed, so its failed jobs accuse no other node\n"
+  })
+}
+
 test "a test that hangs has failed" with scenarios {
   with_cluster([("n5", :good)], () => {
     change_site(site => site.overrides["test"] = (24h, 0))
