@@ -398,6 +398,76 @@ test "a host that failed jobs name, and that's never listed, gets one warning" w
   })
 }
 
+type Listed = up | unavailable | never_listed | dropped_later
+type LastJob = completed | canceled | failed | failed_before_window
+
+// Returns the node that each warning names.
+fn warned_of(watch: HostProcess) -> List<Text> {
+  watch.stderr().lines().map(line => "{line.words().get(3) else ""}").sorted()
+}
+
+test "each watch warns once of just the unlisted nodes that have failed jobs in the window" (
+  hosts: [(Listed, LastJob); 6],
+) with scenarios {
+  with_cluster([], () => {
+    var at_first = List<Text>(), in_all = List<Text>()
+    for at, (listed, job) in hosts {
+      change_site(site => {
+        state = if listed is :unavailable { "unavailable" } else { "up" }
+        if listed is not :never_listed { site.cluster.machines["h{at}"] = Machine { state } }
+
+        // This one is within the window as the jobs are asked for, and has left it by the round.
+        if job is :failed_before_window {
+          site.cluster.end_job("bob", "failed", "h{at}", Clock.now() - 72h + 2s)
+        } else {
+          site.cluster.end_job("bob", job.name, "h{at}", Clock.now())
+        }
+      })
+
+      if job is :failed and listed is :never_listed { at_first.push("h{at}") }
+      if job is :failed and listed is :never_listed | :dropped_later { in_all.push("h{at}") }
+    }
+
+    first = start_watch()
+    pause(70s)
+    expect warned_of(first) == at_first
+
+    // Some are dropped, listed again, and dropped for good.
+    machines = Machines.get().cluster.machines
+    for are_dropped in [true, false, true] {
+      change_site(site => {
+        site.cluster.machines = machines
+        for at, (listed, _) in hosts {
+          if are_dropped and listed is :dropped_later {
+            _ = site.cluster.machines.swap_remove("h{at}")
+          }
+        }
+      })
+
+      pause(30s)
+      expect warned_of(first) == in_all
+    }
+
+    stop(first)
+    second = start_watch()
+    pause(70s)
+    expect warned_of(second) == in_all
+  })
+}
+
+test "a listing that's refused gets no node a warning" with scenarios {
+  with_cluster([], () => {
+    change_site(site => {
+      site.cluster.accuse("login1,n5", Clock.now())
+      site.cluster.machines["n0"].state = "asleep"
+    })
+
+    watch = start_watch()
+    pause(2m)
+    expect watch.stderr().contains("line 1 isn't") and not watch.stderr().contains("login1")
+  })
+}
+
 test "a test that hangs has failed" with scenarios {
   with_cluster([("n5", :good)], () => {
     change_site(site => site.overrides["test"] = (24h, 0))
