@@ -7,9 +7,10 @@ import ./cases { Run }
 import ./cluster { Cluster, Reply, Timeouts, fails_test }
 import ./finder { Finder, Policy, Records, is_saved_in }
 import ./jobs { History }
+import ./nodes { Node }
 import ./report
 import ./store
-import ./survey
+import ./survey { Survey }
 
 // A scheduler may record a job some time after it ends, so each listing overlaps the one before.
 const overlap = 1h
@@ -29,6 +30,7 @@ type Watcher {
   jobs_known_until: Moment = Moment.epoch(),
   survey_began: Moment = Moment.epoch(),
   running_at_survey: List<Order> = [],
+  warned_unlisted: Set<Node> = Set(),
 }
 
 // Runs until the task is canceled. A test that has to be stopped is run again by the next watch.
@@ -132,12 +134,23 @@ fn Watcher.run_round(edit self, edit cluster: Cluster, reply: Reply) {
   if now - @survey_began > max_survey_age { return warn(too_old) }
 
   @history.forget_before(now - @settings.policy.window)
+  @warn_of_unlisted(seen)
   @finder.plan(@history, seen, @running_at_survey, now)
   @save()
 
   // The disk may have been slow. The next round makes any of these orders that are still due.
   if Clock.now() - @survey_began > max_survey_age { return warn(too_old) }
   cluster.start_orders(@finder.bench, @settings.timeouts)
+}
+
+// Such a node may be dead, or it may be a host that every job names, which would hide any bad node.
+fn Watcher.warn_of_unlisted(edit self, seen: Survey) {
+  for node, on_node in @history.by_node {
+    if seen.nodes.has(node) or not on_node.any(job => job.has_failed) { continue }
+    if @warned_unlisted.add(node) {
+      warn("nodes: {node} isn't listed, so its failed jobs accuse no other node")
+    }
+  }
 }
 
 spec fn is_failure(order: Order, status: exec.ExitStatus) -> Bool {
