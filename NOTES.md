@@ -1,28 +1,12 @@
 # Notes
 
 ## Open questions
-- **Should a run that was once widespread stay so?** A run is judged afresh each time, from its jobs
-  that are within the window and not put down to a node. So as a widespread run leaves the window,
-  its last few jobs accuse their nodes again, unless successes there have cleared them. The same can
-  happen while one of its nodes is a suspect or unavailable: with five failures on each of three
-  blocks of four nodes, taking one node out gets the other two blocks tested. Remembering the verdict
-  would stop that in `watch`, but `rank` keeps nothing, so the two would differ.
 - **What if the idle node is given a job while a replacement waits for room?** With a full cap, the
   slow partner has to go back first, which takes a round or two. By then the idle node may be busy,
   or in another case. The case waits for another idle one, since it may take neither a busy node nor
   the one that it replaced. If none comes within `--patience`, it stalls.
 - **Should a partner that's unavailable be replaced too?** `--partner-wait` covers only one that's up
   or has jobs. So it's waited for until `--reboot-timeout`, and another is chosen once it's held.
-- **Should a partner be replaced if a job fails on it as it drains?** It's trusted as of when it was
-  chosen. To be sure of its last job, each test would have to wait for the scheduler to list that.
-- **Should a node that was held for being unavailable go back by itself?** An outage longer than
-  `--reboot-timeout` gets every withdrawn node held, good partners too, until the operator resumes
-  each. They could instead be tested or put back once they're listed as drained again.
-- **Should a listing be accepted if its command leaves a process behind?** It's refused, since it may
-  be cut short. So a cluster program that keeps an ssh connection open gets nothing done.
-- **Should a test's time run on while the watch is held up?** A test that prints more than a pipe
-  holds has to wait for the watch. If that's suspended for `--test-timeout`, the test has failed, and
-  a good node may be rebooted. Sending its output to a file would avoid that, but could fill the disk.
 
 ## Rules that must always hold
 1. No more nodes are withdrawn for testing than the cap, even across a crash.
