@@ -134,8 +134,8 @@ fn Watcher.run_round(edit self, edit cluster: Cluster, reply: Reply) {
   if now - @survey_began > max_survey_age { return warn(too_old) }
 
   @history.forget_before(now - @settings.policy.window)
-  @warn_of_unlisted(seen)
   @finder.plan(@history, seen, @running_at_survey, now)
+  @warn_of_unlisted(@finder.bench.survey)
   @save()
 
   // The disk may have been slow. The next round makes any of these orders that are still due.
