@@ -1,12 +1,9 @@
 # Notes
 
 ## Open questions
-- **What if the idle node is given a job while a replacement waits for room?** With a full cap, the
-  slow partner has to go back first, which takes a round or two. By then the idle node may be busy,
-  or in another case. The case waits for another idle one, since it may take neither a busy node nor
-  the one that it replaced. If none comes within `--patience`, it stalls.
-- **Should a partner that's unavailable be replaced too?** `--partner-wait` covers only one that's up
-  or has jobs. So it's waited for until `--reboot-timeout`, and another is chosen once it's held.
+- **Does a reboot for a strike use up the node's reboot for the window?** The ticket says that it
+  works like any other, so it does: if the node's next case within the window convicts it, it's held
+  with no reboot, just as if the first one had cured it of a failed test.
 
 ## Rules that must always hold
 1. No more nodes are withdrawn for testing than the cap, even across a crash.
@@ -25,10 +22,16 @@
     even across a crash.
 11. A crashed test convicts a node only if its partner then passes with another, and stopping the
     watch never fails a test.
+12. No node is newly held for strikes while `--repeat-holds` others are, even when cases close
+    together or across a crash.
+13. Strikes get a node rebooted or held only when it passes in a case that counts (see README.md), so
+    one user's failures alone never do. They're no conviction, and nothing calls them one.
+14. A crash neither loses a strike nor gives one twice.
+15. A node that's rebooted for its strikes is empty, and counts toward the cap until it's back or held.
 
 ## Other rules
 - Suspects and partners alike count toward the cap, from just before the drain until the node is
-  seen back in service. Nothing limits how many nodes are held.
+  seen back in service. Only the holds for strikes are limited.
 - After three failed tests that convict nobody, a suspect returns to service, since the test itself
   may be what's broken.
 - A partner that fails with a good suspect, recovers and passes with another node gets the good one
@@ -39,7 +42,10 @@
   or held, or on one that's unavailable. So nodes that share all their failures are tested in turn.
 - Once a node's case has closed, its earlier jobs count neither for it nor against it.
 - At most one case opens in a round, and at most (cap - 1) / 2 are open.
-- A partner is withdrawn only once its suspect is empty. Those with the fewest jobs go first.
+- A partner is withdrawn only once its suspect is empty. Those with no strikes go first, and then
+  those with the fewest jobs. One that was replaced goes last.
+- A replaced partner's place waits for a replacement for `--partner-wait` from when it was let go.
+  After that it's filled in the ordinary way, even by a busy node or, failing all others, the same one.
 - A partner that has drained, and is listed with a job again, gets `--partner-wait` from its case's
   last test or reboot, since the job may be the test's own. Its replacement has to be tested with the
   suspect afresh, so it's kept if the suspect isn't empty or has had its three tries.
@@ -49,8 +55,13 @@
   just like a drain that failed.
 - A partner that fails with its suspect and with another node gets a case of its own. The partners
   in that case don't.
-- A node that a reboot cured, and that's suspected again within the window, is held with no reboot if
-  that case convicts it.
+- A node that passed after a reboot, and that's suspected again within the window, is held with no
+  reboot if that case convicts it. If it passes there with one strike, it's still rebooted.
+- A node that passes after its conviction and reboot gets a strike too, or is held if it had two.
+- A strike's age is judged by the `--strike-life` of the command that looks at it. So a longer one
+  brings back the strikes whose cases are still kept, unless they were wiped.
+- Any held node that's listed as up has been put back, so that wipes its strikes.
+- A case that was open in records from before strikes gives none, however it ends.
 - A case that waits longer than `--patience` for a test or a reboot is closed. Its node is held if it
   was convicted, and otherwise returns to service.
 - A watch refuses to start with a cap that's too low for the cases that are already open.
@@ -63,5 +74,6 @@
 - A node's name is ASCII letters, digits, `-`, `_` and `.`, and starts with a letter or a digit. A line
   with any other name is a bad line.
 - The last line that a test or a reboot prints is taken from the last 200 bytes of its output.
-- Closed cases are kept for 30 days or the window, whichever is longer, and always while their node
-  is held. Each lists its latest 20 failed jobs.
+- Closed cases are kept for 30 days or the window, whichever is longer. One that gave a strike is
+  kept for `--strike-life` if that's longer still, and one that holds its node for as long as it does.
+  Each lists its latest 20 failed jobs.
