@@ -420,7 +420,7 @@ fn Finder.drop_slow_helper(
     without.lose_helper(helper)
     step = without.next_step()
     has_test = step is :check_partner or (step is :test_suspect and @bench.is_ready(case.node))
-    if has_test and roster.let_go(helper, step, partners, @bench) {
+    if has_test and roster.let_go(helper, step, partners, @bench, now) {
       case = without
       return @news.push(:replaced(helper, case.node))
     }
@@ -432,6 +432,7 @@ fn Finder.recruit(edit self, step: Step, partners: [Node], suspect: Node, now: M
   claim identical(@bench.held, old @bench.held)
 
   edit roster = @rosters.get_or_insert(suspect, Roster())
+  roster.end_long_vacancy(@policy.partner_wait, now)
   node = try roster.choose(step, partners, @bench)
   if not @bench.withdraw(node) { return none }
   roster.add(node, now)

@@ -340,10 +340,40 @@ test "a replaced node counts toward the cap until it's back, even across a crash
 test "a replacement that has to wait for room still has to be idle" {
   var site = Site.with_witness_let_go()
   site.cluster.machines["n7"].jobs = 1
-  site.run(30)
+  site.run(8)
   site.cluster.machines["n8"].jobs = 0
   site.run(2)
   expect site.commands().ends_with("resume n1, drain n8, test n0 n8")
+}
+
+test "a place that's still empty after another wait goes to a busy node" {
+  var site = Site.with_witness_let_go()
+  site.cluster.machines["n7"].jobs = 1
+  site.run(9)
+  expect site.commands().ends_with("resume n1")
+  site.run(1)
+  expect site.commands().ends_with("resume n1, drain n10")
+}
+
+test "a place that's still empty after another wait goes to the replaced node if no other is left" {
+  var site = Site.with_witness_let_go()
+  for name, edit machine in site.cluster.machines {
+    if name is not "n0" | "n1" | "n5" { machine.take_out() }
+  }
+
+  site.run(10)
+  expect site.commands().ends_with("resume n1, drain n1")
+}
+
+test "a partner that's unavailable is waited for, and not replaced" {
+  var site = Site()
+  site.accuse("n5", :good)
+  site.run(2)
+  site.cluster.machines["n0"].take_out()
+  site.run(29)
+  site.cluster.machines["n0"].end_outage()
+  site.run(1)
+  expect site.commands() == "drain n5, drain n0, test n5 n0"
 }
 
 test "a replaced node is chosen last in its own case, and as usual in the next" {

@@ -10,7 +10,7 @@ type Delay = drain | jobs
 
 // A replaced partner keeps its seat until it's back in service, so its place may stay empty for
 // some rounds. `step` is the test that the place is in.
-data Vacancy { step: Step, delay: Delay }
+data Vacancy { step: Step, delay: Delay, since: Moment }
 
 pub type Roster {
   chosen_at: Map<Node, Moment> = Map(),
@@ -33,7 +33,7 @@ spec fn may_replace(node: Node, delay: Delay, roster: Roster, bench: Bench) -> B
 pub fn Roster.choose(self, step: Step, trusted: [Node], bench: Bench) -> Node? {
   claim if result is some(node) { trusted.has(node) }
 
-  // However long a replacement has waited for room, it's a node that may replace the slow one.
+  // While a place is kept for a replacement, it goes only to a node that may replace the slow one.
   claim if @vacancy is some(vacancy) and vacancy.step == step and result is some(node) {
     may_replace(node, vacancy.delay, self, bench)
   }
@@ -55,6 +55,12 @@ fn Roster.replacement(self, delay: Delay, trusted: [Node], bench: Bench) -> Node
   })
 }
 
+// The idle node that a place was emptied for may have been taken since, and no other may come. So
+// after `wait`, the place is filled like any other.
+pub fn Roster.end_long_vacancy(edit self, wait: Duration, now: Moment) {
+  if @vacancy is some(vacancy) and now - vacancy.since >= wait { @vacancy = none }
+}
+
 pub fn Roster.add(edit self, partner: Node, now: Moment) {
   @chosen_at[partner] = now
   @vacancy = none
@@ -66,20 +72,27 @@ pub fn Roster.waited_for(self, partner: Node, began: Moment, now: Moment) -> Dur
 }
 
 // Gives up on a partner if it hasn't drained and another node would do, and returns whether it did.
-pub fn Roster.let_go(edit self, partner: Node, step: Step, trusted: [Node], bench: Bench) -> Bool {
+pub fn Roster.let_go(
+  edit self,
+  partner: Node,
+  step: Step,
+  trusted: [Node],
+  bench: Bench,
+  now: Moment,
+) -> Bool {
   spec cause = if is_up(partner, bench.survey) { Delay.drain } else { Delay.jobs }
   claim result
     == (bench.survey.nodes.get(partner) is some(status)
       and (status.state is :up or (status.state is :drained and status.jobs > 0))
       and any node in trusted { may_replace(node, cause, old self, bench) })
   claim if result {
-    @replaced.has(partner) and @vacancy == Vacancy { step, delay: cause }
+    @replaced.has(partner) and @vacancy == Vacancy { step, delay: cause, since: now }
   }
 
   delay = delay_of(partner, bench.survey) else return false
   if @replacement(delay, trusted, bench) is none { return false }
   @replaced.add(partner)
-  @vacancy = Vacancy { step, delay }
+  @vacancy = Vacancy { step, delay, since: now }
   true
 }
 

@@ -18,7 +18,8 @@ pub data Timekeeper {
   started: Moment,
   chosen_at: Map<Node, Moment> = Map(),
   replaced: Set<Node> = Set(),
-  owed: State? = none,  // how a replaced node was listed, until another has taken its place
+  owed: State? = none,         // how a replaced node was listed, until another has taken its place
+  emptied_at: Moment? = none,  // when that place was emptied, while it's still empty
 }
 
 pub fn Timekeeper.see(edit self, before: Case, after: Case, round: Round) {
@@ -31,12 +32,20 @@ pub fn Timekeeper.see(edit self, before: Case, after: Case, round: Round) {
     expect @is_late(gone, before, round) and choices.any(node => @may_replace(node, state, round))
     @replaced.add(gone)
     @owed = state
+    @emptied_at = round.now
+  }
+
+  // After another wait, any trusted node will do.
+  if @emptied_at is some(at) and round.now - at >= 10m {
+    @owed = none
+    if round.has_room and chosen.is_empty() { expect round.spare.is_empty() }
   }
 
   for node in chosen {
     if @owed.take() is some(state) { expect @may_replace(node, state, round) }
     if @replaced.has(node) { expect choices.all(other => @replaced.has(other)) }
     @chosen_at[node] = round.now
+    @emptied_at = none
   }
 
   // The suspect isn't left waiting, for a slow partner or for none, while another would do.
