@@ -31,6 +31,7 @@ pub data Case {
   opened: Moment,
   reason: Reason,
   was_rebooted_lately: Bool = false,  // in an earlier case
+  prior_strikes: Int? = none,  // the node's as this opened, or none in records from before strikes
   events: List<Event> = [],
   partner: Node? = none,
   witness: Node? = none,  // the node that the partner is checked with
@@ -47,7 +48,15 @@ pub table Ending | is_held: Bool | description: Str {
   unrecorded     | true          | "held for repair: it was found drained, with no record of why"
 }
 
-pub type Closed { pub readonly case: Case, pub readonly ending: Ending, pub readonly at: Moment }
+// A strike that has been wiped stays in the evidence.
+pub type Strike = standing | wiped
+
+pub type Closed {
+  pub readonly case: Case,
+  pub readonly ending: Ending,
+  pub readonly at: Moment,
+  pub readonly strike: Strike? = none,
+}
 
 pub Closed is Json
 
@@ -153,6 +162,13 @@ pub fn Case.is_convicted(self) -> Bool {
   any at in 1..@events.size { @is_convicted_at(at) }
 }
 
+// Returns true if the case counts toward strikes. One user's failures may be that user's own fault.
+pub fn Case.counts(self) -> Bool {
+  :failed_jobs(evidence) = @reason else return false
+  first = evidence.failures.first() else return false
+  @prior_strikes is not none and evidence.failures.any(failure => failure.user != first.user)
+}
+
 pub fn Case.has_reboot(self) -> Bool { @events.any(event => event is :reboot(_)) }
 
 // A reboot gives the suspect a fresh set of tries.
@@ -199,5 +215,10 @@ pub fn Case.trials(self) -> List<Trial> {
 pub fn Case.close(take self, ending: Ending, now: Moment) -> Closed {
   proved require is_justified(self, ending)
 
-  Closed { case: Case { ..self, partner: none, witness: none }, ending, at: now }
+  strike: Strike? = if ending is :passed and @counts() { :standing } else { none }
+  Closed { case: Case { ..self, partner: none, witness: none }, ending, at: now, strike }
+}
+
+pub fn Closed.wipe_strike(edit self) {
+  if @strike is not none { @strike = :wiped }
 }

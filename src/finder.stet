@@ -13,10 +13,11 @@ import ./cases {
 import ./jobs { History }
 import ./nodes { Node }
 import ./roster { Roster }
+import ./strikes
 import ./survey { Survey }
 import ./suspicion { Findings, Standing, is_fair }
 
-// Closed cases are kept this long, or for the window if that's longer.
+// Closed cases are kept for at least this long.
 const keep_closed = 24h * 30
 
 pub data Policy {
@@ -26,6 +27,7 @@ pub data Policy {
   patience: Duration,      // how long a case may wait for its next test or reboot
   partner_wait: Duration,  // how long a partner may take to drain before it's replaced
   max_down: Duration,      // how long a withdrawn node may be unavailable
+  strike_life: Duration,
 }
 
 // All that has to outlast a restart.
@@ -44,6 +46,7 @@ pub type News =
   | replaced(Node, suspect: Node)
   | ran(suspect: Node, Event)
   | closed(Closed)
+  | struck(Node)
   | repaired(Node)
 
 pub type Finder {
@@ -136,7 +139,12 @@ fn Finder.take_stock(edit self, take seen: Survey, take running: List<Order>, no
   prove invents_nothing(old @open, old @bench.held, self)
   @hold_unrecorded_nodes(now)
   prove invents_nothing(old @open, old @bench.held, self)
-  @past.retain(closed => now - closed.at <= max(keep_closed, @policy.window))
+  @past.retain(closed => now - closed.at <= @policy.time_to_keep(closed))
+}
+
+fn Policy.time_to_keep(self, closed: Closed) -> Duration {
+  usual = max(keep_closed, @window)
+  if closed.strike is none { usual } else { max(usual, @strike_life) }
 }
 
 // Takes the next step of each open case, and opens another if there's room.
@@ -203,6 +211,7 @@ fn Finder.follow_operator(edit self, now: Moment) {
     invariant forgets_no_node(old @bench, @bench) and keeps_convicts(old @open, self)
 
     @past.push(@bench.end_hold_if_up(node) else continue)
+    strikes.wipe(edit @past, node)
     @news.push(:repaired(node))
   }
 
@@ -275,6 +284,10 @@ fn Finder.each_case(self, visit: fn(Case)) {
 }
 
 fn Finder.suspects(self) -> List<Node> { @open.map(case => copy case.node) }
+
+fn Finder.strike_counts(self, now: Moment) -> Map<Node, Int> {
+  strikes.count(@past, @policy.strike_life, now)
+}
 
 fn Finder.findings(self, history: History, now: Moment) -> Findings {
   findings_from(history, @past, @bench.held, @bench.survey, @suspects(), now)
@@ -444,6 +457,7 @@ fn Finder.file(edit self, take closed: Closed) {
   proved require fits_survey(closed, @bench)
 
   @news.push(:closed(closed))
+  if closed.strike is not none { @news.push(:struck(closed.case.node)) }
   _ = @rosters.swap_remove(closed.case.node)
 
   // allow(slow-guard): The check only goes through the orders that are under way.
@@ -492,7 +506,8 @@ fn Finder.accuse(edit self, node: Node, take reason: Reason, now: Moment) {
       and now - closed.at <= @policy.window
   })
 
-  case = Case { node, opened: now, reason, was_rebooted_lately }
+  prior_strikes = @strike_counts(now).get(node) else 0
+  case = Case { node, opened: now, reason, was_rebooted_lately, prior_strikes }
   @news.push(:opened(case))
   @open.push(case)
 }

@@ -15,7 +15,15 @@ type Site {
 }
 
 fn policy_with(cap: Size) -> Policy {
-  Policy { cap, threshold: 150, window: 72h, patience: 2h, partner_wait: 10m, max_down: 30m }
+  Policy {
+    cap,
+    threshold: 150,
+    window: 72h,
+    patience: 2h,
+    partner_wait: 10m,
+    max_down: 30m,
+    strike_life: 168h,
+  }
 }
 
 fn Site.new(cap: Size = 3) -> Site {
@@ -595,6 +603,96 @@ test "a closed case is kept for 30 days, and for as long as its node is held" {
   site.wait(time)
   site.run(1)
   expect site.endings() == endings
+}
+
+// Suspects the node, and lets its case run to the end.
+fn Site.try_out(edit self, node: Str, health: Health = :good) {
+  @accuse(node, health)
+  @run(20)
+}
+
+fn Site.strikes(self) -> Text {
+  @finder.strike_counts(@now).map((node, count) => "{node} {count}").sorted().join(", ")
+}
+
+fn Site.restart(edit self, policy: Policy) { @finder = Finder(policy, @finder.records(), @now) }
+
+test "a node that's returned for passing gets a strike, even if it needed a reboot" {
+  (health, expected) = each(
+    (Health.good, "n5 1"),
+    (Health.needs_reboot, "n5 1"),
+    (Health.broken, ""),
+    (Health.fails_to_reboot, ""),
+  )
+
+  var site = Site()
+  site.try_out("n5", health)
+  site.play(:crash)
+  site.run(1)
+  expect site.strikes() == expected
+}
+
+test "a case counts only if the failures that it lists are from two users" {
+  (later, expected) = each((19, "n5 1"), (20, ""))
+  var site = Site()
+  site.earn_good_record()
+  site.cluster.end_job("bob", "failed", "n5", site.now)
+  site.fail_jobs("n5", later)
+  site.run(20)
+  expect site.endings() == "n5 passed" and site.strikes() == expected
+}
+
+test "a partner that passes in a case of its own gets no strike" {
+  var site = Site()
+  site.cluster.machines["n0"].health = :needs_reboot
+  site.try_out("n5")
+  site.run(20)
+  expect site.endings() == "n0 passed, n5 passed" and site.strikes() == "n5 1"
+}
+
+test "a strike lasts from when its case closed, and its case is kept that long" {
+  life = each(1h, 168h, 24h * 50)
+  var site = Site()
+  site.restart(Policy { ..policy_with(3), strike_life: life })
+  site.accuse("n5", :good)
+  while site.endings() == "" { site.run(1) }
+  site.wait(life - 2m)
+  site.run(1)
+  expect site.strikes() == "n5 1"
+  site.run(1)
+  expect site.strikes() == ""
+  site.run(1)
+  expect site.endings() == if life > 24h * 30 { "" } else { "n5 passed" }
+}
+
+test "putting back a held node wipes its strikes for good, whatever it was held for" {
+  var site = Site()
+  site.restart(Policy { ..policy_with(3), strike_life: 24h * 50 })
+  for node in ["n5", "n6"] { site.try_out(node) }
+  (health, state) =
+    each((Health.broken, "up"), (Health.fails_to_reboot, "up"), (Health.good, "drained"))
+  site.cluster.machines["n5"].state = state
+  site.try_out("n5", health)
+  expect site.finder.bench.held.has("n5") and site.strikes() == "n5 1, n6 1"
+
+  site.play(:put_back(5))
+  site.run(1)
+  expect site.strikes() == "n6 1"
+
+  // The case that held it isn't kept for as long as the one that gave the strike.
+  site.wait(24h * 40)
+  site.run(1)
+  expect site.endings() == "n5 passed, n6 passed" and site.strikes() == "n6 1"
+}
+
+test "overruling a case neither gives a strike nor wipes one" {
+  var site = Site()
+  site.try_out("n5")
+  site.accuse("n5", :good)
+  site.run(each(2, 3))
+  site.play(:put_back(5))
+  site.run(5)
+  expect site.endings() == "n5 overruled, n5 passed" and site.strikes() == "n5 1"
 }
 
 // The user's record is as good as any, so a failure of hers is worth the most points.

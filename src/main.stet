@@ -9,6 +9,7 @@ import ./jobs { History }
 import ./nodes { Node }
 import ./report
 import ./store
+import ./strikes
 import ./suspicion
 import ./watcher
 
@@ -35,16 +36,17 @@ type Subcommand =
   | rank(Rank)                   // list the nodes that the jobs accuse, and change nothing
 
 data Watch {
-  cluster: cli.Setting,          // the program that talks to the scheduler
-  state: cli.File,               // the folder to keep the records in
-  cap: Cap,                      // the most nodes to withdraw at once, counting partners
-  threshold: Points = 150,       // the points that make a node a suspect
-  window: Period = 72h,          // how long a job counts as evidence
-  interval: Period = 30s,        // how often to ask about jobs and nodes
-  test_timeout: Period = 10m,    // a pair test that takes longer has failed
+  cluster: cli.Setting,  // the program that talks to the scheduler
+  state: cli.File,  // the folder to keep the records in
+  cap: Cap,  // the most nodes to withdraw at once, counting partners
+  threshold: Points = 150,  // the points that make a node a suspect
+  window: Period = 72h,  // how long a job counts as evidence
+  interval: Period = 30s,  // how often to ask about jobs and nodes
+  test_timeout: Period = 10m,  // a pair test that takes longer has failed
   reboot_timeout: Period = 30m,  // how long a reboot, or any other time down, may last
-  patience: Period = 48h,        // how long a case may wait for its next test
-  partner_wait: Period = 10m,    // how long a partner may take to drain before it's replaced
+  patience: Period = 48h,  // how long a case may wait for its next test
+  partner_wait: Period = 10m,  // how long a partner may take to drain before it's replaced
+  strike_life: Period = strikes.default_life,  // how long a strike lasts
 }
 
 data Saved {
@@ -77,6 +79,7 @@ fn watch(options: Watch) {
       patience: options.patience,
       partner_wait: options.partner_wait,
       max_down: options.reboot_timeout,
+      strike_life: options.strike_life,
     },
     timeouts: Timeouts { pair_test: options.test_timeout, reboot: options.reboot_timeout },
     interval: options.interval,

@@ -363,6 +363,7 @@ test "--partner-wait is a time above zero, after which the log names the replace
       n5: withdrawing n1 as a trusted partner
       n5: test of n5 with n1 passed after 62s
       n5: returned to service: it passed a test
+      n5: given a strike, since it passed though several users' jobs failed on it
 
       """
   })

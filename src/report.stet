@@ -2,11 +2,13 @@
 import printf
 import unicode
 import ./bench { Order }
-import ./cases { Case, Event, Reason, Run }
+import ./cases { Case, Closed, Event, Reason, Run }
 import ./finder { News, Records }
 import ./jobs { BadLine }
 import ./nodes { Node }
 import ./suspicion { Standing, Suspicion }
+
+const strike_given = "given a strike, since it passed though several users' jobs failed on it"
 
 pub fn ranking(standings: [Standing]) -> Text {
   var rows: List<List<Text>> = [["NODE", "POINTS", "FAILURES"]]
@@ -51,10 +53,7 @@ pub fn evidence(records: Records, node: Node) -> Text {
   var closed = records.past.filter(each => each.case.node == node)
   if records.held.get(node) is some(held) { closed.push(held) }
 
-  var sections = closed.map(each => {
-    "{case_text(each.case)}  {time(each.at)}  {each.ending.description}\n"
-  })
-
+  var sections = closed.map(each => case_text(each.case) + ending_text(each))
   for case in records.open {
     if case.node == node {
       sections.push("{case_text(case)}  open: {next_step(case)}\n")
@@ -78,6 +77,16 @@ fn case_text(case: Case) -> Text {
 
   for event in case.events {
     text.add("  {time(event.run().ended)}  {event_text(event)}\n")
+  }
+
+  text
+}
+
+fn ending_text(closed: Closed) -> Text {
+  var text = "  {time(closed.at)}  {closed.ending.description}\n"
+  if closed.strike is not none { text.add("  {time(closed.at)}  {strike_given}\n") }
+  if closed.strike is some(:wiped) {
+    text.add("  (wiped since, when it was put back from a hold)\n")
   }
 
   text
@@ -111,6 +120,7 @@ pub fn news(item: News, now: Moment) -> Text {
     :recruited(helper, suspect) => (suspect, "withdrawing {helper} as a trusted partner")
     :replaced(helper, suspect) => (suspect, "replacing {helper}, which is slow to drain")
     :ran(suspect, event) => (suspect, event_text(event))
+    :struck(suspect) => (suspect, strike_given)
     :repaired(held) => (held, "no longer held, since it's back in service")
     :closed(closed) => (closed.case.node, closed.ending.description)
   }
