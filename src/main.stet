@@ -26,6 +26,8 @@ claim never uses Cluster.start_orders except [watcher.Watcher.run_round]
 claim never uses finder.Finder.record except [watcher.Watcher.finish_order]
 claim before watcher.Watcher.finish_order(_, order, reply) { reply.call == :order(order) }
 
+const week = 168h
+
 // Finds the nodes of a cluster that make jobs fail.
 data Options { command: Subcommand }
 
@@ -33,24 +35,30 @@ type Subcommand =
   | watch(Watch)                 // follow the jobs, and withdraw and test the suspects
   | status(Saved)                // list the nodes that are withdrawn or held
   | evidence(node: Node, Saved)  // list the jobs and tests behind the cases against a node
+  | strikes(Strikes)             // list the nodes that have strikes
   | rank(Rank)                   // list the nodes that the jobs accuse, and change nothing
 
 data Watch {
-  cluster: cli.Setting,  // the program that talks to the scheduler
-  state: cli.File,  // the folder to keep the records in
-  cap: Cap,  // the most nodes to withdraw at once, counting partners
-  threshold: Points = 150,  // the points that make a node a suspect
-  window: Period = 72h,  // how long a job counts as evidence
-  interval: Period = 30s,  // how often to ask about jobs and nodes
-  test_timeout: Period = 10m,  // a pair test that takes longer has failed
+  cluster: cli.Setting,          // the program that talks to the scheduler
+  state: cli.File,               // the folder to keep the records in
+  cap: Cap,                      // the most nodes to withdraw at once, counting partners
+  threshold: Points = 150,       // the points that make a node a suspect
+  window: Period = 72h,          // how long a job counts as evidence
+  interval: Period = 30s,        // how often to ask about jobs and nodes
+  test_timeout: Period = 10m,    // a pair test that takes longer has failed
   reboot_timeout: Period = 30m,  // how long a reboot, or any other time down, may last
-  patience: Period = 48h,  // how long a case may wait for its next test
-  partner_wait: Period = 10m,  // how long a partner may take to drain before it's replaced
-  strike_life: Period = strikes.default_life,  // how long a strike lasts
+  patience: Period = 48h,        // how long a case may wait for its next test
+  partner_wait: Period = 10m,    // how long a partner may take to drain before it's replaced
+  strike_life: Period = week,    // how long a strike lasts
 }
 
 data Saved {
   state: cli.File,  // the folder that a watch keeps its records in
+}
+
+data Strikes {
+  state: cli.File,             // the folder that a watch keeps its records in
+  strike_life: Period = week,  // how long a strike lasts
 }
 
 data Rank {
@@ -65,6 +73,7 @@ type Period = Duration where it > 0s, "must be more than 0s"
 Options is cli.Cli { command as "COMMAND" }
 Watch is cli.Cli { cluster as "--cluster PROGRAM", state as "--state FOLDER" }
 Saved is cli.Cli { state as "--state FOLDER" }
+Strikes is cli.Cli { state as "--state FOLDER" }
 Rank is cli.Cli { cluster as "--cluster PROGRAM" }
 
 fn watch(options: Watch) {
@@ -100,8 +109,13 @@ fn watch(options: Watch) {
   })
 }
 
-fn Saved.records(self) -> Records {
-  store.load(@state.path()) else fail error.other("no watch has used {@state.path().display()}")
+fn records_in(folder: Path) -> Records {
+  store.load(folder) else fail error.other("no watch has used {folder.display()}")
+}
+
+fn list_strikes(options: Strikes) {
+  counts = strikes.count(records_in(options.state.path()).past, options.strike_life, Clock.now())
+  io.write_stdout(report.strikes(counts))
 }
 
 fn rank(options: Rank) {
@@ -121,8 +135,9 @@ fn main() -> u8 {
   options = cli.read<Options>("suspects") catch e { return cli.report(e) }
   match options.command {
     :watch(given) => watch(given)
-    :status(saved) => io.write_stdout(report.status(saved.records()))
-    :evidence(node, saved) => io.write_stdout(report.evidence(saved.records(), node))
+    :status(saved) => io.write_stdout(report.status(records_in(saved.state.path())))
+    :evidence(node, saved) => io.write_stdout(report.evidence(records_in(saved.state.path()), node))
+    :strikes(given) => list_strikes(given)
     :rank(given) => rank(given)
   }
 

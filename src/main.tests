@@ -651,6 +651,93 @@ test "a cap has to leave room for a conviction, and for the open cases" with sce
   })
 }
 
+// Has eight more users fail on the nodes, one node at a time, and waits for their cases to end.
+fn suspect_again(nodes: [Str]) {
+  change_site(site => for node in nodes { site.cluster.accuse(node, Clock.now()) })
+  pause(12m)
+}
+
+const no_strikes = "No node has a strike.\n"
+
+fn strikes_listed(options: Str = "") -> Text {
+  result = run_command("strikes --state state {options}")
+  expect result.exit_code == 0 and result.stderr == ""
+  result.stdout
+}
+
+test "strikes lists the nodes that have any, with most first, for as long as they last"
+    with scenarios {
+  with_cluster([], () => {
+    expect run_command("strikes --state state")
+      == CommandResult { exit_code: 1, stderr: "error: no watch has used state\n" }
+
+    watch = start_watch()
+    pause(1m)
+    expect strikes_listed() == no_strikes
+    for node in ["n6", "n7", "n5", "n7"] { suspect_again([node]) }
+    expect strikes_listed() == """
+      NODE  STRIKES
+      n7          2
+      n5          1
+      n6          1
+
+      """
+
+    stop(watch)
+    saved = scenarios.read_file("state/records.json")
+    expect strikes_listed("--strike-life 1s") == no_strikes
+    pause(168h - 15m)
+    expect strikes_listed() == "NODE  STRIKES\nn7          1\n"
+    pause(15m)
+    expect strikes_listed() == no_strikes and scenarios.read_file("state/records.json") == saved
+  })
+}
+
+test "--strike-life is a time above zero" with scenarios {
+  with_cluster([], () => {
+    command = each("strikes", "watch --cluster site --cap 3")
+    refused = run_command("{command} --state state --strike-life 0s")
+    expect refused.exit_code == 2 and refused.stderr.contains("must be more than 0s")
+  })
+}
+
+// A case with a passed test, as it was saved before there were strikes.
+fn old_case(node: Str, now: Moment) -> Text {
+  (
+    `{"node":"NODE","opened":"NOW","reason":{"failed_jobs":{"points":78,"failure_count":2,`
+      + `"failures":[{"job":"1","user":"ann","ended":"NOW","points":39},`
+      + `{"job":"2","user":"bob","ended":"NOW","points":39}]}},"was_rebooted_lately":false,`
+      + `"events":[{"trial":{"first":"NODE","second":"n0",`
+      + `"run":{"has_passed":true,"ended":"NOW","took":1.5,"note":""}}}]}`
+  )
+    .replace("NODE", node)
+    .replace("NOW", "{now}")
+}
+
+test "the cases in old records give no strikes, whether they were closed or open" with scenarios {
+  with_cluster([], () => {
+    now = Clock.now()
+    change_site(site => site.cluster.machines["n5"].state = "drained")
+    write_file(
+      "state/records.json",
+      `{"seats":{"n5":"out"},"open":[`
+        + old_case("n5", now)
+        + `],"held":{},"past":[{"case":`
+        + old_case("n6", now)
+        + `,"ending":"passed","at":"`
+        + "{now}"
+        + `"}]}`,
+    )
+
+    watch = start_watch()
+    pause(2m)
+    expect without_times(watch.stdout()) == "n5: returned to service: it passed a test\n"
+    expect strikes_listed() == no_strikes
+    suspect_again(["n6"])
+    expect strikes_listed() == "NODE  STRIKES\nn6          1\n"
+  })
+}
+
 test "rank lists the nodes under suspicion" with scenarios {
   scenarios.run(main, autostart: false, () => {
     now = Clock.now().seconds()

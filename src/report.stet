@@ -21,6 +21,16 @@ pub fn ranking(standings: [Standing]) -> Text {
   unicode.format_table(rows, [:left, :right, :right])
 }
 
+pub fn strikes(counts: Map<Node, Int>) -> Text {
+  if counts.is_empty() { return "No node has a strike.\n" }
+  var rows: List<List<Text>> = [["NODE", "STRIKES"]]
+  for node in counts.keys().sorted_by(node => (-counts[node], node[..])) {
+    rows.push([node, "{counts[node]}"])
+  }
+
+  unicode.format_table(rows, [:left, :right])
+}
+
 pub fn status(records: Records) -> Text {
   var rows: List<List<Text>> = [["NODE", "STATUS"]]
   for node, seat in records.seats {

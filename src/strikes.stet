@@ -3,8 +3,6 @@
 import ./cases { Closed }
 import ./nodes { Node }
 
-pub const default_life = 168h
-
 // Returns how many strikes each node has, leaving out the nodes that have none.
 pub fn count(past: [Closed], life: Duration, now: Moment) -> Map<Node, Int> {
   var counts = Map<Node, Int>()
