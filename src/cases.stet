@@ -60,7 +60,7 @@ pub type Closed {
 
 pub Closed is Json
 
-pub type Step = test_suspect | check_partner | reboot | close(Ending)
+pub type Step = test_suspect | check_partner | reboot | reboot_for_strike | close(Ending)
 
 // The rule from SPEC.md: the node failed a pair test, and its partner then passed with another.
 spec fn is_conviction(node: Node, earlier: Event, later: Event) -> Bool {
@@ -120,7 +120,7 @@ pub fn Case.next_step(self) -> Step {
   match @events.last() else return :test_suspect {
     :reboot(run) => if not run.has_passed { return :close(:reboot_failed) }
     :trial(trial) => if trial.first == @node {
-      if trial.run.has_passed { return :close(:passed) }
+      if trial.run.has_passed { return @step_after_pass() }
       if @partner == trial.second { return :check_partner }
     }
   }
@@ -131,6 +131,14 @@ pub fn Case.next_step(self) -> Step {
 
   if @failed_tries() < max_tries { return :test_suspect }
   :close(if @is_convicted() { :convicted } else { :inconclusive })
+}
+
+fn Case.step_after_pass(self) -> Step {
+  if @counts() and @prior_strikes == 1 and not @has_reboot() {
+    :reboot_for_strike
+  } else {
+    :close(:passed)
+  }
 }
 
 // Closes a case whose next step is taking too long to start.

@@ -45,6 +45,7 @@ pub type News =
   | recruited(Node, suspect: Node)
   | replaced(Node, suspect: Node)
   | ran(suspect: Node, Event)
+  | reboot_for_strike(Node)
   | closed(Closed)
   | struck(Node)
   | repaired(Node)
@@ -189,6 +190,7 @@ pub fn Finder.record(edit self, order: Order, run: Run) {
 
     @news.push(:ran(case.node, event))
     case.record(event)
+    if case.next_step() is :reboot_for_strike { @news.push(:reboot_for_strike(case.node)) }
   }
 }
 
@@ -392,7 +394,7 @@ fn Finder.advance(edit self, take case: Case, partners: [Node], now: Moment) {
   match case.next_step() {
     :close(ending) => return @file(case.close(ending, now))
     _ if is_overdue => return @file(case.give_up(now))
-    :reboot => @bench.order_if_ready(:reboot(case.node))
+    :reboot | :reboot_for_strike => @bench.order_if_ready(:reboot(case.node))
     // The suspect may take a day to drain, and no good node is kept waiting for that.
     :test_suspect => if @bench.is_ready(case.node) {
       if case.partner is none {

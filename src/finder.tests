@@ -3,6 +3,7 @@ import random
 import ./fake_cluster { FakeCluster, Health }
 import ./referee { Referee }
 import ./runs_model
+import ./scorekeeper { Scorekeeper }
 import ./survey
 import ./timekeeper { Round, Timekeeper }
 
@@ -12,6 +13,7 @@ type Site {
   now: Moment,
   running: List<Order> = [],
   referee: Referee = Referee {},
+  scorekeeper: Scorekeeper = Scorekeeper {},
 }
 
 fn policy_with(cap: Size) -> Policy {
@@ -50,6 +52,7 @@ fn Site.finish(edit self, at: Int) {
   order = @running.remove(at)
   has_passed = @cluster.finish(words_of(order))
   @referee.see_result(words_of(order), has_passed)
+  @scorekeeper.see_result(words_of(order), has_passed)
   @finder.record(order, Run { has_passed, ended: @now, took: 1m, note: "" })
 }
 
@@ -65,22 +68,43 @@ fn Site.start_round(edit self, is_overtaken: Bool = false) {
   })
 
   while is_overtaken and not @running.is_empty() { @finish(0) }
-  for node in in_service { @referee.see_in_service(node) }
+  for node in in_service {
+    @referee.see_in_service(node)
+    @scorekeeper.see_up(node)
+  }
 
   earlier_news = @finder.news.size
   @finder.plan(history, seen, running, @now)
-  for news in @finder.news[earlier_news..] {
+  for news in copy @finder.news[earlier_news..] {
     if news is :recruited(partner, _) { @expect_trusted(partner) }
     if news is :opened(case) { @expect_fair_evidence(case) }
+    @keep_score(news)
   }
 
   for order in @finder.bench.orders {
-    @referee.see_command(words_of(order))
+    @referee.see_command(words_of(order), @scorekeeper.owes_reboot(words_of(order)[1]))
     @cluster.begin(words_of(order))
     @running.push(order)
   }
 
   @expect_true_records()
+}
+
+fn Site.keep_score(edit self, news: News) {
+  match news {
+    :opened(case) => {
+      users: List<Text> = match case.reason {
+        :failed_jobs(evidence) => evidence.failures.map(failure => copy failure.user)
+        else => []
+      }
+
+      @scorekeeper.see_opened(case.node, users, @now)
+    }
+    :closed(closed) => {
+      @scorekeeper.see_closed(closed.case.node, closed.ending.name, closed.ending.is_held, @now)
+    }
+    else => {}
+  }
 }
 
 fn Site.jobs_in_window(self) -> List<runs_model.ListedJob> {
@@ -133,7 +157,13 @@ fn Site.expect_true_records(self) {
   expect Set.of(in_cases).size == in_cases.size
 
   for node, closed in records.held {
-    if closed.ending is :convicted | :reboot_failed { expect @referee.convicted.has(node) }
+    if closed.ending is :convicted { expect @referee.convicted.has(node) }
+    if closed.ending is :reboot_failed { expect @referee.rebooted.get(node) == false }
+  }
+
+  counts = @finder.strike_counts(@now)
+  for node in @cluster.machines.keys() {
+    expect (counts.get(node) else 0) == @scorekeeper.strikes(node, @now)
   }
 }
 
@@ -615,7 +645,10 @@ fn Site.strikes(self) -> Text {
   @finder.strike_counts(@now).map((node, count) => "{node} {count}").sorted().join(", ")
 }
 
-fn Site.restart(edit self, policy: Policy) { @finder = Finder(policy, @finder.records(), @now) }
+fn Site.restart(edit self, policy: Policy) {
+  @finder = Finder(policy, @finder.records(), @now)
+  @scorekeeper.life = policy.strike_life
+}
 
 test "a node that's returned for passing gets a strike, even if it needed a reboot" {
   (health, expected) = each(
@@ -693,6 +726,72 @@ test "overruling a case neither gives a strike nor wipes one" {
   site.play(:put_back(5))
   site.run(5)
   expect site.endings() == "n5 overruled, n5 passed" and site.strikes() == "n5 1"
+}
+
+// n5 has a strike, and has just passed the first test of its second case.
+fn Site.with_reboot_due() -> Site {
+  var site = Site()
+  site.try_out("n5")
+  site.cluster.commands.clear()
+  site.accuse("n5", :good)
+  site.run(3)
+  expect site.commands() == "drain n5, drain n0, test n5 n0"
+  site
+}
+
+test "a node that passes with one strike is rebooted and tested again, and gets another" {
+  var site = Site.with_reboot_due()
+  site.play(each(:crash, :rounds(0)))
+  site.run(20)
+  expect site.commands()
+    == "drain n5, drain n0, test n5 n0, reboot n5, test n5 n0, resume n5, resume n0"
+  expect site.strikes() == "n5 2"
+}
+
+test "a node that's rebooted for its strike is held if that fails, or if it's then convicted" {
+  (health, ending) = each((Health.fails_to_reboot, "reboot_failed"), (Health.broken, "convicted"))
+  var site = Site.with_reboot_due()
+  site.cluster.machines["n5"].health = health
+  site.run(20)
+  expect site.finder.bench.held["n5"].ending.name == ending and site.strikes() == "n5 1"
+  expect site.commands().count("reboot") == 1
+}
+
+test "a strike is no conviction, so a case that runs out of patience returns its node" {
+  var site = Site.with_reboot_due()
+  reboots = each(0, 1)
+  site.run(reboots)
+  site.cluster.machines["n5"].jobs = 1
+  site.run(130)
+  expect site.endings() == "n5 passed, n5 stalled" and site.cluster.drained() == []
+  expect site.commands().count("reboot") == reboots and site.strikes() == "n5 1"
+}
+
+test "a case that has rebooted its node for a conviction doesn't do so again for a strike" {
+  var site = Site()
+  site.try_out("n5")
+  site.try_out("n5", :needs_reboot)
+  expect site.commands().count("reboot") == 1 and site.strikes() == "n5 2"
+}
+
+test "a reboot in an earlier case doesn't excuse a node from the one for its strike" {
+  var site = Site()
+  site.try_out("n5", :needs_reboot)
+  site.try_out("n5")
+  expect site.commands().count("reboot") == 2 and site.strikes() == "n5 2"
+}
+
+test "a case goes by the strikes that its node had when it opened" {
+  (life, reboots) = each((10m, 0), (30m, 1))
+  var site = Site()
+  site.restart(Policy { ..policy_with(3), strike_life: life })
+  site.try_out("n5")
+  site.cluster.machines["n5"].jobs = 1
+  site.try_out("n5")
+  expect site.strikes() == ""
+  site.cluster.machines["n5"].jobs = 0
+  site.run(10)
+  expect site.commands().count("reboot") == reboots
 }
 
 // The user's record is as good as any, so a failure of hers is worth the most points.

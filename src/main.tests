@@ -693,6 +693,38 @@ test "strikes lists the nodes that have any, with most first, for as long as the
   })
 }
 
+test "the log, status and evidence say when a strike is the reason for a reboot" with scenarios {
+  with_cluster([("n5", :good)], () => {
+    watch = start_watch()
+    pause(12m)
+    change_site(site => site.cluster.accuse("n5", Clock.now()))
+    expect scenarios.becomes_true(5m, () => Machines.get().cluster.commands.has("reboot n5"))
+    expect run_command("status --state state").stdout == """
+      2 withdrawn for testing, 0 held for repair
+      NODE  STATUS
+      n5    suspect: to be rebooted, since it passed but already has a strike
+      n0    trusted partner for n5
+
+      """
+
+    pause(5m)
+    ending = [
+      "test of n5 with n0 passed after 62s",
+      "to be rebooted, since it passed but already has a strike",
+      "reboot finished after 62s",
+      "test of n5 with n0 passed after 62s",
+      "returned to service: it passed a test",
+      "given a strike, since it passed though several users' jobs failed on it",
+    ]
+
+    evidence = run_command("evidence n5 --state state").stdout
+    expect evidence.lines().last_items(6).map(line => line[24..]) == ending
+    expect watch.stdout().lines().last_items(6).map(line => line[25..]) == ending
+    expect evidence.count("given a strike") == 2 and evidence.count("to be rebooted") == 1
+    expect not evidence.contains("convict") and not watch.stdout().contains("convict")
+  })
+}
+
 test "--strike-life is a time above zero" with scenarios {
   with_cluster([], () => {
     command = each("strikes", "watch --cluster site --cap 3")

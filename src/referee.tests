@@ -7,7 +7,7 @@ pub data Referee {
   failed_with: Map<Text, Text> = Map(),
   // The nodes that were convicted, and haven't passed a test since.
   convicted: Set<Text> = Set(),
-  // Those among them that have had their reboot, and whether they came back from it.
+  // The nodes that have been rebooted and haven't passed a test since, and whether they came back.
   rebooted: Map<Text, Bool> = Map(),
 }
 
@@ -23,12 +23,13 @@ fn Referee.acquit(edit self, node: Text) {
   _ = @rebooted.swap_remove(node)
 }
 
-pub fn Referee.see_command(edit self, words: [Text]) {
+// `is_reboot_owed` says whether the command's first node is due a reboot for its strike.
+pub fn Referee.see_command(edit self, words: [Text], is_reboot_owed: Bool) {
   expect words[1..].all(node => @rebooted.get(node) != false)
   node = words[1]
   match words[0] {
     "drain" => { _ = @withdrawn.add(node) }
-    "reboot" => expect @convicted.has(node) and not @rebooted.has(node)
+    "reboot" => expect (@convicted.has(node) or is_reboot_owed) and not @rebooted.has(node)
     "resume" => expect not @convicted.has(node)
     else => expect not @convicted.has(words[2])
   }

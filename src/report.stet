@@ -9,6 +9,7 @@ import ./nodes { Node }
 import ./suspicion { Standing, Suspicion }
 
 const strike_given = "given a strike, since it passed though several users' jobs failed on it"
+const strike_reboot = "to be rebooted, since it passed but already has a strike"
 
 pub fn ranking(standings: [Standing]) -> Text {
   var rows: List<List<Text>> = [["NODE", "POINTS", "FAILURES"]]
@@ -54,6 +55,7 @@ fn next_step(case: Case) -> Str {
     :test_suspect => "to be tested once it and a partner are empty"
     :check_partner => "its partner is to be tested with another node"
     :reboot => "convicted, and to be rebooted"
+    :reboot_for_strike => strike_reboot
     :close(_) => "about to be closed"
   }
 }
@@ -85,8 +87,13 @@ fn case_text(case: Case) -> Text {
     text.add("  (it has been rebooted lately, in an earlier case)\n")
   }
 
+  var so_far = Case { ..case, events: [] }
   for event in case.events {
     text.add("  {time(event.run().ended)}  {event_text(event)}\n")
+    so_far.record(event)
+    if so_far.next_step() is :reboot_for_strike {
+      text.add("  {time(event.run().ended)}  {strike_reboot}\n")
+    }
   }
 
   text
@@ -130,6 +137,7 @@ pub fn news(item: News, now: Moment) -> Text {
     :recruited(helper, suspect) => (suspect, "withdrawing {helper} as a trusted partner")
     :replaced(helper, suspect) => (suspect, "replacing {helper}, which is slow to drain")
     :ran(suspect, event) => (suspect, event_text(event))
+    :reboot_for_strike(suspect) => (suspect, strike_reboot)
     :struck(suspect) => (suspect, strike_given)
     :repaired(held) => (held, "no longer held, since it's back in service")
     :closed(closed) => (closed.case.node, closed.ending.description)
