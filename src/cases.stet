@@ -46,6 +46,7 @@ pub table Ending | is_held: Bool | description: Str {
   reboot_failed  | true          | "held for repair: its reboot failed"
   down           | true          | "held for repair: it became unavailable while it was withdrawn"
   unrecorded     | true          | "held for repair: it was found drained, with no record of why"
+  struck_out     | true          | "held for repair: it passes its tests but keeps ruining jobs"
 }
 
 // A strike that has been wiped stays in the evidence.
@@ -96,7 +97,7 @@ pub spec fn stands_convicted(case: Case) -> Bool { has_conviction(case) and not 
 // What the evidence has to show before a case may end in each way.
 pub spec fn is_justified(case: Case, ending: Ending) -> Bool {
   match ending {
-    :passed => ends_in_pass(case)
+    :passed | :struck_out => ends_in_pass(case)
     :inconclusive | :stalled => not has_conviction(case)
     :overruled | :down | :unrecorded => true  // These don't depend on the tests.
     :convicted => has_conviction(case)
@@ -120,7 +121,7 @@ pub fn Case.next_step(self) -> Step {
   match @events.last() else return :test_suspect {
     :reboot(run) => if not run.has_passed { return :close(:reboot_failed) }
     :trial(trial) => if trial.first == @node {
-      if trial.run.has_passed { return @step_after_pass() }
+      if trial.run.has_passed { return step_after_pass(@strikes_against(), @has_reboot()) }
       if @partner == trial.second { return :check_partner }
     }
   }
@@ -133,12 +134,15 @@ pub fn Case.next_step(self) -> Step {
   :close(if @is_convicted() { :convicted } else { :inconclusive })
 }
 
-fn Case.step_after_pass(self) -> Step {
-  if @counts() and @prior_strikes == 1 and not @has_reboot() {
-    :reboot_for_strike
-  } else {
-    :close(:passed)
-  }
+table step_after_pass(strikes: Int, has_reboot: Bool) -> Step {
+  1   | false => :reboot_for_strike
+  2.. | _     => :close(:struck_out)
+  _   | _     => :close(:passed)
+}
+
+// The strikes that a pass is judged by.
+fn Case.strikes_against(self) -> Int {
+  if @counts() and @prior_strikes is some(strikes) { strikes } else { 0 }
 }
 
 // Closes a case whose next step is taking too long to start.
@@ -225,6 +229,11 @@ pub fn Case.close(take self, ending: Ending, now: Moment) -> Closed {
 
   strike: Strike? = if ending is :passed and @counts() { :standing } else { none }
   Closed { case: Case { ..self, partner: none, witness: none }, ending, at: now, strike }
+}
+
+// Returns true if the node went back only because no more may be held for their strikes.
+pub fn Closed.was_spared(self) -> Bool {
+  @ending is :passed and @case.next_step() is :close(:struck_out)
 }
 
 pub fn Closed.wipe_strike(edit self) {

@@ -8,7 +8,7 @@ import ./bench {
   keeps_every_node,
 }
 import ./cases {
-  Case, Closed, Event, Reason, Run, Step, Trial, ends_in_conviction, stands_convicted,
+  Case, Closed, Ending, Event, Reason, Run, Step, Trial, ends_in_conviction, stands_convicted,
 }
 import ./jobs { History }
 import ./nodes { Node }
@@ -28,6 +28,7 @@ pub data Policy {
   partner_wait: Duration,  // how long a partner may take to drain before it's replaced
   max_down: Duration,      // how long a withdrawn node may be unavailable
   strike_life: Duration,
+  repeat_holds: Int,  // the most nodes to hold for their strikes
 }
 
 // All that has to outlast a restart.
@@ -392,7 +393,7 @@ fn Finder.advance(edit self, take case: Case, partners: [Node], now: Moment) {
   if not is_overdue { @drop_slow_helper(edit case, partners, waiting_since, now) }
 
   match case.next_step() {
-    :close(ending) => return @file(case.close(ending, now))
+    :close(ending) => return @file(case.close(@within_limit(ending), now))
     _ if is_overdue => return @file(case.give_up(now))
     :reboot | :reboot_for_strike => @bench.order_if_ready(:reboot(case.node))
     // The suspect may take a day to drain, and no good node is kept waiting for that.
@@ -415,6 +416,12 @@ fn Finder.advance(edit self, take case: Case, partners: [Node], now: Moment) {
   }
 
   @open.push(case)
+}
+
+// Once enough nodes are held for their strikes, the next one goes back like any other that passed.
+fn Finder.within_limit(self, ending: Ending) -> Ending {
+  held_count = @bench.held.count((_, closed) => closed.ending is :struck_out)
+  if ending is :struck_out and held_count >= @policy.repeat_holds { :passed } else { ending }
 }
 
 // This doesn't wait for room under the cap, since the helper's own seat may be the only one to be

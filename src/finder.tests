@@ -13,7 +13,7 @@ type Site {
   now: Moment,
   running: List<Order> = [],
   referee: Referee = Referee {},
-  scorekeeper: Scorekeeper = Scorekeeper {},
+  scorekeeper: Scorekeeper,
 }
 
 fn policy_with(cap: Size) -> Policy {
@@ -25,12 +25,18 @@ fn policy_with(cap: Size) -> Policy {
     partner_wait: 10m,
     max_down: 30m,
     strike_life: 168h,
+    repeat_holds: cap,
   }
 }
 
 fn Site.new(cap: Size = 3) -> Site {
   now = Moment.from_seconds(1_800_000_000)
-  Site { finder: Finder(policy_with(cap), Records {}, now), cluster: FakeCluster(12, now), now }
+  Site {
+    finder: Finder(policy_with(cap), Records {}, now),
+    cluster: FakeCluster(12, now),
+    now,
+    scorekeeper: Scorekeeper { max_holds: cap },
+  }
 }
 
 fn words_of(order: Order) -> List<Text> {
@@ -648,6 +654,7 @@ fn Site.strikes(self) -> Text {
 fn Site.restart(edit self, policy: Policy) {
   @finder = Finder(policy, @finder.records(), @now)
   @scorekeeper.life = policy.strike_life
+  @scorekeeper.max_holds = policy.repeat_holds
 }
 
 test "a node that's returned for passing gets a strike, even if it needed a reboot" {
@@ -792,6 +799,98 @@ test "a case goes by the strikes that its node had when it opened" {
   site.cluster.machines["n5"].jobs = 0
   site.run(10)
   expect site.commands().count("reboot") == reboots
+}
+
+fn Site.with_two_strikes(nodes: [Str], policy: Policy) -> Site {
+  var site = Site(cap: 7)
+  site.restart(policy)
+  for _ in 0..2 {
+    for node in nodes { site.try_out(node) }
+  }
+
+  site.cluster.commands.clear()
+  site
+}
+
+test "a node that passes with two strikes is held, even if this case has rebooted it" {
+  (health, reboots) = each((Health.good, 0), (Health.needs_reboot, 1))
+  var site = Site.with_two_strikes(["n5"], policy_with(3))
+  site.wait(73h)
+  site.try_out("n5", health)
+  expect site.endings() == "n5 passed, n5 passed, n5 struck_out" and site.strikes() == "n5 2"
+  expect site.commands().count("reboot") == reboots and site.cluster.drained() == ["n5"]
+  expect site.finder.bench.seats.is_empty()
+}
+
+test "a node that was rebooted for its strike isn't rebooted if it's convicted in the window" {
+  var site = Site.with_two_strikes(["n5"], policy_with(3))
+  site.try_out("n5", :needs_reboot)
+  expect site.endings().starts_with("n5 convicted") and not site.commands().contains("reboot")
+}
+
+test "a node that's held for its strikes takes the blame for the jobs that it shared" {
+  var site = Site.with_two_strikes(["n5"], policy_with(3))
+  site.now += 1s
+  site.cluster.accuse("n5,n6", site.now)
+  site.run(20)
+  expect site.endings() == "n5 passed, n5 passed, n5 struck_out"
+}
+
+test "one user's failures get no node rebooted or held, whatever its strikes" {
+  var site = Site()
+  strike_count = each(0..=2)
+  for _ in 0..strike_count { site.try_out("n5") }
+  site.earn_good_record()
+  site.cluster.commands.clear()
+  for _ in 0..3 {
+    site.fail_jobs("n5", 7)
+    site.run(20)
+  }
+
+  expect site.commands().count("test n5") == 3 and not site.commands().contains("reboot")
+  expect site.cluster.drained() == [] and site.scorekeeper.strikes("n5", site.now) == strike_count
+}
+
+test "of the cases that close together, only as many are held as the limit allows" {
+  (limit, strikes) = each(
+    (0, "n5 3, n6 3, n7 3"),
+    (1, "n5 2, n6 3, n7 3"),
+    (2, "n5 2, n6 2, n7 3"),
+    (3, "n5 2, n6 2, n7 2"),
+  )
+
+  nodes = ["n5", "n6", "n7"]
+  var site = Site.with_two_strikes(nodes, Policy { ..policy_with(7), repeat_holds: limit })
+  for node in nodes {
+    site.accuse(node, :good)
+    site.cluster.machines[node].jobs = 1
+  }
+
+  site.run(5)
+  for node in nodes { site.cluster.machines[node].jobs = 0 }
+  site.run(2)
+  site.play(each(:crash, :finish(0)))
+  expect site.finder.open.size == 3
+  site.run(1)
+  expect site.finder.open.is_empty()
+  expect site.finder.bench.held.size == limit and site.strikes() == strikes
+}
+
+test "other holds don't count toward the limit, and a lower one releases nobody" {
+  var site = Site.with_two_strikes(["n5", "n6", "n7"], Policy { ..policy_with(3), repeat_holds: 2 })
+  site.try_out("n4", :broken)
+  for node in ["n5", "n6"] { site.try_out(node) }
+  site.restart(Policy { ..policy_with(3), repeat_holds: 1 })
+  site.run(5)
+  expect site.cluster.drained() == ["n4", "n5", "n6"]
+
+  site.play(:put_back(5))
+  site.try_out("n7")
+  expect site.cluster.drained() == ["n4", "n6"] and site.strikes() == "n6 2, n7 3"
+
+  site.play(:put_back(6))
+  site.try_out("n7")
+  expect site.cluster.drained() == ["n4", "n7"] and site.strikes() == "n7 3"
 }
 
 // The user's record is as good as any, so a failure of hers is worth the most points.
@@ -993,6 +1092,10 @@ fn play_drawn_story(cap: Cap, seed: u64, leaves_out_unavailable: Bool = false) -
   site.cluster = FakeCluster { machines: FakeCluster(8, site.now).machines, leaves_out_unavailable }
   for _ in 0..10 + rng.below(40) { moves.push(drawn_job(edit rng)) }
 
+  // One node may have earned some strikes already.
+  repeat_suspect = rng.below(8)
+  for _ in 0..rng.below(4) { moves.append([:accuse(repeat_suspect, :good), :rounds(7)]) }
+
   // This is how it looks when the test itself is broken. A case then needs six partners in turn.
   if rng.below(6) == 0 {
     moves.append(List.filled_by(8, at => Move.set_health(at, :broken)))
@@ -1022,6 +1125,60 @@ test "a story is the same whether its unavailable nodes are listed or left out" 
   listed = play_drawn_story(cap, seed)
   left_out = play_drawn_story(cap, seed, leaves_out_unavailable: true)
   expect left_out.commands() == listed.commands() and left_out.finder.news == listed.finder.news
+}
+
+// Four nodes are accused over and over, and mostly pass. Now and then it's by one user alone.
+fn play_repeat_suspects(cap: Cap, seed: u64) -> Site {
+  var site = Site(cap), rng = random.new(seed), moves = List<Move>()
+  site.restart(Policy {
+    ..policy_with(cap),
+    strike_life: [30m, 4h, 168h, 168h][rng.below(4)],
+    repeat_holds: rng.below(3),
+  })
+
+  site.earn_good_record()
+  for _ in 0..32 {
+    at = 4 + rng.below(4)
+    match rng.below(10) {
+      0 => for _ in 0..6 {
+        moves.append([:set_health(at, :needs_reboot), :list_job(:ann, at, at)])
+      }
+      1 => moves.push(:accuse(at, Health.all[rng.below(Health.all.size)]))
+      2 | 3 => moves.push(:put_back(at))
+      else => moves.push(:accuse(at, :good))
+    }
+
+    for _ in 0..rng.below(3) { moves.push(drawn_move(edit rng)) }
+    moves.push(:rounds(rng.below(8)))
+  }
+
+  site.play_to_the_end(moves)
+  site
+}
+
+test "whatever happens, strikes get nodes rebooted and held just as the rules say" (
+  cap: Cap,
+  seed: u64,
+) {
+  _ = play_repeat_suspects(cap, seed)
+}
+
+test "the stories of repeat suspects have reboots, holds, wipes and nodes that are spared" {
+  var seen = Set<Text>()
+  for seed in 0..20 {
+    site = play_repeat_suspects(3 + seed % 5, u64(seed))
+    site.finder.each_closed(closed => {
+      if closed.ending is :struck_out { seen.add("held") }
+      if closed.was_spared() { seen.add("spared") }
+      if closed.strike is some(:wiped) { seen.add("wiped") }
+      if closed.case.has_reboot() and not closed.case.is_convicted() { seen.add("rebooted") }
+      if closed.ending is :passed and closed.strike is none and closed.case.prior_strikes != 0 {
+        seen.add("not counted")
+      }
+    })
+  }
+
+  expect seen.keys().sorted() == ["held", "not counted", "rebooted", "spared", "wiped"]
 }
 
 test "the drawn stories reach every ending, and make a partner of every node" {

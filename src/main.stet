@@ -50,6 +50,7 @@ data Watch {
   patience: Period = 48h,        // how long a case may wait for its next test
   partner_wait: Period = 10m,    // how long a partner may take to drain before it's replaced
   strike_life: Period = week,    // how long a strike lasts
+  repeat_holds: Count?,          // the most nodes to hold for strikes at once (--cap by default)
 }
 
 data Saved {
@@ -67,6 +68,7 @@ data Rank {
 }
 
 type Cap = Int where it >= 3, "must be at least 3, since a conviction takes three nodes"
+type Count = Int where it >= 0, "must be 0 or more"
 type Points = Int where it > 0, "must be more than 0"
 type Period = Duration where it > 0s, "must be more than 0s"
 
@@ -89,6 +91,7 @@ fn watch(options: Watch) {
       partner_wait: options.partner_wait,
       max_down: options.reboot_timeout,
       strike_life: options.strike_life,
+      repeat_holds: options.repeat_holds else options.cap,
     },
     timeouts: Timeouts { pair_test: options.test_timeout, reboot: options.reboot_timeout },
     interval: options.interval,

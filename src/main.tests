@@ -581,6 +581,34 @@ test "no crash, power cut or disk fault loses track of a node" with scenarios {
     expect Machines.get().cluster.drained() == []
     expect run_command("status --state state").stdout
       == "0 withdrawn for testing, 0 held for repair\n"
+    expect strikes_listed() == "NODE  STRIKES\nn5          1\n"
+  })
+}
+
+test "no crash, power cut or disk fault miscounts a strike, or holds a node over the limit"
+    with scenarios {
+  set_time_limit(120s)
+  command = "watch --cluster site --state state --cap 5 --repeat-holds 1"
+  with_cluster([], () => {
+    first = start_command(command)
+    for _ in 0..2 { suspect_again(["n5", "n6"]) }
+
+    // Both are partway through their third cases when the faults begin.
+    change_site(site => for node in ["n5", "n6"] { site.cluster.accuse(node, Clock.now()) })
+    pause(2m)
+    stop(first)
+    simulate(() => {
+      watch = start_command(command)
+      pause(100s)
+      watch.signal(:kill)
+      _ = watch.wait_for_exit(1m)
+    })
+
+    _ = start_command(command)
+    pause(5m)
+    [held] = Machines.get().cluster.drained() else panic("just one node is held")
+    spared = if held == "n5" { "n6" } else { "n5" }
+    expect strikes_listed() == "NODE  STRIKES\n{spared}          3\n{held}          2\n"
   })
 }
 
@@ -722,6 +750,81 @@ test "the log, status and evidence say when a strike is the reason for a reboot"
     expect watch.stdout().lines().last_items(6).map(line => line[25..]) == ending
     expect evidence.count("given a strike") == 2 and evidence.count("to be rebooted") == 1
     expect not evidence.contains("convict") and not watch.stdout().contains("convict")
+  })
+}
+
+// The ticket's first story: a keeps ruining jobs, b ruins only eve's, a reboot cures c, and d was
+// unlucky once. They're n4 to n7.
+test "a node that keeps passing is held on its third case, until it's put back" with scenarios {
+  with_cluster([], () => {
+    change_site(
+      site => for _ in 0..80 {
+        site.cluster.end_job("eve", "completed", "n0,n1", Clock.now())
+      }
+    )
+
+    watch = start_watch(cap: 9)
+    for nodes in [["n4", "n6", "n7"][..], ["n4", "n6"], ["n4"]] {
+      change_site(
+        site => for _ in 0..5 { site.cluster.end_job("eve", "failed", "n5", Clock.now()) }
+      )
+      suspect_again(nodes)
+    }
+
+    expect watch.stdout().count("n5: returned to service: it passed a test") == 3
+    expect Machines.get().cluster.commands.filter(command => command.starts_with("reboot")).sorted()
+      == ["reboot n4", "reboot n6"]
+    expect run_command("status --state state").stdout == """
+      0 withdrawn for testing, 1 held for repair
+      NODE  STATUS
+      n4    held for repair: it passes its tests but keeps ruining jobs
+
+      """
+    expect strikes_listed() == "NODE  STRIKES\nn4          2\nn6          2\nn7          1\n"
+    expect watch.stderr() == ""
+
+    stop(watch)
+    change_site(site => site.cluster.machines["n4"].state = "up")
+    _ = start_watch(cap: 9)
+    pause(1m)
+    expect strikes_listed() == "NODE  STRIKES\nn6          2\nn7          1\n"
+    evidence = run_command("evidence n4 --state state").stdout
+    expect evidence.count("(wiped since") == 2 and evidence.contains("(it had 2 strikes when")
+  })
+}
+
+test "at the limit on holds, which is the cap by default, a node returns with a warning"
+    with scenarios {
+  set_time_limit(120s)
+  (option, strikes, warned) = each(
+    ("--repeat-holds 0", "n4 3 n5 3 n6 3 n7 3", "n4 n5 n6 n7"),
+    ("--repeat-holds 1", "n5 3 n6 3 n7 3 n4 2", "n5 n6 n7"),
+    ("--repeat-holds 4", "n4 2 n5 2 n6 2 n7 2", ""),
+    ("", "n7 3 n4 2 n5 2 n6 2", "n7"),
+  )
+
+  with_cluster([], () => {
+    watch = start_command("watch --cluster site --state state --cap 3 --interval 70s {option}")
+    for _ in 0..3 {
+      suspect_again(["n4", "n5", "n6", "n7"])
+      pause(20m)
+    }
+
+    expect strikes_listed().words().list()[2..].join(" ") == strikes
+    expect without_times(watch.stderr())
+      == warned.words()
+        .map(node => {
+          "warning: {node} is not held for its strikes, since --repeat-holds allows no more such holds\n"
+        })
+        .join("")
+    expect run_command("evidence n7 --state state").stdout.contains("(not held") == (warned != "")
+  })
+}
+
+test "--repeat-holds can't be negative" with scenarios {
+  with_cluster([], () => {
+    refused = run_command("watch --cluster site --state state --cap 3 --repeat-holds -1")
+    expect refused.exit_code == 2 and refused.stderr.contains("must be 0 or more")
   })
 }
 

@@ -10,6 +10,7 @@ import ./suspicion { Standing, Suspicion }
 
 const strike_given = "given a strike, since it passed though several users' jobs failed on it"
 const strike_reboot = "to be rebooted, since it passed but already has a strike"
+pub const spared = "not held for its strikes, since --repeat-holds allows no more such holds"
 
 pub fn ranking(standings: [Standing]) -> Text {
   var rows: List<List<Text>> = [["NODE", "POINTS", "FAILURES"]]
@@ -87,6 +88,10 @@ fn case_text(case: Case) -> Text {
     text.add("  (it has been rebooted lately, in an earlier case)\n")
   }
 
+  if case.prior_strikes is some(count) and count > 0 {
+    text.add("  (it had {count.with_noun("strike", "strikes")} when this case opened)\n")
+  }
+
   var so_far = Case { ..case, events: [] }
   for event in case.events {
     text.add("  {time(event.run().ended)}  {event_text(event)}\n")
@@ -101,6 +106,7 @@ fn case_text(case: Case) -> Text {
 
 fn ending_text(closed: Closed) -> Text {
   var text = "  {time(closed.at)}  {closed.ending.description}\n"
+  if closed.was_spared() { text.add("  ({spared})\n") }
   if closed.strike is not none { text.add("  {time(closed.at)}  {strike_given}\n") }
   if closed.strike is some(:wiped) {
     text.add("  (wiped since, when it was put back from a hold)\n")

@@ -1,6 +1,7 @@
 // Keeps each node's strikes by README.md's rules, with no code from the program, and fails the test
 // at any case that ends against them.
 pub data Scorekeeper {
+  max_holds: Int,
   life: Duration = 168h,
   given: Map<Text, List<Moment>> = Map(),
   open: Map<Text, Card> = Map(),
@@ -36,10 +37,12 @@ pub fn Scorekeeper.owes_reboot(self, node: Text) -> Bool {
 }
 
 pub fn Scorekeeper.see_closed(edit self, node: Text, ending: Text, is_held: Bool, now: Moment) {
-  if ending == "passed" {
+  if ending is "passed" | "struck_out" {
     card = @open[node]
     expect card.has_passed and not @owes_reboot(node)
-    if card.counts { @given.get_or_insert(node, []).push(now) }
+    has_room = @held.count((_, why) => why == "struck_out") < @max_holds
+    expect (ending == "struck_out") == (card.counts and card.strikes >= 2 and has_room)
+    if card.counts and ending == "passed" { @given.get_or_insert(node, []).push(now) }
   }
 
   _ = @open.swap_remove(node)

@@ -5,7 +5,7 @@ import tasks
 import ./bench { Order }
 import ./cases { Run }
 import ./cluster { Cluster, Reply, Timeouts, fails_test }
-import ./finder { Finder, Policy, Records, is_saved_in }
+import ./finder { Finder, News, Policy, Records, is_saved_in }
 import ./jobs { History }
 import ./nodes { Node }
 import ./report
@@ -77,7 +77,7 @@ fn Watcher.watch(edit self, edit cluster: Cluster) {
         :order(order) => @finish_order(order, reply)
       }
 
-      for news in @finder.take_news() { io.write_stdout(report.news(news, Clock.now())) }
+      for news in @finder.take_news() { tell(news) }
     }
   }
 }
@@ -204,6 +204,13 @@ fn Watcher.save(edit self) {
   if @saved == records { return }
   store.save(@settings.folder, records)
   @saved = records
+}
+
+fn tell(news: News) {
+  io.write_stdout(report.news(news, Clock.now()))
+  if news is :closed(closed) and closed.was_spared() {
+    warn("{closed.case.node} is {report.spared}")
+  }
 }
 
 fn warn(message: Str) {
