@@ -329,21 +329,22 @@ fn add_finding(edit findings: Findings, closed: Closed) {
   }
 }
 
-// Returns the nodes that are known to be good, with those that will drain soonest first.
+// Returns the nodes that are known to be good. Those without strikes come first, and then those
+// that will drain soonest.
 fn Finder.partners(self, standings: [Standing], now: Moment) -> List<Node> {
-  latest = @latest_runs()
-  var partners = List<(Size, Node)>()
+  (latest, struck) = (@latest_runs(), @strike_counts(now))
+  var partners = List<(Bool, Size, Node)>()
   for Standing { node, is_trusted, .. } in standings {
     status = @bench.survey.nodes.get(node) else continue
     has_failed_lately =
       latest.get(node) is some(run) and not run.has_passed and now - run.ended <= @policy.window
 
     if is_trusted and not has_failed_lately and not @reclaimed.has(node) {
-      partners.push((status.jobs, node))
+      partners.push((struck.has(node), status.jobs, node))
     }
   }
 
-  partners.sorted().map(((_, node)) => node)
+  partners.sorted().map(((_, _, node)) => node)
 }
 
 // Returns the last pair test that each node was in.

@@ -893,6 +893,30 @@ test "other holds don't count toward the limit, and a lower one releases nobody"
   expect site.cluster.drained() == ["n4", "n7"] and site.strikes() == "n7 3"
 }
 
+test "a node with a strike is a partner after the busy ones, for as long as the strike lasts" {
+  (time, partner) = each((167h, "n1"), (168h, "n0"))
+  var site = Site()
+  site.try_out("n0")
+  site.wait(time)
+  site.give_jobs(except: ["n0", "n5"])
+  site.accuse("n5", :good)
+  site.run(2)
+  expect site.commands().ends_with("drain n5, drain {partner}")
+}
+
+test "a node with a strike is a partner before one that was replaced" {
+  var site = Site()
+  site.cluster = FakeCluster(4, site.now)
+  site.try_out("n2")
+  site.wait(1m)
+  site.accuse("n3", :broken)
+  site.cluster.machines["n0"].can_drain = false
+  site.run(12)
+  site.cluster.machines["n0"].can_drain = true
+  site.run(5)
+  expect site.replaced() == ["n0"] and site.commands().contains("test n3 n1, drain n2, test n1 n2")
+}
+
 // The user's record is as good as any, so a failure of hers is worth the most points.
 fn Site.earn_good_record(edit self) {
   for _ in 0..400 { @cluster.end_job("ann", "completed", "n11", @now) }
