@@ -94,10 +94,37 @@ spec fn ends_in_pass(case: Case) -> Bool {
 // The node is known to be bad, and hasn't passed the test that would close its case.
 pub spec fn stands_convicted(case: Case) -> Bool { has_conviction(case) and not ends_in_pass(case) }
 
+// Failed jobs opened the case, it lists those of two users, and it isn't from before strikes.
+pub spec fn counts_for_strikes(case: Case) -> Bool {
+  case.prior_strikes is not none
+    and case.reason is :failed_jobs(evidence)
+    and any one in evidence.failures {
+      any other in evidence.failures { one.user != other.user }
+    }
+}
+
+pub spec fn earns_strike_reboot(case: Case) -> Bool {
+  ends_in_pass(case)
+    and counts_for_strikes(case)
+    and case.prior_strikes == 1
+    and every event in case.events { event is not :reboot(_) }
+}
+
+spec fn earns_strike_hold(case: Case) -> Bool {
+  ends_in_pass(case) and counts_for_strikes(case) and case.prior_strikes is some(n) and n >= 2
+}
+
+spec fn lists_one_user_at_most(case: Case) -> Bool {
+  case.reason is not :failed_jobs(_)
+    or (case.reason is :failed_jobs(evidence)
+      and every failure in evidence.failures { failure.user == evidence.failures[0].user })
+}
+
 // What the evidence has to show before a case may end in each way.
 pub spec fn is_justified(case: Case, ending: Ending) -> Bool {
   match ending {
-    :passed | :struck_out => ends_in_pass(case)
+    :passed => ends_in_pass(case) and not earns_strike_reboot(case)
+    :struck_out => earns_strike_hold(case)
     :inconclusive | :stalled => not has_conviction(case)
     :overruled | :down | :unrecorded => true  // These don't depend on the tests.
     :convicted => has_conviction(case)
@@ -108,10 +135,20 @@ pub spec fn is_justified(case: Case, ending: Ending) -> Bool {
 pub fn Case.next_step(self) -> Step {
   claim if result is :close(ending) { is_justified(self, ending) }
 
-  // Only a conviction leads to a reboot, and a conviction is always acted on.
+  // Strikes aside, only a conviction leads to a reboot. A conviction is always acted on.
   claim if result is :reboot { ends_in_conviction(self) }
   claim if ends_in_conviction(self) { result is :reboot | :close(:convicted) }
-  claim if ends_in_pass(self) { result is :close(:passed) }
+
+  // A pass returns the node, unless its strikes call for a reboot or a hold.
+  claim (result is :reboot_for_strike) == earns_strike_reboot(self)
+  claim (result is :close(:struck_out)) == earns_strike_hold(self)
+  claim if ends_in_pass(self) { result is :reboot_for_strike | :close(:passed | :struck_out) }
+
+  // No user can get a node that passes kept from the others, and no case reboots its node twice.
+  claim if ends_in_pass(self) and lists_one_user_at_most(self) { result is :close(:passed) }
+  claim if any event in @events { event is :reboot(_) } {
+    result is not :reboot | :reboot_for_strike
+  }
 
   // A node that's known to be bad isn't given back to the users until it has passed a test.
   claim if has_conviction(self) and result is :close(ending) {
@@ -147,6 +184,9 @@ fn Case.strikes_against(self) -> Int {
 
 // Closes a case whose next step is taking too long to start.
 pub fn Case.give_up(take self, now: Moment) -> Closed {
+  // Strikes are no conviction.
+  claim result.ending.is_held == has_conviction(old self) and result.strike is none
+
   ending: Ending = if @is_convicted() { :convicted } else { :stalled }
   @close(ending, now)
 }
@@ -176,6 +216,8 @@ pub fn Case.is_convicted(self) -> Bool {
 
 // Returns true if the case counts toward strikes. One user's failures may be that user's own fault.
 pub fn Case.counts(self) -> Bool {
+  claim result == counts_for_strikes(self)
+
   :failed_jobs(evidence) = @reason else return false
   first = evidence.failures.first() else return false
   @prior_strikes is not none and evidence.failures.any(failure => failure.user != first.user)
@@ -226,6 +268,8 @@ pub fn Case.trials(self) -> List<Trial> {
 
 pub fn Case.close(take self, ending: Ending, now: Moment) -> Closed {
   proved require is_justified(self, ending)
+  claim (result.strike is not none) == (ending is :passed and counts_for_strikes(old self))
+  claim result.strike is not some(:wiped) and result.at == now
 
   strike: Strike? = if ending is :passed and @counts() { :standing } else { none }
   Closed { case: Case { ..self, partner: none, witness: none }, ending, at: now, strike }

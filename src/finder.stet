@@ -8,7 +8,8 @@ import ./bench {
   keeps_every_node,
 }
 import ./cases {
-  Case, Closed, Ending, Event, Reason, Run, Step, Trial, ends_in_conviction, stands_convicted,
+  Case, Closed, Ending, Event, Reason, Run, Step, Trial, earns_strike_reboot, ends_in_conviction,
+  stands_convicted,
 }
 import ./jobs { History }
 import ./nodes { Node }
@@ -52,7 +53,7 @@ pub type News =
   | repaired(Node)
 
 pub type Finder {
-  policy: Policy,
+  pub readonly policy: Policy,
   started: Moment,
   pub readonly bench: Bench,
   open: List<Case>,
@@ -71,9 +72,9 @@ pub type Refusal = cap_too_low(needed: Int) | bad_hold
 fn seats_needed(case_count: Int) -> Int { 2 * case_count + 1 }
 
 pub fn Finder.new(policy: Policy, take records: Records, now: Moment) -> Finder {
-  // A restart loses no seat, hold or open case.
+  // A restart loses no seat, hold, case or strike.
   claim if succeeds {
-    result.bench.cap == policy.cap and is_saved_in(old records, result)
+    result.policy == policy and result.bench.cap == policy.cap and is_saved_in(old records, result)
   }
 
   Records { seats, open, held, past } = take records
@@ -101,6 +102,7 @@ pub fn Finder.plan(
 ) {
   claim identical(@bench.survey, old seen) and @bench.cap == old @bench.cap
   claim forgets_no_node(old @bench, @bench) and accounts_for_drained(@bench)
+  claim @policy == old @policy
 
   // No suspect is put back in service while its case is open, and no held node gets any order.
   claim every case in @open { not @bench.orders.has(:resume(case.node)) }
@@ -116,7 +118,7 @@ pub fn Finder.plan(
     if stands_convicted(case) { not @bench.orders.has(:resume(case.node)) }
   }
 
-  // Only `record` adds to the evidence, and only a conviction there gets a node rebooted.
+  // Only `record` adds to the evidence, and only a conviction or a strike gets a node rebooted.
   claim invents_nothing(old @open, old @bench.held, self)
   claim every order in @bench.orders {
     order is :drain(_) | :resume(_) or is_called_for(order, @open)
@@ -135,6 +137,7 @@ fn Finder.take_stock(edit self, take seen: Survey, take running: List<Order>, no
   claim keeps_convicts(old @open, self) and invents_nothing(old @open, old @bench.held, self)
 
   @bench.observe(seen, running)
+  prove identical(@bench.held, old @bench.held)
   @follow_operator(now)
   prove invents_nothing(old @open, old @bench.held, self)
   @hold_down_nodes(now)
@@ -421,6 +424,9 @@ fn Finder.advance(edit self, take case: Case, partners: [Node], now: Moment) {
 
 // Once enough nodes are held for their strikes, the next one goes back like any other that passed.
 fn Finder.within_limit(self, ending: Ending) -> Ending {
+  claim result
+    == if ending is :struck_out and not has_room_for_strike_hold(self) { :passed } else { ending }
+
   held_count = @bench.held.count((_, closed) => closed.ending is :struck_out)
   if ending is :struck_out and held_count >= @policy.repeat_holds { :passed } else { ending }
 }
@@ -466,6 +472,9 @@ fn Finder.recruit(edit self, step: Step, partners: [Node], suspect: Node, now: M
 fn Finder.file(edit self, take closed: Closed) {
   proved require fits_survey(closed, @bench)
 
+  // No node is newly held for strikes while `repeat_holds` others are.
+  proved require if closed.ending is :struck_out { has_room_for_strike_hold(self) }
+
   @news.push(:closed(closed))
   if closed.strike is not none { @news.push(:struck(closed.case.node)) }
   _ = @rosters.swap_remove(closed.case.node)
@@ -509,6 +518,10 @@ fn Finder.failed_partners(self, now: Moment) -> List<(Node, Node)> {
 }
 
 fn Finder.accuse(edit self, node: Node, take reason: Reason, now: Moment) {
+  // The case goes by the strikes that its node has as it opens.
+  claim @open.last()?.prior_strikes is some(count)
+    and count == strikes.strikes_of(node, @past, @policy.strike_life, now)
+
   was_rebooted_lately = @past.any(closed => {
     closed.case.node == node
       and closed.ending is :passed

@@ -5,6 +5,7 @@ pub spec fn is_saved_in(records: Records, finder: Finder) -> Bool {
   records.seats == finder.bench.seats
     and records.held == finder.bench.held
     and records.open == finder.open
+    and records.past == finder.past
 }
 
 // The node is held, or is the suspect of an open case that shows its conviction.
@@ -63,10 +64,12 @@ spec fn has_recorded(before: Case, after: Case, order: Order, run: Run) -> Bool 
     and after.events == before.events + [event]
 }
 
-// A reboot follows straight on its node's conviction, and some case is waiting for each test.
+// A reboot follows straight on its node's conviction, or on its pass with one strike. Some case is
+// waiting for each test.
 spec fn is_called_for(order: Order, open: [Case]) -> Bool {
   any case in open {
-    is_own_order(case, order) and (order is not :reboot(_) or ends_in_conviction(case))
+    is_own_order(case, order)
+      and (order is not :reboot(_) or ends_in_conviction(case) or earns_strike_reboot(case))
   }
 }
 
@@ -87,4 +90,8 @@ spec fn has_closed_none(before: Finder, open: [Case], after: Finder) -> Bool {
     and identical(after.bench.held, before.bench.held)
     and after.open.size == open.size
     and every at, case in open { after.open[at].node == case.node }
+}
+
+spec fn has_room_for_strike_hold(finder: Finder) -> Bool {
+  finder.bench.held.count((_, closed) => closed.ending is :struck_out) < finder.policy.repeat_holds
 }

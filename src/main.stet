@@ -3,6 +3,7 @@ import error
 import io
 import sockets
 import system
+import ./bench
 import ./cluster { Cluster, Timeouts }
 import ./finder { Policy, Records, Refusal }
 import ./jobs { History }
@@ -25,6 +26,9 @@ claim never uses Cluster.start_orders except [watcher.Watcher.run_round]
 // A case gets evidence only from the reply to the command that was ordered.
 claim never uses finder.Finder.record except [watcher.Watcher.finish_order]
 claim before watcher.Watcher.finish_order(_, order, reply) { reply.call == :order(order) }
+
+// Every hold goes through the function that keeps the limit on those for strikes.
+claim never uses bench.Bench.hold except [finder.Finder.file]
 
 const week = 168h
 
@@ -80,6 +84,10 @@ Rank is cli.Cli { cluster as "--cluster PROGRAM" }
 
 fn watch(options: Watch) {
   claim before watcher.run(_, given) { given.policy.cap == options.cap }
+  claim before watcher.run(_, given) {
+    given.policy.repeat_holds == (options.repeat_holds else options.cap)
+      and given.policy.strike_life == options.strike_life
+  }
 
   settings = watcher.Settings {
     folder: options.state.path(),

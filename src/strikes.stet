@@ -3,10 +3,28 @@
 import ./cases { Closed }
 import ./nodes { Node }
 
+pub spec fn strikes_of(node: Node, past: [Closed], life: Duration, now: Moment) -> Int {
+  past.count(closed => {
+    closed.case.node == node and closed.strike is some(:standing) and now - closed.at < life
+  })
+}
+
 // Returns how many strikes each node has, leaving out the nodes that have none.
 pub fn count(past: [Closed], life: Duration, now: Moment) -> Map<Node, Int> {
+  claim every node: Node {
+    (result.get(node) else 0) == strikes_of(node, past, life, now)
+  }
+
+  claim every _, strikes in result { strikes > 0 }
+
   var counts = Map<Node, Int>()
-  for closed in past {
+  for at, closed in past {
+    invariant every node: Node {
+      (counts.get(node) else 0) == strikes_of(node, past[..at], life, now)
+    }
+
+    invariant every _, strikes in counts { strikes > 0 }
+
     if closed.strike is some(:standing) and now - closed.at < life {
       counts.increment(closed.case.node)
     }
@@ -16,6 +34,16 @@ pub fn count(past: [Closed], life: Duration, now: Moment) -> Map<Node, Int> {
 }
 
 pub fn wipe(edit past: List<Closed>, node: Node) {
+  // The node loses all its strikes, and no other loses any.
+  claim past.size == (old past).size
+  claim every at, closed in past {
+    if closed.case.node == node {
+      closed.strike is not some(:standing)
+    } else {
+      closed == (old past)[at]
+    }
+  }
+
   for edit closed in past {
     if closed.case.node == node { closed.wipe_strike() }
   }

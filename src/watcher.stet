@@ -36,6 +36,7 @@ type Watcher {
 // Runs until the task is canceled. A test that has to be stopped is run again by the next watch.
 pub fn run(edit cluster: Cluster, settings: Settings) {
   claim before Watcher.watch(started, _) { started.finder.bench.cap == settings.policy.cap }
+  claim before Watcher.watch(started, _) { started.finder.policy == settings.policy }
 
   // Canceling the task also makes its file calls fail, which isn't worth reporting.
   lock_and_watch(edit cluster, settings) catch e {
