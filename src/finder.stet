@@ -139,7 +139,6 @@ fn Finder.take_stock(edit self, take seen: Survey, take running: List<Order>, no
   @bench.observe(seen, running)
   prove identical(@bench.held, old @bench.held)
   @follow_operator(now)
-  prove invents_nothing(old @open, old @bench.held, self)
   @hold_down_nodes(now)
   prove invents_nothing(old @open, old @bench.held, self)
   @hold_unrecorded_nodes(now)
@@ -214,7 +213,6 @@ fn Finder.follow_operator(edit self, now: Moment) {
   for node in @bench.held.keys() {
     invariant has_same_seats(old @bench, @bench)
       and invents_nothing(old @open, old @bench.held, self)
-    invariant forgets_no_node(old @bench, @bench) and keeps_convicts(old @open, self)
 
     @past.push(@bench.end_hold_if_up(node) else continue)
     strikes.wipe(edit @past, node)

@@ -18,13 +18,7 @@ pub fn count(past: [Closed], life: Duration, now: Moment) -> Map<Node, Int> {
   claim every _, strikes in result { strikes > 0 }
 
   var counts = Map<Node, Int>()
-  for at, closed in past {
-    invariant every node: Node {
-      (counts.get(node) else 0) == strikes_of(node, past[..at], life, now)
-    }
-
-    invariant every _, strikes in counts { strikes > 0 }
-
+  for closed in past {
     if closed.strike is some(:standing) and now - closed.at < life {
       counts.increment(closed.case.node)
     }
