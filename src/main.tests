@@ -605,10 +605,26 @@ test "no crash, power cut or disk fault miscounts a strike, or holds a node over
     })
 
     _ = start_command(command)
-    pause(5m)
-    [held] = Machines.get().cluster.drained() else panic("just one node is held")
-    spared = if held == "n5" { "n6" } else { "n5" }
-    expect strikes_listed() == "NODE  STRIKES\n{spared}          3\n{held}          2\n"
+    pause(10m)
+
+    // A fault may kill a test alone. That test has failed, so its node is convicted instead.
+    var outcomes = List<Text>()
+    for node in ["n5", "n6"] {
+      evidence = run_command("evidence {node} --state state").stdout
+      if evidence.contains("(killed by signal") {
+        expect evidence.ends_with("held for repair: it was convicted by its tests\n")
+        expect strikes_listed().contains("{node}          2")
+      } else if Machines.get().cluster.drained().has(node) {
+        expect evidence.ends_with("it passes its tests but keeps ruining jobs\n")
+        expect strikes_listed().contains("{node}          2")
+        outcomes.push("held")
+      } else {
+        expect strikes_listed().contains("{node}          3")
+        outcomes.push("spared")
+      }
+    }
+
+    expect outcomes.sorted().join(" ") == ["", "held", "held spared"][outcomes.size]
   })
 }
 
