@@ -1,9 +1,10 @@
 # Notes
 
 ## Open questions
-- **Does a reboot for a strike use up the node's reboot for the window?** The ticket says that it
-  works like any other, so it does: if the node's next case within the window convicts it, it's held
-  with no reboot, just as if the first one had cured it of a failed test.
+- **Should `--return-after` put back a node that was convicted before it became unavailable?** The
+  ticket names every node that's held for having become unavailable, but rule 4 forbids this one
+  unless it has passed a test since. So it waits for the operator, though `status` gives the same
+  reason for it as for the others.
 
 ## Rules that must always hold
 1. No more nodes are withdrawn for testing than the cap, even across a crash.
@@ -28,6 +29,11 @@
     one user's failures alone never do. They're no conviction, and nothing calls them one.
 14. A crash neither loses a strike nor gives one twice.
 15. A node that's rebooted for its strikes is empty, and counts toward the cap until it's back or held.
+16. Without `--return-after`, the watch puts back no held node. With it, it puts back only those that
+    are held for having become unavailable.
+17. A node that the watch is putting back stays in `status` until it's seen in service, even across
+    a crash.
+18. When the watch puts back a held node, none of its strikes is wiped, even across a crash.
 
 ## Other rules
 - Suspects and partners alike count toward the cap, from just before the drain until the node is
@@ -56,11 +62,19 @@
 - A partner that fails with its suspect and with another node gets a case of its own. The partners
   in that case don't.
 - A node that passed after a reboot, and that's suspected again within the window, is held with no
-  reboot if that case convicts it. If it passes there with one strike, it's still rebooted.
+  reboot if that case convicts it. A reboot for a strike counts too. If it passes there with one
+  strike, it's still rebooted.
 - A node that passes after its conviction and reboot gets a strike too, or is held if it had two.
 - A strike's age is judged by the `--strike-life` of the command that looks at it. So a longer one
   brings back the strikes whose cases are still kept, unless they were wiped.
-- Any held node that's listed as up has been put back, so that wipes its strikes.
+- Any held node that's listed as up has been put back, so that wipes its strikes, unless the watch
+  had begun to put it back.
+- The watch has begun to put a node back once it has saved its first `resume`, and that's never
+  undone. So whoever then resumes the node, however much later, the watch is said to have done it.
+- A node that the watch is putting back is still held, so it needs no room under the cap. After a
+  restart or another outage, its `resume` is tried again only once it has waited again.
+- A round that's skipped, as for a listing that's refused, doesn't break the wait for
+  `--return-after`. Nor do jobs on the drained node.
 - A case that was open in records from before strikes gives none, however it ends.
 - A case that waits longer than `--patience` for a test or a reboot is closed. Its node is held if it
   was convicted, and otherwise returns to service.
@@ -76,4 +90,5 @@
 - The last line that a test or a reboot prints is taken from the last 200 bytes of its output.
 - Closed cases are kept for 30 days or the window, whichever is longer. One that gave a strike is
   kept for `--strike-life` if that's longer still, and one that holds its node for as long as it does.
+  If the watch puts that node back, the 30 days or the window count from then.
   Each lists its latest 20 failed jobs.
