@@ -1,6 +1,6 @@
 // The nodes that are withdrawn for testing or held for repair. Every order to the cluster is made
 // here, so the rules below hold whatever the rest of the program asks for.
-import ./cases { Closed }
+import ./cases { Closed, stands_convicted }
 import ./nodes { Node }
 import ./survey { State, Survey }
 
@@ -28,9 +28,9 @@ pub type Bench {
 }
   // The number of nodes withdrawn for testing never exceeds the cap.
   claim @seats.size <= @cap
-  claim every order in @orders { is_safe(order, @seats, @survey) }
+  claim every order in @orders { is_safe(order, @seats, @held, @survey) }
 
-  // A held node is listed with the case that says why, and has no seat, so it gets no order.
+  // A held node is listed with the case that says why, and has no seat.
   claim every node, closed in @held {
     closed.case.node == node and closed.ending.is_held and not @seats.has(node)
   }
@@ -78,11 +78,26 @@ pub spec fn is_up(node: Node, seen: Survey) -> Bool {
   seen.nodes.get(node) is some(status) and status.state is :up
 }
 
-spec fn is_safe(order: Order, seats: Map<Node, Seat>, seen: Survey) -> Bool {
+// It's held only for an outage, and its case notes that the watch has begun to put it back.
+pub spec fn is_recovering(node: Node, held: Map<Node, Closed>) -> Bool {
+  held.get(node) is some(closed)
+    and closed.ending is :down
+    and not stands_convicted(closed.case)
+    and closed.recovery is some(:resume_ordered)
+}
+
+spec fn is_safe(
+  order: Order,
+  seats: Map<Node, Seat>,
+  held: Map<Node, Closed>,
+  seen: Survey,
+) -> Bool {
   match order {
     // Nothing is drained without being counted, and what someone else took out is left alone.
     :drain(node) => seats.has(node) and seen.nodes.get(node) is some(it) and it.state is :up
-    :resume(node) => seats.has(node) and seen.nodes.get(node) is some(it) and it.state is :drained
+    :resume(node) => (seats.has(node) or is_recovering(node, held))
+      and seen.nodes.get(node) is some(it)
+      and it.state is :drained
     // A test or a reboot never starts on a node that still has a job, or that could be given one.
     :reboot(node) => seats.has(node) and is_drained_and_empty(node, seen)
     :pair_test(first, second) => first != second
@@ -189,9 +204,22 @@ pub fn Bench.hold(edit self, take closed: Closed) {
   @held[node] = closed
 }
 
-// Stops holding a node if the operator has put it back in service, and returns its case.
+// Stops holding a node if it's back in service with no `resume` under way, and returns its case.
 pub fn Bench.end_hold_if_up(edit self, node: Node) -> Closed? {
-  if @survey.state(node) is :up { @held.swap_remove(node) } else { none }
+  if @survey.state(node) is :up and not @is_busy(node) { @held.swap_remove(node) } else { none }
+}
+
+// Orders a node that's held for an outage back into service, and returns true the first time. It
+// stays held until it's seen there, so it needs no seat.
+pub fn Bench.order_recovery(edit self, node: Node) -> Bool {
+  if @survey.state(node) is not :drained or @is_busy(node) { return false }
+  edit closed = @held.get(node) else return false
+  if not closed.may_recover() { return false }
+
+  is_first = closed.recovery is none
+  closed.begin_recovery()
+  @orders.push(:resume(node))
+  is_first
 }
 
 pub fn Bench.is_ready(self, node: Node) -> Bool {

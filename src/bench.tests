@@ -51,6 +51,40 @@ test "a held node gives up its seat, and gets no order until it's back in servic
   expect bench.end_hold_if_up("a") == found_down("a") and bench.withdraw("a")
 }
 
+fn bench_holding(closed: Closed, listing: Str) -> Bench {
+  held = Map.of_pairs([(closed.case.node, closed)])
+  var bench = Bench.restore(3, Map(), held) else panic("the hold is sound")
+  bench.observe(survey.parse(listing), [])
+  bench
+}
+
+test "a node that's being put back stays held until it's up and its resume has ended" {
+  var bench = bench_holding(found_down("a"), "a drained 0")
+  expect bench.order_recovery("a") and bench.orders == [:resume("a")] and bench.seats.is_empty()
+
+  bench.observe(survey.parse(each("a drained 0", "a up 0")), [:resume("a")])
+  expect not bench.order_recovery("a") and bench.orders == [] and bench.end_hold_if_up("a") is none
+
+  bench.observe(survey.parse("a drained 0"), [])
+  expect not bench.order_recovery("a") and bench.orders == [:resume("a")]  // The first one failed.
+
+  bench.observe(survey.parse("a up 0"), [])
+  expect bench.end_hold_if_up("a")?.recovery is some(:resume_ordered)
+}
+
+test "a held node isn't put back unless it's drained, and held for an outage" {
+  unrecorded = found_down("a").case.close(:unrecorded, Moment.epoch())
+  (closed, listing) = each(
+    (found_down("a"), "a unavailable 0"),
+    (found_down("a"), "b drained 0"),
+    (found_down("a"), "a up 0"),
+    (unrecorded, "a drained 0"),
+  )
+
+  var bench = bench_holding(closed, listing)
+  expect not bench.order_recovery("a") and bench.orders == [] and bench.held["a"] == closed
+}
+
 test "a survey isn't believed about a node whose order was still running" {
   expect bench_with([("a", :returning)], "a up 0", [:drain("a")]).seats.has("a")
   expect not bench_with([("a", :out)], "a drained 0", [:reboot("a")]).is_ready("a")

@@ -52,11 +52,15 @@ pub table Ending | is_held: Bool | description: Str {
 // A strike that has been wiped stays in the evidence.
 pub type Strike = standing | wiped
 
+// How far the watch has got with putting back a held node that's available again.
+pub type Recovery = resume_ordered | put_back(Moment)
+
 pub type Closed {
   pub readonly case: Case,
   pub readonly ending: Ending,
   pub readonly at: Moment,
   pub readonly strike: Strike? = none,
+  pub readonly recovery: Recovery? = none,
 }
 
 pub Closed is Json
@@ -283,3 +287,17 @@ pub fn Closed.was_spared(self) -> Bool {
 pub fn Closed.wipe_strike(edit self) {
   if @strike is not none { @strike = :wiped }
 }
+
+// Returns true if the node is held only for an outage, so that the watch may put it back. One that
+// was convicted before it went down is still known to be bad.
+pub fn Closed.may_recover(self) -> Bool {
+  claim result == (@ending is :down and not stands_convicted(@case))
+
+  has_passed = @case.events.last() is some(:trial(trial))
+    and trial.first == @case.node
+    and trial.run.has_passed
+
+  @ending is :down and (has_passed or not @case.is_convicted())
+}
+
+pub fn Closed.begin_recovery(edit self) { @recovery = :resume_ordered }

@@ -61,3 +61,18 @@ test "a node that a recent reboot didn't cure isn't rebooted again" {
   case = Case { ..case_after("sp- pw+"), was_rebooted_lately: true }
   expect case.next_step() == :close(:convicted)
 }
+
+test "a node that went down may recover, unless it was convicted and hasn't passed since" {
+  (words, may_recover) = each(
+    ("", true),
+    ("sp-", true),
+    ("sp- pw-", true),
+    ("sp- pw+", false),
+    ("sp- pw+ reboot+", false),
+    ("sp- pw+ reboot+ sp- pw-", false),
+    ("sp- pw+ reboot+ sp- pw+", false),
+    ("sp- pw+ reboot+ sp+", true),
+  )
+
+  expect case_after(words).close(:down, Moment.epoch()).may_recover() == may_recover
+}
