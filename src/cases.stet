@@ -301,3 +301,5 @@ pub fn Closed.may_recover(self) -> Bool {
 }
 
 pub fn Closed.begin_recovery(edit self) { @recovery = :resume_ordered }
+
+pub fn Closed.end_recovery(edit self, now: Moment) { @recovery = :put_back(now) }

@@ -29,7 +29,8 @@ pub data Policy {
   partner_wait: Duration,  // how long a partner may take to drain before it's replaced
   max_down: Duration,      // how long a withdrawn node may be unavailable
   strike_life: Duration,
-  repeat_holds: Int,  // the most nodes to hold for their strikes
+  repeat_holds: Int,        // the most nodes to hold for their strikes
+  return_after: Duration?,  // how long a node that's held for an outage has to be available again
 }
 
 // All that has to outlast a restart.
@@ -51,6 +52,8 @@ pub type News =
   | closed(Closed)
   | struck(Node)
   | repaired(Node)
+  | recovering(Node)
+  | recovered(Node)
 
 pub type Finder {
   pub readonly policy: Policy,
@@ -60,8 +63,9 @@ pub type Finder {
   past: List<Closed>,
   news: List<News> = [],
   down_since: Map<Node, Moment> = Map(),
-  reclaimed: Map<Node, Moment> = Map(),  // when the operator last took each node out of a case
-  rosters: Map<Node, Roster> = Map(),    // for the open cases, by suspect
+  drained_since: Map<Node, Moment> = Map(),  // for the held nodes
+  reclaimed: Map<Node, Moment> = Map(),      // when the operator last took each node out of a case
+  rosters: Map<Node, Roster> = Map(),        // for the open cases, by suspect
 }
 
 // Why a finder can't carry on from the records that it's given.
@@ -127,6 +131,7 @@ pub fn Finder.plan(
   @take_stock(seen, running, now)
   @pursue_cases(history, now)
   @bench.order_moves(@nodes_in_cases())
+  @put_back_recovered(now)
 }
 
 // Brings the records into line with what the survey shows.
@@ -214,12 +219,37 @@ fn Finder.follow_operator(edit self, now: Moment) {
     invariant has_same_seats(old @bench, @bench)
       and invents_nothing(old @open, old @bench.held, self)
 
-    @past.push(@bench.end_hold_if_up(node) else continue)
-    strikes.wipe(edit @past, node)
-    @news.push(:repaired(node))
+    @end_hold(@bench.end_hold_if_up(node) else continue, now)
   }
 
   @reclaimed.retain((_, at) => now - at <= @policy.window)
+}
+
+// A node that the watch has put back hasn't been repaired, so it keeps its strikes.
+fn Finder.end_hold(edit self, take closed: Closed, now: Moment) {
+  node = copy closed.case.node
+  if closed.recovery is none {
+    strikes.wipe(edit @past, node)
+    @news.push(:repaired(node))
+  } else {
+    closed.end_recovery(now)
+    @news.push(:recovered(node))
+  }
+
+  @past.push(closed)
+}
+
+// Like the other moves, this goes by what has taken effect, so a `resume` that failed is made
+// again.
+fn Finder.put_back_recovered(edit self, now: Moment) {
+  wait = @policy.return_after else return
+  earlier = replace(edit @drained_since, Map())
+  for node in @bench.held.keys() {
+    if @bench.survey.state(node) is not :drained { continue }
+    since = earlier.get(node) else now
+    @drained_since[node] = since
+    if now - since >= wait and @bench.order_recovery(node) { @news.push(:recovering(node)) }
+  }
 }
 
 // A node that stays down can be neither tested nor put back, and mustn't keep its seat forever.

@@ -26,6 +26,7 @@ fn policy_with(cap: Size) -> Policy {
     max_down: 30m,
     strike_life: 168h,
     repeat_holds: cap,
+    return_after: none,
   }
 }
 
@@ -89,6 +90,7 @@ fn Site.start_round(edit self, is_overtaken: Bool = false) {
 
   for order in @finder.bench.orders {
     @referee.see_command(words_of(order), @scorekeeper.owes_reboot(words_of(order)[1]))
+    @scorekeeper.see_command(words_of(order))
     @cluster.begin(words_of(order))
     @running.push(order)
   }
@@ -915,6 +917,157 @@ test "a node with a strike is a partner before one that was replaced" {
   site.cluster.machines["n0"].can_drain = true
   site.run(5)
   expect site.replaced() == ["n0"] and site.commands().contains("test n3 n1, drain n2, test n1 n2")
+}
+
+fn returning_after(wait: Duration?) -> Policy { Policy { ..policy_with(3), return_after: wait } }
+
+// The power is cut for long enough to get the withdrawn nodes held.
+fn Site.cut_power(edit self) {
+  for _, edit machine in @cluster.machines { machine.take_out() }
+  @run(31)
+  for _, edit machine in @cluster.machines { machine.end_outage() }
+  @cluster.commands.clear()
+}
+
+// n5 has a strike, and the power was cut in its second case, which had n0 for a partner. No listing
+// has shown them since the power came back.
+fn Site.after_outage(wait: Duration?) -> Site {
+  var site = Site()
+  site.restart(returning_after(wait))
+  site.try_out("n5")
+  site.accuse("n5", :good)
+  site.run(2)
+  site.cut_power()
+  expect site.endings() == "n0 down, n5 down, n5 passed" and site.strikes() == "n5 1"
+  site
+}
+
+test "a node that's held for an outage is put back after the wait, with the strikes that it had" {
+  var site = Site.after_outage(10m)
+  site.run(10)
+  expect site.commands() == ""
+  site.run(1)
+  expect site.commands() == "resume n5, resume n0" and site.finder.bench.held.size == 2
+  site.run(20)
+  expect site.commands() == "resume n5, resume n0" and site.finder.bench.held.is_empty()
+  expect site.endings() == "n0 down, n5 down, n5 passed" and site.strikes() == "n5 1"
+}
+
+test "a watch without --return-after puts back no held node, and a later one with it does" {
+  var site = Site.after_outage(none)
+  site.run(1)
+  site.wait(24h * 5)
+  site.run(1)
+  expect site.commands() == ""
+  site.restart(returning_after(10m))
+  site.run(12)
+  expect site.cluster.drained() == [] and site.strikes() == "n5 1"
+}
+
+test "the wait starts again for a node that's listed as unavailable or left out" {
+  var site = Site.after_outage(10m)
+  site.cluster.leaves_out_unavailable = each(false, true)
+  site.run(10)
+  site.cluster.machines["n5"].take_out()
+  site.run(1)
+  site.cluster.machines["n5"].end_outage()
+  site.run(10)
+  expect site.commands() == "resume n0"
+  site.run(1)
+  expect site.commands() == "resume n0, resume n5"
+}
+
+test "a restart starts the wait again" {
+  var site = Site.after_outage(10m)
+  site.run(10)
+  site.play(:crash)
+  site.run(10)
+  expect site.commands() == ""
+  site.run(1)
+  expect site.commands() == "resume n5, resume n0"
+}
+
+// As after the outage, and the resumes of n5 and n0 are running.
+fn Site.with_resumes_ordered() -> Site {
+  var site = Site.after_outage(10m)
+  site.run(10)
+  site.start_round()
+  expect site.running == [:resume("n5"), :resume("n0")]
+  site
+}
+
+test "the resume of a held node is tried again if it fails" {
+  var site = Site.with_resumes_ordered()
+  site.play(:lose(0))
+  site.run(2)
+  expect site.commands() == "resume n5, resume n0, resume n5" and site.cluster.drained() == []
+  expect site.finder.news.count(news => news == :recovering("n5")) == 1
+}
+
+test "a node that's being put back keeps its strikes across a crash and another outage" {
+  var site = Site.with_resumes_ordered()
+  if each(false, true) { site.finish(0) }
+  site.play(:crash)
+  if each(false, true) { site.cut_power() }
+  expect site.finder.bench.held.has("n5")
+  site.run(12)
+  expect site.finder.bench.held.is_empty() and site.cluster.drained() == []
+  expect site.endings() == "n0 down, n5 down, n5 passed" and site.strikes() == "n5 1"
+}
+
+test "a watch without --return-after doesn't finish putting a node back, nor wipe its strikes" {
+  var site = Site.with_resumes_ordered()
+  has_taken_effect = each(false, true)
+  if has_taken_effect { site.finish(0) }
+  site.play(:crash)
+  site.restart(returning_after(none))
+  site.run(30)
+  expect site.commands() == "resume n5, resume n0" and site.strikes() == "n5 1"
+  expect site.finder.bench.held.has("n5") != has_taken_effect
+}
+
+test "the operator wipes a node's strikes only by putting it back before the watch has begun to" {
+  (rounds, strikes) = each((9, ""), (10, "n5 1"))
+  var site = Site.after_outage(10m)
+  site.run(rounds)
+  site.start_round()
+  site.play(:lose(0))
+  site.play(:put_back(5))
+  site.run(3)
+  expect site.finder.bench.held.is_empty() and site.strikes() == strikes
+}
+
+test "a node that was convicted before the outage isn't put back, though its partner is" {
+  var site = Site()
+  site.restart(returning_after(10m))
+  site.accuse("n5", :broken)
+  last = each("test n0 n1", "reboot n5")
+  while not site.commands().contains(last) { site.run(1) }
+  site.cut_power()
+  site.run(30)
+  expect site.finder.bench.held["n5"].ending is :down and site.cluster.drained() == ["n5"]
+}
+
+test "nodes that are held for other reasons wait for the operator, even after an outage" {
+  var site = Site.with_two_strikes(["n4"], returning_after(10m))
+  site.cluster.machines["n7"].state = "drained"
+  site.try_out("n4")
+  site.try_out("n5", :broken)
+  site.try_out("n6", :dies_on_reboot)
+  site.cut_power()
+  site.run(30)
+  expect site.finder.bench.held.values().map(closed => closed.ending)
+    == [:unrecorded, :struck_out, :convicted, :reboot_failed]
+  expect site.commands() == ""
+}
+
+test "a node is put back though the cap is full" {
+  var site = Site.after_outage(10m)
+  site.wait(1m)
+  site.accuse("n6", :broken)
+  site.give_jobs(except: ["n0", "n1", "n5", "n6"])
+  site.run(12)
+  expect site.finder.bench.seats.size == 3 and site.finder.bench.held.is_empty()
 }
 
 // The user's record is as good as any, so a failure of hers is worth the most points.

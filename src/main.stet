@@ -55,6 +55,7 @@ data Watch {
   partner_wait: Period = 10m,    // how long a partner may take to drain before it's replaced
   strike_life: Period = week,    // how long a strike lasts
   repeat_holds: Count?,          // the most nodes to hold for strikes at once (--cap by default)
+  return_after: Period?,         // put back a node held as unavailable once it's drained this long
 }
 
 data Saved {
@@ -100,6 +101,7 @@ fn watch(options: Watch) {
       max_down: options.reboot_timeout,
       strike_life: options.strike_life,
       repeat_holds: options.repeat_holds else options.cap,
+      return_after: options.return_after,
     },
     timeouts: Timeouts { pair_test: options.test_timeout, reboot: options.reboot_timeout },
     interval: options.interval,

@@ -10,6 +10,7 @@ import ./suspicion { Standing, Suspicion }
 
 const strike_given = "given a strike, since it passed though several users' jobs failed on it"
 const strike_reboot = "to be rebooted, since it passed but already has a strike"
+const recovered = "put back in service by the watch, since it was available again"
 pub const spared = "not held for its strikes, since --repeat-holds allows no more such holds"
 
 pub fn ranking(standings: [Standing]) -> Text {
@@ -146,6 +147,8 @@ pub fn news(item: News, now: Moment) -> Text {
     :reboot_for_strike(suspect) => (suspect, strike_reboot)
     :struck(suspect) => (suspect, strike_given)
     :repaired(held) => (held, "no longer held, since it's back in service")
+    :recovering(held) => (held, "to be put back in service, since it's available again")
+    :recovered(held) => (held, recovered)
     :closed(closed) => (closed.case.node, closed.ending.description)
   }
 

@@ -6,6 +6,7 @@ pub data Scorekeeper {
   given: Map<Text, List<Moment>> = Map(),
   open: Map<Text, Card> = Map(),
   held: Map<Text, Text> = Map(),  // with the name of each one's ending
+  resumed: Set<Text> = Set(),     // the held nodes that the watch has begun to put back
 }
 
 // What's known of an open case.
@@ -23,6 +24,10 @@ pub fn Scorekeeper.strikes(self, node: Text, now: Moment) -> Int {
 // `users` has the user of each failure that the case lists.
 pub fn Scorekeeper.see_opened(edit self, node: Text, users: [Text], now: Moment) {
   @open[node] = Card { counts: Set.of(users).size >= 2, strikes: @strikes(node, now) }
+}
+
+pub fn Scorekeeper.see_command(edit self, words: [Text]) {
+  if words[0] == "resume" and @held.has(words[1]) { _ = @resumed.add(words[1]) }
 }
 
 pub fn Scorekeeper.see_result(edit self, words: [Text], has_passed: Bool) {
@@ -50,5 +55,6 @@ pub fn Scorekeeper.see_closed(edit self, node: Text, ending: Text, is_held: Bool
 }
 
 pub fn Scorekeeper.see_up(edit self, node: Text) {
-  if @held.swap_remove(node) is not none { _ = @given.swap_remove(node) }
+  was_resumed = @resumed.swap_remove(node)
+  if @held.swap_remove(node) is not none and not was_resumed { _ = @given.swap_remove(node) }
 }
