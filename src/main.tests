@@ -852,6 +852,128 @@ test "--strike-life is a time above zero" with scenarios {
   })
 }
 
+fn start_returning_watch(wait: Str) -> HostProcess {
+  start_command("watch --cluster site --state state --cap 3 --reboot-timeout 2m {wait}")
+}
+
+fn set_power(is_on: Bool) {
+  change_site(
+    site => for _, edit machine in site.cluster.machines {
+      if is_on { machine.end_outage() } else { machine.take_out() }
+    }
+  )
+}
+
+// n5 gets a strike, and the power is cut in its second case, once its partner n0 has drained.
+fn hold_for_outage(wait: Str) {
+  watch = start_returning_watch(wait)
+  change_site(site => site.cluster.accuse("n5", Clock.now()))
+  pause(4m)
+  change_site(site => site.cluster.accuse("n5", Clock.now()))
+  expect scenarios.becomes_true(5m, () => Machines.get().cluster.drained().has("n0"))
+  set_power(false)
+  pause(4m)
+  stop(watch)
+}
+
+fn status_listed() -> Text { run_command("status --state state").stdout }
+
+const both_down = """
+  0 withdrawn for testing, 2 held for repair
+  NODE  STATUS
+  n5    held for repair: it became unavailable while it was withdrawn
+  n0    held for repair: it became unavailable while it was withdrawn
+
+  """
+
+// The ticket's first story, in which a, p1 and x are n5, n0 and n7.
+test "a watch with --return-after puts back the nodes that an earlier one held for an outage"
+    with scenarios {
+  with_cluster([], () => {
+    change_site(site => site.cluster.machines["n7"].state = "drained")
+    hold_for_outage(each("", "--return-after 1m"))
+    set_power(true)
+    for wait in ["", "--return-after 1h"] {
+      earlier = start_returning_watch(wait)
+      pause(3m)
+      stop(earlier)
+    }
+
+    expect status_listed() == """
+      0 withdrawn for testing, 3 held for repair
+      NODE  STATUS
+      n7    held for repair: it was found drained, with no record of why
+      n5    held for repair: it became unavailable while it was withdrawn
+      n0    held for repair: it became unavailable while it was withdrawn
+
+      """
+
+    watch = start_returning_watch("--return-after 1m")
+    pause(3m)
+    expect watch.stderr() == "" and without_times(watch.stdout()) == """
+      n5: to be put back in service, since it's available again
+      n0: to be put back in service, since it's available again
+      n5: put back in service by the watch, since it was available again
+      n0: put back in service by the watch, since it was available again
+
+      """
+    expect status_listed() == """
+      0 withdrawn for testing, 1 held for repair
+      NODE  STATUS
+      n7    held for repair: it was found drained, with no record of why
+
+      """
+    expect strikes_listed() == "NODE  STRIKES\nn5          1\n"
+    for node in ["n5", "n0"] {
+      evidence = run_command("evidence {node} --state state").stdout
+      expect evidence.lines().last_items(2).map(line => line[24..]) == [
+        "held for repair: it became unavailable while it was withdrawn",
+        "put back in service by the watch, since it was available again",
+      ]
+    }
+  })
+}
+
+// The ticket's second story.
+test "nodes stay held while the power comes and goes" with scenarios {
+  with_cluster([], () => {
+    hold_for_outage("--return-after 1m")
+    _ = start_returning_watch("--return-after 1m")
+    pause(15s)
+    for round in 0..20 {
+      set_power(round % 2 == 0)
+      pause(30s)
+    }
+
+    expect status_listed() == both_down
+  })
+}
+
+test "status and evidence show a node whose resume keeps failing, until it's back" with scenarios {
+  with_cluster([], () => {
+    hold_for_outage("")
+    set_power(true)
+    change_site(site => site.overrides["resume"] = (1s, each(1, 2)))
+    watch = start_returning_watch("--return-after 1m")
+    pause(3m)
+    expect watch.stderr().count("warning: resume n5: exit code") == 4
+    expect status_listed() == both_down.replace("withdrawn\n", "withdrawn (resume ordered)\n")
+    expect run_command("evidence n5 --state state").stdout
+      .ends_with("(the watch has begun to put it back, since it was available again)\n")
+
+    change_site(site => site.overrides.clear())
+    pause(1m)
+    expect status_listed() == "0 withdrawn for testing, 0 held for repair\n"
+  })
+}
+
+test "--return-after is a time above zero" with scenarios {
+  with_cluster([], () => {
+    refused = run_command("watch --cluster site --state state --cap 3 --return-after 0s")
+    expect refused.exit_code == 2 and refused.stderr.contains("must be more than 0s")
+  })
+}
+
 // A case with a passed test, as it was saved before there were strikes.
 fn old_case(node: Str, now: Moment) -> Text {
   (

@@ -41,7 +41,10 @@ pub fn status(records: Records) -> Text {
     rows.push([node, if seat is :draining { "{role} (drain ordered)" } else { role }])
   }
 
-  for node, closed in records.held { rows.push([node, closed.ending.description]) }
+  for node, closed in records.held {
+    why = closed.ending.description
+    rows.push([node, if closed.recovery is none { why } else { "{why} (resume ordered)" }])
+  }
 
   summary = "{records.seats.size} withdrawn for testing, {records.held.size} held for repair\n"
   if rows.size == 1 { summary } else { summary + unicode.format_table(rows, [:left, :left]) }
@@ -111,6 +114,13 @@ fn ending_text(closed: Closed) -> Text {
   if closed.strike is not none { text.add("  {time(closed.at)}  {strike_given}\n") }
   if closed.strike is some(:wiped) {
     text.add("  (wiped since, when it was put back from a hold)\n")
+  }
+
+  match closed.recovery {
+    some(:resume_ordered) =>
+      text.add("  (the watch has begun to put it back, since it was available again)\n")
+    some(:put_back(at)) => text.add("  {time(at)}  {recovered}\n")
+    none => {}
   }
 
   text
