@@ -303,3 +303,8 @@ pub fn Closed.may_recover(self) -> Bool {
 pub fn Closed.begin_recovery(edit self) { @recovery = :resume_ordered }
 
 pub fn Closed.end_recovery(edit self, now: Moment) { @recovery = :put_back(now) }
+
+// When the case closed, or when the watch put its node back, which may be months later.
+pub fn Closed.last_entry(self) -> Moment {
+  if @recovery is some(:put_back(at)) { at } else { @at }
+}

@@ -148,7 +148,7 @@ fn Finder.take_stock(edit self, take seen: Survey, take running: List<Order>, no
   prove invents_nothing(old @open, old @bench.held, self)
   @hold_unrecorded_nodes(now)
   prove invents_nothing(old @open, old @bench.held, self)
-  @past.retain(closed => now - closed.at <= @policy.time_to_keep(closed))
+  @past.retain(closed => now - closed.last_entry() <= @policy.time_to_keep(closed))
 }
 
 fn Policy.time_to_keep(self, closed: Closed) -> Duration {

@@ -964,6 +964,17 @@ test "a watch without --return-after puts back no held node, and a later one wit
   expect site.cluster.drained() == [] and site.strikes() == "n5 1"
 }
 
+test "a case is kept for 30 days from when the watch put its node back" {
+  (time, endings) = each((24h * 29, "n0 down, n5 down"), (24h * 31, ""))
+  var site = Site.after_outage(24h * 40)
+  site.run(1)
+  site.wait(24h * 40)
+  site.run(2)
+  site.wait(time)
+  site.run(1)
+  expect site.finder.bench.held.is_empty() and site.endings() == endings
+}
+
 test "the wait starts again for a node that's listed as unavailable or left out" {
   var site = Site.after_outage(10m)
   site.cluster.leaves_out_unavailable = each(false, true)
