@@ -1,6 +1,7 @@
 // These tests play whole investigations against a fake cluster, a round each minute.
 import random
 import ./fake_cluster { FakeCluster, Health }
+import ./gatekeeper { Gatekeeper }
 import ./referee { Referee }
 import ./runs_model
 import ./scorekeeper { Scorekeeper }
@@ -14,6 +15,7 @@ type Site {
   running: List<Order> = [],
   referee: Referee = Referee {},
   scorekeeper: Scorekeeper,
+  gatekeeper: Gatekeeper = Gatekeeper {},
 }
 
 fn policy_with(cap: Size) -> Policy {
@@ -74,10 +76,13 @@ fn Site.start_round(edit self, is_overtaken: Bool = false) {
     @cluster.machines[node].state == "up" and not @cluster.machines[node].is_in_use
   })
 
+  in_use = @cluster.machines.keys().filter(node => @cluster.machines[node].is_in_use)
+  (drained, earlier_commands) = (@cluster.drained(), @cluster.commands.size)
   while is_overtaken and not @running.is_empty() { @finish(0) }
   for node in in_service {
     @referee.see_in_service(node)
     @scorekeeper.see_up(node)
+    @gatekeeper.see_in_service(node)
   }
 
   earlier_news = @finder.news.size
@@ -95,6 +100,7 @@ fn Site.start_round(edit self, is_overtaken: Bool = false) {
     @running.push(order)
   }
 
+  @gatekeeper.see_round(drained, in_use, @cluster.commands[earlier_commands..], @now)
   @expect_true_records()
 }
 
@@ -110,6 +116,10 @@ fn Site.keep_score(edit self, news: News) {
     }
     :closed(closed) => {
       @scorekeeper.see_closed(closed.case.node, closed.ending.name, closed.ending.is_held, @now)
+      if closed.ending.is_held {
+        node = closed.case.node
+        @gatekeeper.see_held(node, closed.ending.name, @referee.convicted.has(node))
+      }
     }
     else => {}
   }
@@ -159,6 +169,9 @@ fn Site.expect_fair_evidence(self, case: Case) {
 fn Site.expect_true_records(self) {
   records = @finder.records()
   for node in @referee.withdrawn { expect records.seats.has(node) != records.held.has(node) }
+
+  // A hold lasts until its node is seen in service.
+  expect records.held.keys().sorted() == @gatekeeper.held.keys().sorted()
 
   // No node is in two cases, so no result can go to two.
   in_cases = records.open.flat_map(case => case.nodes())
@@ -657,6 +670,7 @@ fn Site.restart(edit self, policy: Policy) {
   @finder = Finder(policy, @finder.records(), @now)
   @scorekeeper.life = policy.strike_life
   @scorekeeper.max_holds = policy.repeat_holds
+  @gatekeeper.see_restart(policy.return_after)
 }
 
 test "a node that's returned for passing gets a strike, even if it needed a reboot" {
@@ -1152,6 +1166,7 @@ type Move =
   | put_back(Index)
   | pause(Pause)
   | crash
+  | restart(return_after: Index)  // in minutes, with 0 for none
 
 fn Site.play(edit self, move: Move) {
   match move {
@@ -1180,6 +1195,11 @@ fn Site.play(edit self, move: Move) {
       (saved, news) = (json.encode(@finder.records()), @finder.take_news())
       @finder = Finder(@finder.policy, json.decode_saved<Records>(saved), @now)
       @finder.news = news  // The tests read it as a log of the whole story.
+      @gatekeeper.see_restart(@finder.policy.return_after)
+    }
+    :restart(minutes) => {
+      @finder.policy.return_after = if minutes == 0 { none } else { 1m * minutes }
+      @play(:crash)
     }
   }
 }
@@ -1367,6 +1387,66 @@ test "the stories of repeat suspects have reboots, holds, wipes and nodes that a
   }
 
   expect seen.keys().sorted() == ["held", "not counted", "rebooted", "spared", "wiped"]
+}
+
+// The power is cut at any point of a case, for most of the nodes, and may come and go after that.
+// Each restart has its own --return-after, or none.
+fn play_outages(cap: Cap, seed: u64) -> Site {
+  var site = Site(cap), rng = random.new(seed), moves: List<Move> = [:restart(rng.below(4))]
+  site.cluster.leaves_out_unavailable = rng.below(2) == 0
+  for at in 4..8 { moves.append([:accuse(at, :good), :rounds(5)]) }
+  for _ in 0..4 {
+    for _ in 0..2 {
+      health = if rng.below(2) == 0 { Health.good } else { Health.all[rng.below(Health.all.size)] }
+      moves.push(:accuse(4 + rng.below(4), health))
+    }
+
+    moves.push(:rounds(rng.below(7)))
+    if rng.below(2) == 0 { moves.push(:round_left_running(false)) }
+    for at in 0..8 {
+      if rng.below(6) > 0 { moves.push(:take_out(at)) }
+    }
+
+    moves.append([:rounds(1), :pause(:short), :round_left_running(false)])
+    moves.append(List.filled_by(8, at => Move.end_outage(at)))
+    for _ in 0..16 {
+      at = rng.below(8)
+      match rng.below(12) {
+        0 => moves.push(:restart(rng.below(4)))
+        1 | 2 => moves.append([:take_out(at), :round_left_running(false), :end_outage(at)])
+        3 => moves.push(:lose(0))
+        4 | 5 => moves.push(:round_left_running(rng.below(2) == 0))
+        else => moves.push(drawn_move(edit rng))
+      }
+    }
+  }
+
+  site.play_to_the_end(moves)
+  site
+}
+
+test "whatever happens, just the nodes that have recovered are put back, and keep their strikes" (
+  cap: Cap,
+  seed: u64,
+) {
+  _ = play_outages(cap, seed)
+}
+
+test "the stories of outages put back suspects with strikes and partners, and keep convicts out" {
+  var seen = Set<Text>()
+  for seed in 0..20 {
+    site = play_outages(3 + seed % 5, u64(seed))
+    site.finder.each_closed(closed => {
+      if closed.strike is some(:wiped) { seen.add("wiped") }
+      if closed.ending is :down and closed.case.is_convicted() { seen.add("convict") }
+      if closed.recovery is some(:put_back(_)) {
+        if closed.case.reason is :not_suspected { seen.add("partner") }
+        if closed.case.prior_strikes is some(count) and count > 0 { seen.add("struck") }
+      }
+    })
+  }
+
+  expect seen.keys().sorted() == ["convict", "partner", "struck", "wiped"]
 }
 
 test "the drawn stories reach every ending, and make a partner of every node" {
