@@ -73,6 +73,8 @@
   undone. So whoever then resumes the node, however much later, the watch is said to have done it.
 - A node that the watch is putting back is still held, so it needs no room under the cap. After a
   restart or another outage, its `resume` is tried again only once it has waited again.
+- A suspect that had failed a test is put back by `--return-after` like any other, unless it was
+  convicted before it was held. A check of its partner that ends after that is no evidence.
 - A round that's skipped, as for a listing that's refused, doesn't break the wait for
   `--return-after`. Nor do jobs on the drained node.
 - A case that was open in records from before strikes gives none, however it ends.

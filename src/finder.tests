@@ -118,6 +118,7 @@ fn Site.keep_score(edit self, news: News) {
       @scorekeeper.see_closed(closed.case.node, closed.ending.name, closed.ending.is_held, @now)
       if closed.ending.is_held {
         node = closed.case.node
+        @referee.see_held(node)
         @gatekeeper.see_held(node, closed.ending.name, @referee.convicted.has(node))
       }
     }
@@ -1071,6 +1072,19 @@ test "a node that was convicted before the outage isn't put back, though its par
   site.cut_power()
   site.run(30)
   expect site.finder.bench.held["n5"].ending is :down and site.cluster.drained() == ["n5"]
+}
+
+test "a check that ends after its suspect was held for an outage convicts nobody" {
+  var site = Site()
+  site.restart(returning_after(10m))
+  site.accuse("n5", :broken)
+  site.run(4)
+  site.cluster.machines["n5"].take_out()
+  for _ in 0..31 { site.start_round() }
+  expect site.running == [:pair_test("n0", "n1")] and site.endings() == "n5 down"
+  site.cluster.machines["n5"].end_outage()
+  site.run(12)
+  expect site.cluster.drained() == [] and site.finder.past[0].case.events.size == 1
 }
 
 test "nodes that are held for other reasons wait for the operator, even after an outage" {

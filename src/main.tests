@@ -967,6 +967,37 @@ test "status and evidence show a node whose resume keeps failing, until it's bac
   })
 }
 
+test "no crash, power cut or disk fault wipes the strike of a node that's being put back"
+    with scenarios {
+  set_time_limit(120s)
+  with_cluster([], () => {
+    hold_for_outage("")
+    set_power(true)
+    simulate(() => {
+      watch = start_returning_watch("--return-after 10s")
+      pause(70s)
+      watch.signal(:kill)
+      _ = watch.wait_for_exit(1m)
+    })
+
+    // This watch puts back neither node, but sees any that's back already.
+    drained = Machines.get().cluster.drained()
+    expect drained.all(node => status_listed().contains(node))
+    without_option = start_returning_watch("")
+    pause(1m)
+    stop(without_option)
+    expect Machines.get().cluster.drained() == drained
+    expect ["n0", "n5"].all(node => status_listed().contains(node) == drained.has(node))
+
+    _ = start_returning_watch("--return-after 10s")
+    pause(2m)
+    expect status_listed() == "0 withdrawn for testing, 0 held for repair\n"
+    expect strikes_listed() == "NODE  STRIKES\nn5          1\n"
+    expect run_command("evidence n5 --state state").stdout.count("put back in service by the watch")
+      == 1
+  })
+}
+
 test "--return-after is a time above zero" with scenarios {
   with_cluster([], () => {
     refused = run_command("watch --cluster site --state state --cap 3 --return-after 0s")

@@ -18,6 +18,9 @@ pub fn Referee.see_in_service(edit self, node: Text) {
   @acquit(node)
 }
 
+// The node's case is closed, so its partner's check can no longer convict it.
+pub fn Referee.see_held(edit self, node: Text) { _ = @failed_with.swap_remove(node) }
+
 fn Referee.acquit(edit self, node: Text) {
   _ = @convicted.swap_remove(node)
   _ = @rebooted.swap_remove(node)
