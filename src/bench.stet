@@ -1,6 +1,6 @@
 // The nodes that are withdrawn for testing or held for repair. Every order to the cluster is made
 // here, so the rules below hold whatever the rest of the program asks for.
-import ./cases { Closed, stands_convicted }
+import ./cases { Closed, is_same_hold, stands_convicted }
 import ./nodes { Node }
 import ./survey { State, Survey }
 
@@ -62,6 +62,15 @@ pub spec fn has_same_seats(before: Bench, after: Bench) -> Bool {
     and identical(after.orders, before.orders)
 }
 
+// The same nodes are counted and held, for the same reasons, though some may be on their way back.
+pub spec fn only_recovers(before: Bench, after: Bench) -> Bool {
+  keeps_every_node(before, after)
+    and identical(after.seats, before.seats)
+    and every node, closed in after.held {
+      before.held.get(node) is some(earlier) and is_same_hold(earlier, closed)
+    }
+}
+
 // Each node that the survey shows as drained by this program is counted or held.
 pub spec fn accounts_for_drained(bench: Bench) -> Bool {
   every node, status in bench.survey.nodes {
@@ -79,7 +88,7 @@ pub spec fn is_up(node: Node, seen: Survey) -> Bool {
 }
 
 // It's held only for an outage, and its case notes that the watch has begun to put it back.
-pub spec fn is_recovering(node: Node, held: Map<Node, Closed>) -> Bool {
+spec fn is_recovering(node: Node, held: Map<Node, Closed>) -> Bool {
   held.get(node) is some(closed)
     and closed.ending is :down
     and not stands_convicted(closed.case)
@@ -212,6 +221,9 @@ pub fn Bench.end_hold_if_up(edit self, node: Node) -> Closed? {
 // Orders a node that's held for an outage back into service, and returns true the first time. It
 // stays held until it's seen there, so it needs no seat.
 pub fn Bench.order_recovery(edit self, node: Node) -> Bool {
+  claim only_recovers(old self, self)
+  claim @orders == old @orders or @orders == old @orders + [:resume(node)]
+
   if @survey.state(node) is not :drained or @is_busy(node) { return false }
   edit closed = @held.get(node) else return false
   if not closed.may_recover() { return false }
@@ -251,11 +263,15 @@ fn Bench.is_due(self, node: Node, seat: Seat, state: State) -> Bool {
 // taken effect, so an order that failed is made again.
 pub fn Bench.order_moves(edit self, needed: [Node]) {
   claim keeps_every_node(old self, self) and identical(@held, old @held)
-  claim every order in @orders { (old @orders).has(order) or is_fair_move(order, needed) }
+  claim every order in @orders {
+    (old @orders).has(order) or is_fair_move(order, needed, @held)
+  }
 
   for node in @seats.keys() {
     invariant keeps_every_node(old self, self) and identical(@held, old @held)
-    invariant every order in @orders { (old @orders).has(order) or is_fair_move(order, needed) }
+    invariant every order in @orders {
+      (old @orders).has(order) or is_fair_move(order, needed, @held)
+    }
 
     if needed.has(node) {
       @order_if_ready(:drain(node))
@@ -266,8 +282,8 @@ pub fn Bench.order_moves(edit self, needed: [Node]) {
   }
 }
 
-pub spec fn is_fair_move(order: Order, needed: [Node]) -> Bool {
-  order is :drain(_) or (order is :resume(node) and not needed.has(node))
+pub spec fn is_fair_move(order: Order, needed: [Node], held: Map<Node, Closed>) -> Bool {
+  order is :drain(_) or (order is :resume(node) and not needed.has(node) and not held.has(node))
 }
 
 fn Bench.release(edit self, node: Node) {

@@ -300,6 +300,13 @@ pub fn Closed.may_recover(self) -> Bool {
   @ending is :down and (has_passed or not @case.is_convicted())
 }
 
+// Nothing differs, unless the watch has begun to put the node back in between.
+pub spec fn is_same_hold(before: Closed, after: Closed) -> Bool {
+  identical(after.case, before.case)
+    and (after.ending, after.at, after.strike) == (before.ending, before.at, before.strike)
+    and (after.recovery == before.recovery or after.recovery is some(:resume_ordered))
+}
+
 pub fn Closed.begin_recovery(edit self) { @recovery = :resume_ordered }
 
 pub fn Closed.end_recovery(edit self, now: Moment) { @recovery = :put_back(now) }

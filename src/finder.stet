@@ -5,11 +5,11 @@ part finder_rules
 import json { Json }
 import ./bench {
   Bench, Order, Seat, accounts_for_drained, fits_survey, forgets_no_node, has_same_seats, is_up,
-  keeps_every_node,
+  keeps_every_node, only_recovers,
 }
 import ./cases {
   Case, Closed, Ending, Event, Reason, Run, Step, Trial, earns_strike_reboot, ends_in_conviction,
-  stands_convicted,
+  is_same_hold, stands_convicted,
 }
 import ./jobs { History }
 import ./nodes { Node }
@@ -76,7 +76,10 @@ pub type Refusal = cap_too_low(needed: Int) | bad_hold
 fn seats_needed(case_count: Int) -> Int { 2 * case_count + 1 }
 
 pub fn Finder.new(policy: Policy, take records: Records, now: Moment) -> Finder {
-  // A restart loses no seat, hold, case or strike.
+  // A restart starts every wait for `return_after` again.
+  claim if succeeds { result.drained_since.is_empty() }
+
+  // It loses no seat, hold, case or strike.
   claim if succeeds {
     result.policy == policy and result.bench.cap == policy.cap and is_saved_in(old records, result)
   }
@@ -108,11 +111,17 @@ pub fn Finder.plan(
   claim forgets_no_node(old @bench, @bench) and accounts_for_drained(@bench)
   claim @policy == old @policy
 
-  // No suspect is put back in service while its case is open, and no held node gets any order.
+  // No suspect is put back in service while its case is open.
   claim every case in @open { not @bench.orders.has(:resume(case.node)) }
+
+  // A held node gets no order, but for the `resume` of one that has waited out `return_after`.
   claim every order in @bench.orders {
-    every node, _ in @bench.held { not order.involves(node) }
+    every node, _ in @bench.held {
+      if order.involves(node) { order == :resume(node) and has_waited(node, self, now) }
+    }
   }
+
+  claim times_drained_nodes(old self, self, now)
 
   // A convicted node stays a suspect or held, until it passes a test or the operator puts it back.
   claim keeps_convicts(old @open, self)
@@ -128,10 +137,19 @@ pub fn Finder.plan(
     order is :drain(_) | :resume(_) or is_called_for(order, @open)
   }
 
+  earlier_suspects = @suspects()
   @take_stock(seen, running, now)
   @pursue_cases(history, now)
   @bench.order_moves(@nodes_in_cases())
-  @put_back_recovered(now)
+  prove every order in @bench.orders {
+    every node, _ in @bench.held { not order.involves(node) }
+  }
+
+  prove every case in old @open {
+    if stands_convicted(case) { not @bench.orders.has(:resume(case.node)) }
+  }
+
+  @put_back_recovered(earlier_suspects + @suspects(), now)
 }
 
 // Brings the records into line with what the survey shows.
@@ -206,9 +224,11 @@ pub fn Finder.record(edit self, order: Order, run: Run) {
 fn Finder.follow_operator(edit self, now: Moment) {
   claim has_same_seats(old @bench, @bench) and invents_nothing(old @open, old @bench.held, self)
   claim forgets_no_node(old @bench, @bench) and keeps_convicts(old @open, self)
+  claim wipes_only_repaired(old self, self)
 
   for node in @nodes_in_cases() {
     invariant identical(@bench, old @bench) and carries_on(old self, self)
+    invariant wipes_only_repaired(old self, self)
 
     if @bench.seats.has(node) or @bench.survey.state(node) is not :up { continue }
     @reclaimed[node] = now
@@ -218,6 +238,8 @@ fn Finder.follow_operator(edit self, now: Moment) {
   for node in @bench.held.keys() {
     invariant has_same_seats(old @bench, @bench)
       and invents_nothing(old @open, old @bench.held, self)
+    invariant wipes_only_repaired(old self, self)
+    invariant every held, closed in @bench.held { identical((old @bench.held).get(held), closed) }
 
     @end_hold(@bench.end_hold_if_up(node) else continue, now)
   }
@@ -227,6 +249,12 @@ fn Finder.follow_operator(edit self, now: Moment) {
 
 // A node that the watch has put back hasn't been repaired, so it keeps its strikes.
 fn Finder.end_hold(edit self, take closed: Closed, now: Moment) {
+  claim @past.size == (old @past).size + 1
+  claim every at, earlier in old @past {
+    @past[at] == earlier
+      or (earlier.case.node == (old closed).case.node and (old closed).recovery is none)
+  }
+
   node = copy closed.case.node
   if closed.recovery is none {
     strikes.wipe(edit @past, node)
@@ -241,14 +269,26 @@ fn Finder.end_hold(edit self, take closed: Closed, now: Moment) {
 
 // Like the other moves, this goes by what has taken effect, so a `resume` that failed is made
 // again.
-fn Finder.put_back_recovered(edit self, now: Moment) {
+// Damaged records may hold one of the suspects, and its case then has the say.
+fn Finder.put_back_recovered(edit self, suspects: [Node], now: Moment) {
+  claim only_recovers(old @bench, @bench) and times_drained_nodes(old self, self, now)
+  claim every order in @bench.orders {
+    (old @bench.orders).has(order) or is_due_recovery(order, suspects, self, now)
+  }
+
   wait = @policy.return_after else return
   earlier = replace(edit @drained_since, Map())
   for node in @bench.held.keys() {
+    invariant only_recovers(old @bench, @bench) and times_drained_nodes(old self, self, now)
+    invariant every order in @bench.orders {
+      (old @bench.orders).has(order) or is_due_recovery(order, suspects, self, now)
+    }
+
     if @bench.survey.state(node) is not :drained { continue }
     since = earlier.get(node) else now
     @drained_since[node] = since
-    if now - since >= wait and @bench.order_recovery(node) { @news.push(:recovering(node)) }
+    if now - since < wait or suspects.has(node) { continue }
+    if @bench.order_recovery(node) { @news.push(:recovering(node)) }
   }
 }
 
@@ -317,7 +357,11 @@ fn Finder.each_case(self, visit: fn(Case)) {
   for case in @open { visit(case) }
 }
 
-fn Finder.suspects(self) -> List<Node> { @open.map(case => copy case.node) }
+fn Finder.suspects(self) -> List<Node> {
+  claim every case in @open { result.has(case.node) }
+
+  @open.map(case => copy case.node)
+}
 
 fn Finder.strike_counts(self, now: Moment) -> Map<Node, Int> {
   strikes.count(@past, @policy.strike_life, now)

@@ -1074,6 +1074,21 @@ test "a node that was convicted before the outage isn't put back, though its par
   expect site.finder.bench.held["n5"].ending is :down and site.cluster.drained() == ["n5"]
 }
 
+test "a convicted suspect isn't put back just because damaged records also hold it for an outage" {
+  var site = Site()
+  site.accuse("n5", :broken)
+  while not site.commands().contains("reboot") { site.run(1) }
+
+  var records = site.finder.records()
+  _ = records.seats.swap_remove("n5")
+  records.held["n5"] = Case { ..records.open[0], events: [] }.close(:down, site.now)
+  var finder = Finder(returning_after(1m), records, site.now)
+  for minutes in 0..3 {
+    finder.plan(History(), survey.parse(site.cluster.node_lines()), [], site.now + 1m * minutes)
+    expect not finder.bench.orders.has(:resume("n5"))
+  }
+}
+
 test "a check that ends after its suspect was held for an outage convicts nobody" {
   var site = Site()
   site.restart(returning_after(10m))

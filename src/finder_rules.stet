@@ -32,7 +32,8 @@ spec fn has_true_evidence(case: Case, earlier: [Case]) -> Bool {
 spec fn invents_nothing(earlier: [Case], earlier_held: Map<Node, Closed>, after: Finder) -> Bool {
   (every case in after.open { has_true_evidence(case, earlier) })
     and (every node, closed in after.bench.held {
-      has_true_evidence(closed.case, earlier) or identical(earlier_held.get(node), closed)
+      has_true_evidence(closed.case, earlier)
+        or (earlier_held.get(node) is some(before) and is_same_hold(before, closed))
     })
 }
 
@@ -94,4 +95,32 @@ spec fn has_closed_none(before: Finder, open: [Case], after: Finder) -> Bool {
 
 spec fn has_room_for_strike_hold(finder: Finder) -> Bool {
   finder.bench.held.count((_, closed) => closed.ending is :struck_out) < finder.policy.repeat_holds
+}
+
+spec fn has_waited(node: Node, finder: Finder, now: Moment) -> Bool {
+  finder.policy.return_after is some(wait)
+    and finder.drained_since.get(node) is some(since)
+    and now - since >= wait
+}
+
+// A node is timed only while every round's listing shows it as drained, from the first that did.
+spec fn times_drained_nodes(before: Finder, after: Finder, now: Moment) -> Bool {
+  after.policy.return_after is none or every node, since in after.drained_since {
+    after.bench.survey.state(node) is :drained
+      and since == (before.drained_since.get(node) else now)
+  }
+}
+
+spec fn is_due_recovery(order: Order, suspects: [Node], finder: Finder, now: Moment) -> Bool {
+  order is :resume(node) and not suspects.has(node) and has_waited(node, finder, now)
+}
+
+// A closed case changes only if its node was held, and is up before the watch began to put it back.
+spec fn wipes_only_repaired(before: Finder, after: Finder) -> Bool {
+  after.past.size >= before.past.size and every at, closed in before.past {
+    after.past[at] == closed
+      or (before.bench.held.get(closed.case.node) is some(hold)
+        and hold.recovery is none
+        and is_up(closed.case.node, before.bench.survey))
+  }
 }

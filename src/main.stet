@@ -4,6 +4,7 @@ import io
 import sockets
 import system
 import ./bench
+import ./cases
 import ./cluster { Cluster, Timeouts }
 import ./finder { Policy, Records, Refusal }
 import ./jobs { History }
@@ -29,6 +30,9 @@ claim before watcher.Watcher.finish_order(_, order, reply) { reply.call == :orde
 
 // Every hold goes through the function that keeps the limit on those for strikes.
 claim never uses bench.Bench.hold except [finder.Finder.file]
+
+// Every wipe goes through the function that spares the nodes that the watch has put back.
+claim never uses cases.Closed.wipe_strike except [finder.Finder.follow_operator]
 
 const week = 168h
 
@@ -88,6 +92,7 @@ fn watch(options: Watch) {
   claim before watcher.run(_, given) {
     given.policy.repeat_holds == (options.repeat_holds else options.cap)
       and given.policy.strike_life == options.strike_life
+      and given.policy.return_after == options.return_after
   }
 
   settings = watcher.Settings {
