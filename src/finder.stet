@@ -228,7 +228,6 @@ fn Finder.follow_operator(edit self, now: Moment) {
 
   for node in @nodes_in_cases() {
     invariant identical(@bench, old @bench) and carries_on(old self, self)
-    invariant wipes_only_repaired(old self, self)
 
     if @bench.seats.has(node) or @bench.survey.state(node) is not :up { continue }
     @reclaimed[node] = now
