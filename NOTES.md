@@ -5,6 +5,9 @@
   ticket names every node that's held for having become unavailable, but rule 4 forbids this one
   unless it has passed a test since. So it waits for the operator, though `status` gives the same
   reason for it as for the others.
+- **Should a node keep its strikes if it comes back from an outage as up, with no `resume` of its
+  hold?** That happens if the power is cut just after a case's own `resume`, or before its `drain` has
+  taken effect. It looks just like the operator's doing, so it still wipes them.
 
 ## Rules that must always hold
 1. No more nodes are withdrawn for testing than the cap, even across a crash.
@@ -92,5 +95,5 @@
 - The last line that a test or a reboot prints is taken from the last 200 bytes of its output.
 - Closed cases are kept for 30 days or the window, whichever is longer. One that gave a strike is
   kept for `--strike-life` if that's longer still, and one that holds its node for as long as it does.
-  If the watch puts that node back, the 30 days or the window count from then.
-  Each lists its latest 20 failed jobs.
+  If the watch puts that node back, the 30 days or the window count from then. Each case lists its
+  latest 20 failed jobs.

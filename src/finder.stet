@@ -266,9 +266,8 @@ fn Finder.end_hold(edit self, take closed: Closed, now: Moment) {
   @past.push(closed)
 }
 
-// Like the other moves, this goes by what has taken effect, so a `resume` that failed is made
-// again.
-// Damaged records may hold one of the suspects, and its case then has the say.
+// This goes by what has taken effect, so a `resume` that failed is made again. Suspects are left to
+// their cases, since damaged records may list one as held too.
 fn Finder.put_back_recovered(edit self, suspects: [Node], now: Moment) {
   claim only_recovers(old @bench, @bench) and times_drained_nodes(old self, self, now)
   claim every order in @bench.orders {
