@@ -69,3 +69,82 @@ Jobs:
 - A good node that shares all of a bad one's jobs can be the one that's held for strikes.
 - An unlisted login node in every failed job hides the bad node, with one warning. Failed jobs that
   are listed over an hour late are missed until a restart, with none.
+
+## 2027-01-07, a second look, at 39dc57a
+I looked where the first review didn't: clocks that disagree or jump, what each kind of kill leaves
+running, commands that fail for just one node, jobs that are listed again with changes, files removed
+during a watch, and ordinary mixes of jobs. The code hasn't changed, so the two bugs above remain.
+
+These all went well: records written by two older versions, odd bytes in jobs and test output, a test
+that prints without end or wants the terminal, a full or closed standard output, and removing the
+program while it runs. So did 80,000 closed cases, and a whole watch on 10,000 nodes with 113 MB of
+jobs, which held the bad node in 14 s and used 330 MB.
+
+Both bugs use the cluster of the first review, with `--cap 3`. The clock jumps were tried in the
+tests' simulation, and everything else on the built program.
+
+### Bugs
+**1. If the scheduler's clock is ahead, the same jobs give strike after strike, and get a good node
+held.**
+- Input: `--interval 5s`, with tests and reboots that pass at once. The scheduler's clock is 55 s
+  ahead, so `a`'s eight failed jobs are listed as ending 55 s from now. No other job ever fails.
+- Right: one case and one strike, as when the clocks agree. NOTES.md accepts a job that ends up to a
+  minute ahead, and says that "once a node's case has closed, its earlier jobs count neither for it
+  nor against it".
+- Seen: three cases, each with the same eight jobs as its evidence, and no warning. `a` got a strike,
+  then a reboot and another, and after 65 s was "held for repair: it passes its tests but keeps
+  ruining jobs". With `--interval 10s` it still got the second case and the reboot.
+- At the default interval, a case outlasts that minute. But setting the watch's own clock back an hour
+  during the first case got the node held in the same way, with default options and 62 s tests.
+
+**2. Killing the watch by its file leaves a reboot running, which hits the node back in service.**
+- Input: `a` needs a reboot. Its first `reboot` starts a subcommand that waits 3 s and then acts, and
+  later ones act at once. During the wait, send SIGKILL to both processes that `pidof` finds for the
+  program's full path. Start another watch, with `--interval 50ms`.
+- Right: the old reboot is dead, or `a` stays drained until it has ended. README.md says that a watch
+  "can be killed at any time", and that whatever a command leaves running is killed. Rule 2 is there
+  to keep reboots away from users' jobs.
+- Seen: the new watch rebooted, tested and resumed `a`. Then the old reboot acted, with `a` up.
+  Nothing was left running after SIGKILL to the watch alone or to its group, SIGQUIT, or two SIGINTs.
+
+### For the owner to decide
+Each of these was seen. Those in bold matter most.
+
+Bad nodes that get away:
+- **One partner that can't be tested blocks every case.** `test` exited with 2 whenever `p1` was in
+  it, as README.md suggests for a failed ssh. `p1` was never replaced, and was chosen again for the
+  next suspect. Two bad nodes in turn ran out of `--patience` and went back, though three other
+  trusted nodes were idle. Every try did print a warning.
+- **A node that ruins only large jobs is hidden by its small ones,** though those large jobs are what
+  SPEC.md is about. All 100 two-node jobs on it failed, from ten users, and two single-node jobs
+  completed there after each. `rank` said "No node is under suspicion."
+- **A good node that's out for maintenance hides a bad one** that shared its failed jobs. The watch
+  opened no case and gave no warning, while `rank` gave the bad node 160 points.
+- **A bad node that takes its partners down is put back.** It failed three tests and returned to
+  service, while its three good partners were held.
+- A case that runs out of `--patience` clears its node's points, even if it was never tested, or
+  failed its only test. A long job did that, and so did having only one trusted node. So did a single
+  node whose `resume` kept failing, which left no room for a third node under `--cap 3`.
+- If the first `jobs` prints nothing and exits with 0, jobs from over an hour before are never asked
+  for again until a restart. There's no warning.
+- A convicted node that its reboot leaves up goes back untested, as "returned to service by someone
+  else".
+
+Good nodes that suffer:
+- **A user whose code fails everywhere still gets nodes withdrawn, if other jobs of hers complete.**
+  She had 10,000 completed jobs, then 400 failures over 100 nodes, with one completed job after every
+  seventh. All 100 nodes were withdrawn. That follows README.md's rule, but isn't among its limits.
+- Two short outages, each of which ended a test with exit code 255, got a good node held as convicted.
+  Both nodes were listed as unavailable during each test. `--return-after` doesn't put it back.
+- A `reboot` that exits with 255, as ssh may when the node goes down, is run again in every round
+  until `--patience` ends. That was 59 reboots here. The node was then held, with none in its evidence.
+
+Jobs and records:
+- A job's first line wins, with no warning. Seven failures that were later listed as canceled still
+  helped to open a case, while `rank` gave the node 20 points. And if a job is listed with a line for
+  each node, only its first node is accused.
+- If `lock` is removed from the state folder, a second watch starts. Both then ran every test and
+  reboot, on the same nodes at once.
+- If `records.json` is removed while the watch has nothing new to save, it isn't written again, even
+  at a stop. A convicted node stayed held, but lost its evidence.
+- Setting the watch's clock forward an hour ended a `--return-after 30m` wait within three minutes.
