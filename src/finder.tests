@@ -1166,6 +1166,39 @@ test "a case that opened before its run was widespread carries on, and no other 
   expect site.commands() == "drain n5, drain n0, test n5 n0, resume n5, resume n0"
 }
 
+// Each failure is a new user's, and is worth 20 points.
+fn Site.ruin_larger_jobs(edit self, node: Str, count: Int) {
+  @now += 1s
+  for _ in 0..count {
+    @cluster.end_job("user{@cluster.job_count}", "failed", "{node},n11", @now)
+    for _ in 0..3 {
+      @cluster.end_job("bob", "completed", node, @now)
+      @cluster.end_job("bob", "completed", "n10,n11", @now)
+    }
+  }
+}
+
+test "a node that ruins only larger jobs is found, with those jobs as its evidence" {
+  var site = Site()
+  site.cluster.machines["n5"].health = :broken
+  site.ruin_larger_jobs("n5", 100)
+  site.run(20)
+  expect site.endings() == "n5 convicted"
+    and site.finder.bench.held["n5"].case.reason is :failed_jobs(evidence)
+    and (evidence.points, evidence.failure_count) == (2000, 100)
+}
+
+test "a node whose last jobs completed is a partner, unless it has the threshold's points" {
+  (failures, partner) = each((7, "n0"), (8, "n1"))
+  var site = Site()
+  site.restart(Policy { ..policy_with(3), threshold: 160 })
+  site.accuse("n5", :good)
+  site.run(1)
+  site.ruin_larger_jobs("n0", failures)
+  site.run(1)
+  expect site.commands() == "drain n5, drain {partner}"
+}
+
 type Index = Int where 0 <= it < 8
 type Cap = Size where 3 <= it <= 7
 

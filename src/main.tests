@@ -1158,3 +1158,42 @@ test "a widespread run that has ended counts only in its user's record" with sce
 
     """)
 }
+
+test "a node that ruins every two-node job is a suspect, though single-node jobs complete there"
+    with scenarios {
+  users = ["ann", "bob", "cy", "dee"]
+  records = users.map(user => "{user} completed p1,p2\n".repeat(80))
+  ruined = users.map(user => {
+    failed(user, "a,p1") + "eve completed a\n".repeat(2) + "{user} completed p1,p2\n".repeat(2)
+  })
+
+  expect_ranking(records.join("") + ruined.join(""), """
+    NODE  POINTS  FAILURES
+    a        156         4
+
+    """)
+}
+
+// Only the second score has b and d, and there bob has no record. The first is the higher for c.
+// Dee's run is widespread only with her single-node jobs.
+test "a node has the higher of its two scores, and runs go by all jobs" with scenarios {
+  jobs = completed("ann", 80)
+    + "bob completed p1\n".repeat(80)
+    + completed("cy", 80)
+    + completed("dee", 80)
+    + failed("bob", "b,p1")
+    + "eve completed b\n".repeat(2)
+    + failed("ann", "c,p1")
+    + failed("cy", "c d,p1")
+    + "eve completed d,p1\neve completed d\n"
+    + failed("dee", "e,f e,f e,f g g h h i")
+    + "eve completed p1,p2\n".repeat(8)
+
+  expect_ranking(jobs, """
+    NODE  POINTS  FAILURES
+    c         78         2
+    b         20         1
+    d         19         1
+
+    """)
+}
