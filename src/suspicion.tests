@@ -205,3 +205,61 @@ test "code that fails all over a healthy cluster leaves every node clear and tru
     expect each.suspicion == Suspicion {} and each.is_trusted
   }
 }
+
+data DrawnJob { user: Text, has_failed: Bool, nodes: List<Text> }
+
+// Every failure is on a or b, so that no run is widespread, whichever jobs are left out. Each size
+// of job has its own rate of failure.
+fn drawn_jobs(seed: u64) -> List<DrawnJob> {
+  var rng = random.new(seed)
+  rates = [rng.below(4), rng.below(6)]
+  List.filled_by(rng.below(150), _ => {
+    var nodes: List<Text> = [["a", "b", "c"][rng.below(3)]]
+    if rng.below(2) == 0 { nodes.push(["a", "b", "c", "d"][rng.below(4)]) }
+    has_failed = nodes[0] != "c" and rng.below(5) < rates[Set.of(nodes).size - 1]
+    DrawnJob { user: "u{rng.below(4)}", has_failed, nodes }
+  })
+}
+
+// `place` gives the nodes to list a job with, or none to leave it out.
+fn standings_of(
+  jobs: [DrawnJob],
+  findings: Findings,
+  place: fn(DrawnJob) -> List<Text>?,
+) -> Map<Node, Standing> {
+  var listing = "", history = History.new()
+  for at, job in jobs {
+    nodes = place(job) else continue
+    outcome = if job.has_failed { "failed" } else { "completed" }
+    listing.add("j{at} {job.user} {at} {outcome} {nodes.join(",")}\n")
+  }
+
+  expect history.add_listing(listing, Moment.from_seconds(1000)) == []
+  Map.of(rank(history, findings), each => (copy each.node, copy each))
+}
+
+test "a node is suspected as if no job's size mattered, or by its larger jobs if they say more" (
+  seed: u64,
+  judged_until: u8,
+  blamed_until: u8,
+) {
+  jobs = drawn_jobs(seed)
+  findings = Findings {
+    judged_until: until("a", judged_until / 4),
+    blamed_until: until("b", blamed_until / 4),
+  }
+
+  widened = standings_of(jobs, findings, job => job.nodes + ["extra"])
+  larger = standings_of(jobs, findings, job => {
+    if Set.of(job.nodes).size > 1 { copy job.nodes } else { none }
+  })
+
+  for node, actual in standings_of(jobs, findings, job => copy job.nodes) {
+    (first, second) = (widened[node].suspicion, larger.get(node)?.suspicion else Suspicion {})
+
+    // No number of single-node jobs hides what the larger ones show.
+    expect actual.suspicion.points >= second.points
+    expect actual.suspicion == if second.points > first.points { second } else { first }
+    expect actual.is_trusted == widened[node].is_trusted
+  }
+}
