@@ -37,6 +37,7 @@
 17. A node that the watch is putting back stays in `status` until it's seen in service, even across
     a crash.
 18. When the watch puts back a held node, none of its strikes is wiped, even across a crash.
+19. Completed single-node jobs never hide a node that ruins larger ones. Rule 5 holds for both scores.
 
 ## Other rules
 - Suspects and partners alike count toward the cap, from just before the drain until the node is
@@ -47,6 +48,7 @@
   convicted. That costs it a reboot, and it's held only if that happens twice.
 - A failure is worth at most 39 points, and a success takes off 20. A user with no record starts at
   20 for a failure, and one user's repeats on the same node count for less and less.
+- A job that names one node twice, and no other, is a single-node job.
 - A failed job accuses no other node if it ran on an open suspect, on a node that was later convicted
   or held, or on one that's unavailable. So nodes that share all their failures are tested in turn.
 - Once a node's case has closed, its earlier jobs count neither for it nor against it.

@@ -407,7 +407,8 @@ fn add_finding(edit findings: Findings, closed: Closed) {
 fn Finder.partners(self, standings: [Standing], now: Moment) -> List<Node> {
   (latest, struck) = (@latest_runs(), @strike_counts(now))
   var partners = List<(Bool, Size, Node)>()
-  for Standing { node, is_trusted, .. } in standings {
+  for Standing { node, suspicion: evidence, is_trusted } in standings {
+    if evidence.points >= @policy.threshold { continue }
     status = @bench.survey.nodes.get(node) else continue
     has_failed_lately =
       latest.get(node) is some(run) and not run.has_passed and now - run.ended <= @policy.window

@@ -4,7 +4,7 @@ import ./nodes { Node }
 // How far the scheduler's clock may be ahead of this machine's.
 const clock_skew = 1m
 
-pub data Job { id: Text, user: Text, ended: Moment, has_failed: Bool }
+pub data Job { id: Text, user: Text, ended: Moment, has_failed: Bool, is_single_node: Bool }
 
 // A job's id may be used again when it's requeued, so the time is a part of its key.
 pub type JobKey = (Text, Moment)
@@ -63,7 +63,7 @@ fn History.add_line(edit self, line: Str, now: Moment) {
   var used = Set<Node>()
   for name in names.split(',') { used.add(Node.of(name) else fail Problem.node) }
 
-  job = Frozen.of(Job { id, user, ended, has_failed })
+  job = Frozen.of(Job { id, user, ended, has_failed, is_single_node: used.size == 1 })
   @jobs[key] = job
   for node in used { @by_node.get_or_insert(node, []).push(job) }
 }

@@ -7,6 +7,8 @@
 //
 // Nor does a user's long good record make newly broken code look like bad nodes, since a widespread
 // run of failures counts against none of them.
+//
+// A node may ruin only the jobs that span several, so it's scored a second time by those alone.
 import ./jobs { History, Job }
 import ./nodes { Node }
 import ./runs { JobKeys, is_explained, is_in_widespread_run, widespread_failures }
@@ -106,7 +108,7 @@ pub fn rank(history: History, findings: Findings) -> List<Standing> {
 
   explained = explained_failures(history, findings)
   widespread = widespread_failures(history, explained)
-  var users = Map<Text, Tally>()
+  var users = Map<Text, Tallies>()
   for _, job in history.jobs { count(edit users, job, explained) }
 
   var standings = history.by_node.map((node, on_node) => {
@@ -117,7 +119,20 @@ pub fn rank(history: History, findings: Findings) -> List<Standing> {
   standings
 }
 
+// The jobs that a score goes by, both on its node and in the users' records.
+type Scope = all_jobs | larger_jobs
+
 data Tally { jobs: Int = 0, failures: Int = 0 }
+data Tallies { all_jobs: Tally = Tally {}, larger_jobs: Tally = Tally {} }
+
+fn Tally.add(edit self, job: Job) {
+  @jobs += 1
+  if job.has_failed { @failures += 1 }
+}
+
+fn Tallies.of(self, scope: Scope) -> Tally {
+  if scope is :all_jobs { @all_jobs } else { @larger_jobs }
+}
 
 fn explained_failures(history: History, findings: Findings) -> JobKeys {
   var explained = JobKeys()
@@ -131,18 +146,19 @@ fn explained_failures(history: History, findings: Findings) -> JobKeys {
   explained
 }
 
-fn count(edit users: Map<Text, Tally>, job: Job, explained: JobKeys) {
+fn count(edit users: Map<Text, Tallies>, job: Job, explained: JobKeys) {
   if is_explained(job, explained) { return }
-  edit tally = users.get_or_insert(job.user, Tally {})
-  tally.jobs += 1
-  if job.has_failed { tally.failures += 1 }
+  edit tallies = users.get_or_insert(job.user, Tallies {})
+  tallies.all_jobs.add(job)
+  if not job.is_single_node { tallies.larger_jobs.add(job) }
 }
 
+// The node gets the higher of its two scores, but its trust goes by the first.
 fn assess(
   node: Node,
   on_node: [Frozen<Job>],
   judged_until: Moment?,
-  users: Map<Text, Tally>,
+  users: Map<Text, Tallies>,
   explained: JobKeys,
   widespread: JobKeys,
 ) -> Standing {
@@ -154,17 +170,50 @@ fn assess(
       and result.is_trusted == (on_node.count(job => not job.has_failed) >= 3)
   }
 
-  var users_here = Map<Text, Tally>()
+  var users_here = Map<Text, Tallies>()
   for job in on_node { count(edit users_here, job, explained) }
+
+  first = score(:all_jobs, on_node, judged_until, users, users_here, explained, widespread)
+  second = score(:larger_jobs, on_node, judged_until, users, users_here, explained, widespread)
+  Standing {
+    node,
+    suspicion: if second.suspicion.points > first.suspicion.points {
+      second.suspicion
+    } else {
+      first.suspicion
+    },
+    is_trusted: first.suspicion.points == 0 and first.successes_in_a_row >= successes_for_trust,
+  }
+}
+
+data Score { suspicion: Suspicion, successes_in_a_row: Int }
+
+fn score(
+  scope: Scope,
+  on_node: [Frozen<Job>],
+  judged_until: Moment?,
+  users: Map<Text, Tallies>,
+  users_here: Map<Text, Tallies>,
+  explained: JobKeys,
+  widespread: JobKeys,
+) -> Score {
+  claim rests_on(result.suspicion, on_node, explained, widespread)
+  claim if judged_until is none and fails_only_in(widespread, on_node, explained) {
+    result.suspicion.points == 0
+      and (scope is :larger_jobs
+        or result.successes_in_a_row == on_node.count(job => not job.has_failed))
+  }
 
   var suspicion = Suspicion {}, repeats = Map<Text, Int>(), successes_in_a_row = 0
   for at, job in on_node {
     invariant rests_on(suspicion, on_node[..at], explained, widespread)
     invariant if judged_until is none and fails_only_in(widespread, on_node, explained) {
       suspicion.points == 0
-        and successes_in_a_row == on_node[..at].count(other => not other.has_failed)
+        and (scope is :larger_jobs
+          or successes_in_a_row == on_node[..at].count(other => not other.has_failed))
     }
 
+    if scope is :larger_jobs and job.is_single_node { continue }
     if judged_until is some(until) and job.ended <= until { continue }
     if not job.has_failed {
       successes_in_a_row += 1
@@ -178,7 +227,7 @@ fn assess(
     } else if not widespread.has((job.id, job.ended)) {
       // A user's failures on this node mustn't excuse it, so the user is judged by the others. But
       // each repeat here counts as one more of those, since it may be the same broken job again.
-      (all, here) = (users[job.user], users_here[job.user])
+      (all, here) = (users[job.user].of(scope), users_here[job.user].of(scope))
       repeated = repeats.get(job.user) else 0
       repeats.increment(job.user)
       points = failure_points(Tally {
@@ -193,8 +242,7 @@ fn assess(
     }
   }
 
-  is_trusted = suspicion.points == 0 and successes_in_a_row >= successes_for_trust
-  Standing { node, suspicion, is_trusted }
+  Score { suspicion, successes_in_a_row }
 }
 
 // A user with no record is taken to fail one job in five.
