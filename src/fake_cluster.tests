@@ -14,6 +14,7 @@ pub data Machine {
   health: Health = :good,
   is_in_use: Bool = false,
   can_drain: Bool = true,
+  can_be_tested: Bool = true,
 }
 
 pub fn Machine.take_out(edit self) {
@@ -80,6 +81,10 @@ pub fn FakeCluster.begin(edit self, words: [Text]) {
 
     machine.is_in_use = true
   }
+}
+
+pub fn FakeCluster.can_run(self, words: [Text]) -> Bool {
+  words[0] != "test" or words[1..].all(name => @machines[name].can_be_tested)
 }
 
 // Ends a command, and returns whether it succeeded.

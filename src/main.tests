@@ -66,6 +66,7 @@ fn cluster_program() -> u8 {
     if words[0] == "test" { now.test_began = Clock.now() }
   })
 
+  if not site.cluster.can_run(words) { return 2 }
   is_slow = words[0] is "test" | "reboot"
   if tasks.sleep(if is_slow { 62s } else { 2s }) is not :woke { return 2 }
   if is_slow {
@@ -366,6 +367,21 @@ test "--partner-wait is a time above zero, after which the log names the replace
       n5: given a strike, since it passed though several users' jobs failed on it
 
       """
+  })
+}
+
+test "bad nodes are convicted though no test can run with their first partner" with scenarios {
+  cap = each(3, 5)
+  with_cluster([("n5", :broken), ("n6", :broken)], () => {
+    change_site(site => site.cluster.machines["n0"].can_be_tested = false)
+    watch = start_command(
+      "watch --cluster site --state state --cap {cap} --patience 10m --partner-wait 2m"
+    )
+
+    pause(35m)
+    expect watch.stdout().contains("n5: replacing n0, since the test can't run with it\n")
+    expect watch.stdout().count("held for repair: it was convicted by its tests") == 2
+    expect Machines.get().cluster.drained() == ["n5", "n6"]
   })
 }
 
