@@ -385,6 +385,49 @@ test "bad nodes are convicted though no test can run with their first partner" w
   })
 }
 
+// The suspect is n7, and the others are chosen in order. A pair gets a try every 30 s, so its third
+// is the first that's past the wait.
+test "whichever nodes can't be tested, a case gets past three of them and no more" (
+  can_be_tested: [Bool; 8],
+  is_broken: Bool,
+) with scenarios {
+  set_time_limit(120s)
+  var passed_over = List<Text>(), needed = if is_broken { 2 } else { 1 }
+  for at in 0..7 {
+    if needed == 0 { break }
+    if can_be_tested[at] and can_be_tested[7] { needed -= 1 } else { passed_over.push("n{at}") }
+  }
+
+  with_cluster([("n7", if is_broken { :broken } else { :good })], () => {
+    change_site(
+      site => for at in 0..8 {
+        site.cluster.machines["n{at}"].can_be_tested = can_be_tested[at]
+      }
+    )
+
+    watch =
+      start_command("watch --cluster site --state state --cap 3 --patience 12m --partner-wait 50s")
+
+    ending = match (passed_over.size, is_broken) {
+      (4.., _) => "its tests couldn't be finished in time"
+      (_, true) => "it was convicted by its tests"
+      (_, false) => "it passed a test"
+    }
+
+    expect scenarios.becomes_true(25m, () => watch.stdout().contains(ending))
+    expect watch.stdout().count("replacing") == min(passed_over.size, 3)
+    tests = Machines.get().cluster.commands.filter(command => command.starts_with("test"))
+    for node in passed_over.first_items(3) {
+      expect watch.stdout().contains("replacing {node}")
+      expect tests.count(command => command.ends_with(node)) == 3
+    }
+
+    pause(2m)
+    expect Machines.get().cluster.drained().join("")
+      == if is_broken and passed_over.size <= 3 { "n7" } else { "" }
+  })
+}
+
 test "a failure stops counting once it has left the window" with scenarios {
   (wait, commands) = each((5m, "drain n5"), (15m, ""))
   with_cluster([], () => {
