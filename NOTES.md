@@ -60,6 +60,9 @@
 - A partner that has drained, and is listed with a job again, gets `--partner-wait` from its case's
   last test or reboot, since the job may be the test's own. Its replacement has to be tested with the
   suspect afresh, so it's kept if the suspect isn't empty or has had its three tries.
+- A partner is replaced for a test that can't run only after a try that ended `--partner-wait` or more
+  after the first. A result, a new partner or a restart starts that wait again. Replacing a partner
+  that's slow to drain isn't one of the case's three times.
 - For the length of the window, a node isn't a partner if its last test failed, or if the operator
   took it out of a case. A restart forgets the second.
 - A node that's resumed before any listing has shown it drained is drained again, since that looks

@@ -13,7 +13,7 @@ import ./cases {
 }
 import ./jobs { History }
 import ./nodes { Node }
-import ./roster { Roster }
+import ./roster { Delay, Roster }
 import ./strikes
 import ./survey { Survey }
 import ./suspicion { Findings, Standing, is_fair }
@@ -26,7 +26,7 @@ pub data Policy {
   threshold: Int,
   window: Duration,
   patience: Duration,      // how long a case may wait for its next test or reboot
-  partner_wait: Duration,  // how long a partner may take to drain before it's replaced
+  partner_wait: Duration,  // how long a partner may hold up its test before it's replaced
   max_down: Duration,      // how long a withdrawn node may be unavailable
   strike_life: Duration,
   repeat_holds: Int,        // the most nodes to hold for their strikes
@@ -46,7 +46,7 @@ pub Records is Json { is_saved = true }
 pub type News =
   | opened(Case)
   | recruited(Node, suspect: Node)
-  | replaced(Node, suspect: Node)
+  | replaced(Node, suspect: Node, Delay)
   | ran(suspect: Node, Event)
   | reboot_for_strike(Node)
   | closed(Closed)
@@ -214,10 +214,17 @@ pub fn Finder.record(edit self, order: Order, run: Run) {
       else => continue
     }
 
+    if edit @rosters.get(case.node) is some(roster) { roster.end_blockage() }
     @news.push(:ran(case.node, event))
     case.record(event)
     if case.next_step() is :reboot_for_strike { @news.push(:reboot_for_strike(case.node)) }
   }
+}
+
+// Notes that a pair's test couldn't run. That's no evidence, but it may get `second` replaced.
+pub fn Finder.note_blocked_test(edit self, first: Node, second: Node, now: Moment) {
+  case = @open.first_where(each => each.is_pair(first, second)) else return
+  @rosters.get_or_insert(case.node, Roster()).note_blockage(second, now)
 }
 
 // The operator has the last word on a node, by putting it back in service.
@@ -520,9 +527,11 @@ fn Finder.drop_slow_helper(
     without.lose_helper(helper)
     step = without.next_step()
     has_test = step is :check_partner or (step is :test_suspect and @bench.is_ready(case.node))
-    if has_test and roster.let_go(helper, step, partners, @bench, now) {
+    if has_test
+        and roster.let_go(helper, step, partners, @bench, @policy.partner_wait, now)
+          is some(delay) {
       case = without
-      return @news.push(:replaced(helper, case.node))
+      return @news.push(:replaced(helper, case.node, delay))
     }
   }
 }

@@ -56,7 +56,7 @@ data Watch {
   test_timeout: Period = 10m,    // a pair test that takes longer has failed
   reboot_timeout: Period = 30m,  // how long a reboot, or any other time down, may last
   patience: Period = 48h,        // how long a case may wait for its next test
-  partner_wait: Period = 10m,    // how long a partner may take to drain before it's replaced
+  partner_wait: Period = 10m,    // how long a partner may hold up its test before it's replaced
   strike_life: Period = week,    // how long a strike lasts
   repeat_holds: Count?,          // the most nodes to hold for strikes at once (--cap by default)
   return_after: Period?,         // put back a node held as unavailable once it's drained this long

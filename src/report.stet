@@ -152,7 +152,9 @@ pub fn news(item: News, now: Moment) -> Text {
   (node, text): (Text, Text) = match item {
     :opened(case) => (case.node, reason_text(case.reason))
     :recruited(helper, suspect) => (suspect, "withdrawing {helper} as a trusted partner")
-    :replaced(helper, suspect) => (suspect, "replacing {helper}, which is slow to drain")
+    :replaced(helper, suspect, :blocked_test) =>
+      (suspect, "replacing {helper}, since the test can't run with it")
+    :replaced(helper, suspect, _) => (suspect, "replacing {helper}, which is slow to drain")
     :ran(suspect, event) => (suspect, event_text(event))
     :reboot_for_strike(suspect) => (suspect, strike_reboot)
     :struck(suspect) => (suspect, strike_given)

@@ -187,7 +187,13 @@ fn Watcher.finish_order(edit self, order: Order, reply: Reply) {
     (:pair_test(_, _) | :reboot(_), :exited(0)) => true
     (:pair_test(_, _), status) if fails_test(status) => false
     (:reboot(_), :exited(1) | :timed_out) => false
-    else => return warn("{report.order(order)}: {reply.note}")
+    else => {
+      if order is :pair_test(first, second) {
+        @finder.note_blocked_test(first, second, Clock.now())
+      }
+
+      return warn("{report.order(order)}: {reply.note}")
+    }
   }
 
   @finder.record(order, Run { has_passed, ended: Clock.now(), took: reply.took, note: reply.note })
