@@ -8,6 +8,19 @@ import ./fake_cluster { FakeCluster, Health, Machine }
 
 type Exit = code(u8) | signal(unix.SignalKind)
 
+fn Exit.carry_out(self) -> u8 {
+  match self {
+    :code(code) => code
+    :signal(kind) => {
+      Signals.exit_with_signal(kind)
+      0
+    }
+  }
+}
+
+// A signal hits a test or a reboot before it has had any effect. `step` counts those from 1.
+data Cut { step: Int, exit: Exit }
+
 // `overrides` has the commands that don't work, by their first word, with a delay and an exit code.
 type Site {
   cluster: FakeCluster,
@@ -15,6 +28,12 @@ type Site {
   nodes_listed_at: Moment = Moment.epoch(),
   failed_test: Exit = :code(1),  // how a test ends on a bad node
   test_began: Moment? = none,
+  cut: Cut? = none,
+  cut_at: Moment? = none,  // when that will be, once its command has begun
+}
+
+fn Site.steps(self) -> List<Text> {
+  @cluster.commands.filter(command => command.starts_with("test") or command.starts_with("reboot"))
 }
 
 shared port Machines = Site { get, set }
@@ -68,6 +87,12 @@ fn cluster_program() -> u8 {
 
   if not site.cluster.can_run(words) { return 2 }
   is_slow = words[0] is "test" | "reboot"
+  if is_slow and site.cut is some(cut) and Machines.get().steps().size == cut.step {
+    change_site(now => now.cut_at = Clock.now() + 20s)
+    _ = tasks.sleep(20s)
+    return cut.exit.carry_out()
+  }
+
   if tasks.sleep(if is_slow { 62s } else { 2s }) is not :woke { return 2 }
   if is_slow {
     expect words[1..].all(node => Machines.get().cluster.drained().has(node))
@@ -76,14 +101,7 @@ fn cluster_program() -> u8 {
   var has_passed = false
   change_site(now => has_passed = now.cluster.finish(words))
   if has_passed { return 0 }
-  if words[0] != "test" { return 1 }
-  match site.failed_test {
-    :code(code) => code
-    :signal(kind) => {
-      Signals.exit_with_signal(kind)
-      0
-    }
-  }
+  if words[0] == "test" { site.failed_test.carry_out() } else { 1 }
 }
 
 fn with_cluster(suspects: [(Str, Health)], story: fn()) {
@@ -579,6 +597,36 @@ test "a stop fails no test, however the test ends and even if it's hit first" wi
     watch.signal(each(:term, :kill))
     expect watch.wait_for_exit(1m) is not none
     expect not run_command("evidence n5 --state state").stdout.contains("test of")
+  })
+}
+
+// Runs a watch until the cut, and stops it `lag` later. Then starts the next one.
+fn stop_after(cut: Cut, lag: Duration, signal: unix.SignalKind) {
+  change_site(site => site.cut = cut)
+  watch = start_watch()
+  expect scenarios.becomes_true(15m, () => Machines.get().cut_at is not none)
+  pause((Machines.get().cut_at else panic("it was just seen")) + lag - Clock.now())
+  watch.signal(signal)
+  expect watch.wait_for_exit(1m) is not none
+  _ = start_watch()
+}
+
+test "a convicted node isn't put back for a test that exits with 0 on the watch's stop"
+    with scenarios {
+  with_cluster([("n5", :broken)], () => {
+    stop_after(Cut { step: 4, exit: :code(0) }, 50ms, :term)
+    pause(10m)
+    expect Machines.get().steps()[2..] == ["reboot n5", "test n5 n0", "test n5 n0", "test n0 n1"]
+    expect status_listed().ends_with("n5    held for repair: it was convicted by its tests\n")
+  })
+}
+
+test "a reboot that exits with 1 on the watch's stop is run again" with scenarios {
+  with_cluster([("n5", :needs_reboot)], () => {
+    stop_after(Cut { step: 3, exit: :code(1) }, 50ms, :term)
+    pause(10m)
+    expect Machines.get().steps()[2..] == ["reboot n5", "reboot n5", "test n5 n0"]
+    expect Machines.get().cluster.drained() == []
   })
 }
 
