@@ -630,6 +630,31 @@ test "a reboot that exits with 1 on the watch's stop is run again" with scenario
   })
 }
 
+type Lag = Int where 0 <= it < 500  // in milliseconds
+
+test "whichever step a stop cuts short, and however it ends, the step is run again and no more" (
+  step: u8,
+  lag: Lag,
+  other_code: u8,
+  is_broken: Bool,
+  is_killed: Bool,
+) with scenarios {
+  set_time_limit(120s)
+  var steps: List<Text> = ["test n5 n0", "test n0 n1", "reboot n5", "test n5 n0"]
+  if is_broken { steps.push("test n0 n1") }
+  at = Int(step) % steps.size
+  steps.insert(at, copy steps[at])
+
+  exit: Exit = each(:code(0), :code(1), :code(other_code), :signal(:term))
+  with_cluster([("n5", if is_broken { :broken } else { :needs_reboot })], () => {
+    stop_after(Cut { step: at + 1, exit }, 1ms * lag, if is_killed { :kill } else { :term })
+    pause(10m)
+    expect Machines.get().steps() == steps
+    expect Machines.get().cluster.drained().join("") == if is_broken { "n5" } else { "" }
+    expect not run_command("evidence n5 --state state").stdout.contains("after 20s")
+  })
+}
+
 test "a reboot that fails or hangs gets its node held" with scenarios {
   (delay, how) = each((1m, "60s (exit code 1"), (24h, "1800s (out of time"))
   with_cluster([("n5", :needs_reboot)], () => {
