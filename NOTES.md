@@ -13,7 +13,8 @@
 1. No more nodes are withdrawn for testing than the cap, even across a crash.
 2. A test or a reboot never starts on a node that still has a job.
 3. A failed pair test convicts a node only if its partner then passes with another.
-4. A convicted node isn't put back in service until it has passed a test, except by the operator.
+4. A convicted node isn't put back in service until it has passed a test that ran to its end, except
+   by the operator. That holds through a stop or an outage.
 5. A user whose jobs fail everywhere doesn't get nodes withdrawn: a widespread run (see README.md)
    never gets a node withdrawn, however good its user's record was.
 6. No node is forgotten: each one that's withdrawn goes back, or is listed as held with its evidence.
@@ -25,7 +26,7 @@
 10. A replaced node is never forgotten, and counts toward the cap until it's seen back in service,
     even across a crash.
 11. A crashed test convicts a node only if its partner then passes with another, and stopping the
-    watch never fails a test.
+    watch never passes or fails a test or a reboot.
 12. No node is newly held for strikes while `--repeat-holds` others are, even when cases close
     together or across a crash.
 13. Strikes get a node rebooted or held only when it passes in a case that counts (see README.md), so

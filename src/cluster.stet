@@ -14,9 +14,9 @@ const scheduler_timeout = 5m
 // How long a command has to clean up, between SIGTERM and SIGKILL.
 pub const grace = 5s
 
-// The signal that stops a watch may reach its tests first, as when a whole service is stopped, and
-// they may then end in any way. So a failed test is reported only once the watch has outlived it by
-// this long.
+// The signal that stops a watch may reach its tests and reboots first, as when a whole service is
+// stopped, and they may then end in any way. So a reply with a verdict is reported only once the
+// watch has outlived its command by this long.
 const signal_lag = 500ms
 
 const max_note_bytes = 200
@@ -35,21 +35,24 @@ pub data Reply {
 
 type Progress { started: MonotonicTime, listing: List<u8> = [], messages: streams.Tail }
 
-type FailedTest { due: MonotonicTime, reply: Reply }
+type DelayedReply { due: MonotonicTime, reply: Reply }
 
 pub type Cluster {
   program: cli.Setting,
   commands: Children<Call>,
   progress: Map<Call, Progress>,
-  failed_tests: List<FailedTest> = [],  // not yet reported, and oldest first
+  delayed: List<DelayedReply> = [],  // not yet reported, and oldest first
 }
 
-// A shell exits with 128 or more if the program that it ran was killed.
-pub fn fails_test(status: exec.ExitStatus) -> Bool {
-  match status {
-    :exited(code) => code == 1 or code >= 128
-    :killed(_) | :timed_out => true
-    else => false
+// Returns whether a test or a reboot passed, or none if the way that it ended is no evidence.
+pub fn verdict(order: Order, status: exec.ExitStatus) -> Bool? {
+  match (order, status) {
+    (:pair_test(_, _) | :reboot(_), :exited(0)) => true
+    (:pair_test(_, _) | :reboot(_), :exited(1) | :timed_out) => false
+    (:pair_test(_, _), :killed(_)) => false
+    // A shell exits with 128 or more if the program that it ran was killed.
+    (:pair_test(_, _), :exited(code)) if code >= 128 => false
+    else => none
   }
 }
 
@@ -61,7 +64,7 @@ pub fn Cluster.is_running(self, call: Call) -> Bool { @progress.has(call) }
 
 // The orders whose replies are still to come.
 pub fn Cluster.running_orders(self) -> List<Order> {
-  calls = @progress.keys() + @failed_tests.map(failed => copy failed.reply.call)
+  calls = @progress.keys() + @delayed.map(each => copy each.reply.call)
   calls.filter_map(call => if call is :order(order) { order } else { none })
 }
 
@@ -114,7 +117,7 @@ fn Cluster.start(edit self, call: Call, command: Command, timeout: Duration) {
 
 // Waits until a command has done something, or the task is canceled or out of time.
 pub fn Cluster.wait(edit self) {
-  due = @failed_tests.first()?.due else return @commands.wait()
+  due = @delayed.first()?.due else return @commands.wait()
   tasks.limit_waits(due - Clock.monotonic(), () => @commands.wait())
 }
 
@@ -130,15 +133,16 @@ pub fn Cluster.stop_all(edit self) { @commands.stop_all() }
 // Returns the next reply that's due.
 pub fn Cluster.next_reply(edit self) -> Reply? {
   while @next_ended() is some(reply) {
-    if reply.call is not :order(:pair_test(_, _)) or not fails_test(reply.status) { return reply }
-    @failed_tests.push(FailedTest { due: Clock.monotonic() + signal_lag, reply })
+    has_verdict = reply.call is :order(order) and verdict(order, reply.status) is not none
+    if not has_verdict { return reply }
+    @delayed.push(DelayedReply { due: Clock.monotonic() + signal_lag, reply })
   }
 
-  if Clock.monotonic() < (try @failed_tests.first()).due { return none }
+  if Clock.monotonic() < (try @delayed.first()).due { return none }
 
   // A signal that came while the watch was busy is noticed only at a wait.
   if tasks.sleep(1ms) is not :woke { return none }
-  @failed_tests.remove(0).reply
+  @delayed.remove(0).reply
 }
 
 // Returns the reply of the next command that `wait` has seen end.

@@ -4,7 +4,7 @@ import io
 import tasks
 import ./bench { Order }
 import ./cases { Run }
-import ./cluster { Cluster, Reply, Timeouts, fails_test }
+import ./cluster { Cluster, Reply, Timeouts, verdict }
 import ./finder { Finder, News, Policy, Records, is_saved_in }
 import ./jobs { History }
 import ./nodes { Node }
@@ -181,19 +181,12 @@ fn Watcher.finish_order(edit self, order: Order, reply: Reply) {
     after Finder.record(_, _, _) returned _ { Watcher.save returned _ }
   }
 
-  // Anything else is no evidence about the nodes, and the next round orders it again.
-  has_passed = match (order, reply.status) {
-    (:drain(_) | :resume(_), :exited(0)) => return
-    (:pair_test(_, _) | :reboot(_), :exited(0)) => true
-    (:pair_test(_, _), status) if fails_test(status) => false
-    (:reboot(_), :exited(1) | :timed_out) => false
-    else => {
-      if order is :pair_test(first, second) {
-        @finder.note_blocked_test(first, second, Clock.now())
-      }
+  if order is :drain(_) | :resume(_) and reply.status is :exited(0) { return }
 
-      return warn("{report.order(order)}: {reply.note}")
-    }
+  // The next round orders it again.
+  has_passed = verdict(order, reply.status) else {
+    if order is :pair_test(first, second) { @finder.note_blocked_test(first, second, Clock.now()) }
+    return warn("{report.order(order)}: {reply.note}")
   }
 
   @finder.record(order, Run { has_passed, ended: Clock.now(), took: reply.took, note: reply.note })

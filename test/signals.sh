@@ -1,5 +1,6 @@
 #!/bin/sh
-# With real signals: a test that one kills has failed, unless the same signal stops the watch.
+# With real signals: a test that one kills has failed, unless the same signal stops the watch. Nor
+# has it passed then, if it cleans up and exits with 0.
 set -eu
 
 now=$(date +%s)
@@ -17,7 +18,14 @@ case $1 in
     ;;
   drain) touch "$2.out" ;;
   resume) rm "$2.out" ;;
-  test) if [ "$2" = a ]; then echo $$ > test.pid; exec sleep 60; fi ;;
+  test)
+    [ "$2" = a ] || exit 0
+    if [ ! -e cleans_up ]; then echo $$ > test.pid; exec sleep 60; fi
+    trap 'kill $!; wait; exit 0' TERM
+    sleep 60 &
+    echo $$ > test.pid
+    wait
+    ;;
 esac
 END
 chmod +x cluster
@@ -53,6 +61,16 @@ for signal in TERM HUP TERM HUP TERM HUP; do
 done
 
 if "$PROGRAM" evidence a --state state | grep 'test of'; then fail "a stop failed a test"; fi
+
+touch cleans_up
+start_watch
+wait_for_test
+kill "$pair_test"
+sleep 0.05
+kill "$watch"
+wait "$watch"
+rm cleans_up
+if "$PROGRAM" evidence a --state state | grep 'test of'; then fail "a stop passed a test"; fi
 
 start_watch
 for signal in TERM KILL; do
