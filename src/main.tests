@@ -841,6 +841,35 @@ fn strikes_listed(options: Str = "") -> Text {
   result.stdout
 }
 
+test "one bout of failures gives one strike, though the scheduler's clock is ahead" with scenarios {
+  with_cluster([], () => {
+    change_site(site => {
+      site.cluster.accuse("n5", Clock.now() + 55s)
+      for verb in ["test", "reboot"] { site.overrides[verb] = (0s, 0) }
+    })
+
+    for _ in 0..2 {
+      watch = start_command("watch --cluster site --state state --cap 3 --interval 5s")
+      pause(3m)
+      stop(watch)
+    }
+
+    expect run_command("evidence n5 --state state").stdout.count("Case against") == 1
+    expect strikes_listed() == "NODE  STRIKES\nn5          1\n"
+  })
+}
+
+test "one bout of failures gives one strike, though the watch's clock is set back" with scenarios {
+  with_cluster([("n5", :good)], () => {
+    _ = start_watch()
+    expect scenarios.becomes_true(5m, () => Machines.get().test_began is not none)
+    scenarios.move_clock(-1h)
+    pause(15m)
+    expect run_command("evidence n5 --state state").stdout.count("Case against") == 1
+    expect strikes_listed() == "NODE  STRIKES\nn5          1\n"
+  })
+}
+
 test "strikes lists the nodes that have any, with most first, for as long as they last"
     with scenarios {
   with_cluster([], () => {
