@@ -39,6 +39,8 @@
     a crash.
 18. When the watch puts back a held node, none of its strikes is wiped, even across a crash.
 19. Completed single-node jobs never hide a node that ruins larger ones. Rule 5 holds for both scores.
+20. No failed job counts in two cases against the same node, whichever clock is wrong, even across a
+    restart.
 
 ## Other rules
 - Suspects and partners alike count toward the cap, from just before the drain until the node is
@@ -52,7 +54,10 @@
 - A job that names one node twice, and no other, is a single-node job.
 - A failed job accuses no other node if it ran on an open suspect, on a node that was later convicted
   or held, or on one that's unavailable. So nodes that share all their failures are tested in turn.
-- Once a node's case has closed, its earlier jobs count neither for it nor against it.
+- Once a node's case has closed, its earlier jobs count neither for it nor against it. Those are the
+  jobs that ended by the close, or by the end of the last job that had been listed on that node, if
+  that's later. A line that was skipped hasn't been listed.
+- A case in older records knows only of the jobs in its evidence as having been listed.
 - At most one case opens in a round, and at most (cap - 1) / 2 are open.
 - A partner is withdrawn only once its suspect is empty. Those with no strikes go first, and then
   those with the fewest jobs. One that was replaced goes last.
@@ -101,5 +106,5 @@
 - The last line that a test or a reboot prints is taken from the last 200 bytes of its output.
 - Closed cases are kept for 30 days or the window, whichever is longer. One that gave a strike is
   kept for `--strike-life` if that's longer still, and one that holds its node for as long as it does.
-  If the watch puts that node back, the 30 days or the window count from then. Each case lists its
-  latest 20 failed jobs.
+  If the watch puts that node back, the 30 days or the window count from then, and they never count
+  from before its last earlier job. Each case lists its latest 20 failed jobs.

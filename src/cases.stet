@@ -32,6 +32,7 @@ pub data Case {
   reason: Reason,
   was_rebooted_lately: Bool = false,  // in an earlier case
   prior_strikes: Int? = none,  // the node's as this opened, or none in records from before strikes
+  last_job: Moment? = none,  // when the latest job that has been listed on the node ended
   events: List<Event> = [],
   partner: Node? = none,
   witness: Node? = none,  // the node that the partner is checked with
@@ -310,6 +311,19 @@ pub spec fn is_same_hold(before: Closed, after: Closed) -> Bool {
 pub fn Closed.begin_recovery(edit self) { @recovery = :resume_ordered }
 
 pub fn Closed.end_recovery(edit self, now: Moment) { @recovery = :put_back(now) }
+
+// The node's jobs that ended by this time are the case's earlier jobs. The close isn't enough to go
+// by, since the scheduler's clock may be ahead, or the watch's may have been set back.
+pub fn Closed.jobs_until(self) -> Moment {
+  var until = max(@at, @case.last_job else @at)
+
+  // Records from before `last_job` have only the failures that they list.
+  if @case.reason is :failed_jobs(evidence) {
+    for failure in evidence.failures { until = max(until, failure.ended) }
+  }
+
+  until
+}
 
 // When the case closed, or when the watch put its node back, which may be months later.
 pub fn Closed.last_entry(self) -> Moment {

@@ -99,6 +99,15 @@ pub fn Finder.records(self) -> Records {
 
 pub fn Finder.take_news(edit self) -> List<News> { replace(edit @news, []) }
 
+// Notes the jobs that have been listed on each suspect. The case keeps that, since a restart may
+// close it before they're listed again.
+pub fn Finder.note_jobs(edit self, history: History) {
+  for edit case in @open {
+    ended = history.last_job(case.node) else continue
+    case.last_job = max(ended, case.last_job else ended)
+  }
+}
+
 // Plans one round. `running` has the orders that hadn't finished when the survey began.
 pub fn Finder.plan(
   edit self,
@@ -138,7 +147,7 @@ pub fn Finder.plan(
   }
 
   earlier_suspects = @suspects()
-  @take_stock(seen, running, now)
+  @take_stock(history, seen, running, now)
   @pursue_cases(history, now)
   @bench.order_moves(@nodes_in_cases())
   prove every order in @bench.orders {
@@ -153,7 +162,13 @@ pub fn Finder.plan(
 }
 
 // Brings the records into line with what the survey shows.
-fn Finder.take_stock(edit self, take seen: Survey, take running: List<Order>, now: Moment) {
+fn Finder.take_stock(
+  edit self,
+  history: History,
+  take seen: Survey,
+  take running: List<Order>,
+  now: Moment,
+) {
   claim identical(@bench.survey, old seen) and @bench.cap == old @bench.cap
   claim forgets_no_node(old @bench, @bench) and @bench.orders.is_empty()
   claim accounts_for_drained(@bench)
@@ -162,11 +177,15 @@ fn Finder.take_stock(edit self, take seen: Survey, take running: List<Order>, no
   @bench.observe(seen, running)
   prove identical(@bench.held, old @bench.held)
   @follow_operator(now)
-  @hold_down_nodes(now)
+  @hold_down_nodes(history, now)
   prove invents_nothing(old @open, old @bench.held, self)
-  @hold_unrecorded_nodes(now)
+  @hold_unrecorded_nodes(history, now)
   prove invents_nothing(old @open, old @bench.held, self)
-  @past.retain(closed => now - closed.last_entry() <= @policy.time_to_keep(closed))
+
+  // A case outlasts its earlier jobs, or they would count again.
+  @past.retain(closed => {
+    now - max(closed.last_entry(), closed.jobs_until()) <= @policy.time_to_keep(closed)
+  })
 }
 
 fn Policy.time_to_keep(self, closed: Closed) -> Duration {
@@ -181,7 +200,7 @@ fn Finder.pursue_cases(edit self, history: History, now: Moment) {
 
   // Jobs get a node withdrawn only if it has enough points, from evidence that's fair as its case
   // opens. That includes what the cases that have just closed have found.
-  claim before Finder.accuse(finder, node, reason, _) {
+  claim before Finder.accuse(finder, node, reason, _, _) {
     if reason is :failed_jobs(evidence) {
       evidence.points >= finder.policy.threshold
         and is_fair(node, evidence, history, finder.findings(history, now))
@@ -197,7 +216,7 @@ fn Finder.pursue_cases(edit self, history: History, now: Moment) {
   if @open.size < open_count { standings = suspicion.rank(history, @findings(history, now)) }
 
   // One case a round, so that the next ranking can put the failures that they share down to it.
-  if seats_needed(@open.size + 1) <= @policy.cap { @open_case(standings, now) }
+  if seats_needed(@open.size + 1) <= @policy.cap { @open_case(standings, history, now) }
 }
 
 // Adds the result of a test or a reboot to its case.
@@ -298,7 +317,7 @@ fn Finder.put_back_recovered(edit self, suspects: [Node], now: Moment) {
 }
 
 // A node that stays down can be neither tested nor put back, and mustn't keep its seat forever.
-fn Finder.hold_down_nodes(edit self, now: Moment) {
+fn Finder.hold_down_nodes(edit self, history: History, now: Moment) {
   claim carries_on(old self, self) and identical(@bench.orders, old @bench.orders)
 
   earlier = replace(edit @down_since, Map())
@@ -310,14 +329,14 @@ fn Finder.hold_down_nodes(edit self, now: Moment) {
     if now - since < @policy.max_down {
       @down_since[node] = since
     } else {
-      case = @remove_from_cases(node) else Case { node, opened: now, reason: :not_suspected }
+      case = @remove_from_cases(node) else new_case(node, :not_suspected, history, now)
       @file(case.close(:down, now))
     }
   }
 }
 
 // If the records were lost, such a node may have been convicted, so it isn't just put back.
-fn Finder.hold_unrecorded_nodes(edit self, now: Moment) {
+fn Finder.hold_unrecorded_nodes(edit self, history: History, now: Moment) {
   claim carries_on(old self, self) and identical(@bench.orders, old @bench.orders)
   claim accounts_for_drained(@bench)
 
@@ -330,7 +349,7 @@ fn Finder.hold_unrecorded_nodes(edit self, now: Moment) {
     invariant every done in drained[..at] { @bench.seats.has(done) or @bench.held.has(done) }
 
     if @bench.seats.has(node) or @bench.held.has(node) { continue }
-    @file(Case { node, opened: now, reason: :not_suspected }.close(:unrecorded, now))
+    @file(new_case(node, :not_suspected, history, now).close(:unrecorded, now))
   }
 }
 
@@ -384,7 +403,9 @@ fn findings_from(
   suspects: [Node],
   now: Moment,
 ) -> Findings {
-  var findings = closed_findings(past, held)
+  var findings = Findings {}
+  for closed in past { add_finding(edit findings, closed) }
+  for _, closed in held { add_finding(edit findings, closed) }
 
   // A job that failed on a node that has since gone down needs no other explanation.
   for node, _ in history.by_node {
@@ -395,18 +416,17 @@ fn findings_from(
   findings
 }
 
-fn closed_findings(past: [Closed], held: Map<Node, Closed>) -> Findings {
-  var findings = Findings {}
-  for closed in past { add_finding(edit findings, closed) }
-  for _, closed in held { add_finding(edit findings, closed) }
-  findings
+fn add_finding(edit findings: Findings, closed: Closed) {
+  (node, until) = (closed.case.node, closed.jobs_until())
+  extend(edit findings.judged_until, node, until)
+  if closed.ending.is_held or closed.case.is_convicted() {
+    extend(edit findings.blamed_until, node, until)
+  }
 }
 
-fn add_finding(edit findings: Findings, closed: Closed) {
-  findings.judged_until[closed.case.node] = closed.at
-  if closed.ending.is_held or closed.case.is_convicted() {
-    findings.blamed_until[closed.case.node] = closed.at
-  }
+// A later case has the earlier time if the clock was set back in between.
+fn extend(edit times: Map<Node, Moment>, node: Node, until: Moment) {
+  times[node] = max(until, times.get(node) else until)
 }
 
 // Returns the nodes that are known to be good. Those without strikes come first, and then those
@@ -563,20 +583,20 @@ fn Finder.file(edit self, take closed: Closed) {
   if closed.ending.is_held { @bench.hold(closed) } else { @past.push(closed) }
 }
 
-fn Finder.open_case(edit self, standings: [Standing], now: Moment) {
+fn Finder.open_case(edit self, standings: [Standing], history: History, now: Moment) {
   claim carries_on(old self, self) and identical(@bench.orders, old @bench.orders)
   claim if has_only_case_orders(old self) { has_only_case_orders(self) }
 
   // A partner that has just failed may still have its seat.
   for (node, suspect) in @failed_partners(now) {
     if @bench.seats.get(node) is some(:out) or @bench.withdraw(node) {
-      return @accuse(node, :failed_as_partner(suspect), now)
+      return @accuse(node, :failed_as_partner(suspect), history, now)
     }
   }
 
   for Standing { node, suspicion: evidence, .. } in standings {
     if evidence.points < @policy.threshold { return }
-    if @bench.withdraw(node) { return @accuse(node, :failed_jobs(evidence), now) }
+    if @bench.withdraw(node) { return @accuse(node, :failed_jobs(evidence), history, now) }
   }
 }
 
@@ -584,12 +604,12 @@ fn Finder.open_case(edit self, standings: [Standing], now: Moment) {
 // case of its own since. Their own partners aren't followed up, or a broken test would send the
 // whole cluster through here.
 fn Finder.failed_partners(self, now: Moment) -> List<(Node, Node)> {
-  judged_until = closed_findings(@past, @bench.held).judged_until
-  var failed = List<(Node, Node)>()
+  var closed_at = Map<Node, Moment>(), failed = List<(Node, Node)>()
+  @each_closed(closed => closed_at[closed.case.node] = closed.at)
   @each_case(case => if case.reason is :failed_jobs(_) {
     for Trial { first: node, run, .. } in case.trials() {
       if node == case.node or run.has_passed or now - run.ended > @policy.window { continue }
-      is_judged = judged_until.get(node) is some(at) and at >= run.ended
+      is_judged = closed_at.get(node) is some(at) and at >= run.ended
       if not is_judged and not @nodes_in_cases().has(node) { failed.push((node, case.node)) }
     }
   })
@@ -597,7 +617,7 @@ fn Finder.failed_partners(self, now: Moment) -> List<(Node, Node)> {
   failed
 }
 
-fn Finder.accuse(edit self, node: Node, take reason: Reason, now: Moment) {
+fn Finder.accuse(edit self, node: Node, take reason: Reason, history: History, now: Moment) {
   // The case goes by the strikes that its node has as it opens.
   claim @open.last()?.prior_strikes is some(count)
     and count == strikes.strikes_of(node, @past, @policy.strike_life, now)
@@ -610,7 +630,11 @@ fn Finder.accuse(edit self, node: Node, take reason: Reason, now: Moment) {
   })
 
   prior_strikes = @strike_counts(now).get(node) else 0
-  case = Case { node, opened: now, reason, was_rebooted_lately, prior_strikes }
+  case = Case { ..new_case(node, reason, history, now), was_rebooted_lately, prior_strikes }
   @news.push(:opened(case))
   @open.push(case)
+}
+
+fn new_case(node: Node, take reason: Reason, history: History, now: Moment) -> Case {
+  Case { node, opened: now, reason, last_job: history.last_job(node) }
 }

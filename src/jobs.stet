@@ -47,7 +47,7 @@ fn History.add_line(edit self, line: Str, now: Moment) {
   ended =
     Moment.checked_from_seconds(seconds.to_int() else fail Problem.time) else fail Problem.time
 
-  // No test could ever come after such a job, so it would accuse its nodes again and again.
+  // Once a case had closed on such a job, its node's jobs wouldn't count until that time.
   if ended > now + clock_skew { fail Problem.future }
 
   has_failed = match outcome {
@@ -83,6 +83,9 @@ pub fn History.oldest_first(self) -> List<Frozen<Job>> {
   jobs.sort_by(job => job.ended)
   jobs
 }
+
+// When the node's latest job ended.
+pub fn History.last_job(self, node: Node) -> Moment? { (try @by_node.get(node)).last()?.ended }
 
 pub fn History.forget_before(edit self, cutoff: Moment) {
   @jobs.retain((_, job) => job.ended >= cutoff)

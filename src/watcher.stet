@@ -102,6 +102,8 @@ fn Watcher.add_jobs(edit self, reply: Reply) {
   listing = reply.listing else return warn("jobs: {reply.note}")
   if report.skipped_jobs(@history.add_listing(listing, Clock.now())) is some(text) { warn(text) }
   @jobs_known_until = @jobs_asked_at
+  @finder.note_jobs(@history)
+  @save()
 }
 
 fn Watcher.run_round(edit self, edit cluster: Cluster, reply: Reply) {
