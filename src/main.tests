@@ -1216,6 +1216,42 @@ test "no crash, power cut or disk fault wipes the strike of a node that's being 
   })
 }
 
+const convict_down = "held for repair: it was convicted by its tests, and then became unavailable"
+
+test "the log, status and evidence say that a node was convicted before it went down"
+    with scenarios {
+  with_cluster([("n5", :broken)], () => {
+    watch = start_returning_watch("--return-after 1m")
+    expect scenarios.becomes_true(10m, () => watch.stdout().contains("reboot finished"))
+    set_power(false)
+    pause(4m)
+    set_power(true)
+    pause(4m)
+    expect watch.stdout().contains("n5: {convict_down}\n")
+    expect watch.stdout().contains("n0: held for repair: it became unavailable while")
+    expect status_listed().ends_with("1 held for repair\nNODE  STATUS\nn5    {convict_down}\n")
+    expect run_command("evidence n5 --state state").stdout.ends_with("{convict_down}\n")
+  })
+}
+
+test "a hold in old records says so too" with scenarios {
+  with_cluster([], () => {
+    write_file(
+      "state/records.json",
+      """
+        \{"held":\{"a":\{"ending":"down","at":"2027-01-01T01:00:00Z","case":\{
+          "node":"a","opened":"2027-01-01T00:00:00Z","reason":\{"failed_jobs":\{}},"events":[
+            \{"trial":\{"first":"a","second":"p1",
+              "run":\{"has_passed":false,"ended":"2027-01-01T00:10:00Z","took":1,"note":""}}},
+            \{"trial":\{"first":"p1","second":"p2",
+              "run":\{"has_passed":true,"ended":"2027-01-01T00:20:00Z","took":1,"note":""}}}]}}}}
+        """,
+    )
+    expect status_listed().ends_with("a     {convict_down}\n")
+    expect run_command("evidence a --state state").stdout.ends_with("{convict_down}\n")
+  })
+}
+
 test "--return-after is a time above zero" with scenarios {
   with_cluster([], () => {
     refused = run_command("watch --cluster site --state state --cap 3 --return-after 0s")
