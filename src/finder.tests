@@ -3,6 +3,7 @@ import random
 import ./fake_cluster { FakeCluster, Health, Machine }
 import ./gatekeeper { Gatekeeper }
 import ./referee { Referee }
+import ./report
 import ./runs_model
 import ./scorekeeper { Scorekeeper }
 import ./survey
@@ -126,9 +127,28 @@ fn Site.keep_score(edit self, news: News) {
         node = closed.case.node
         @referee.see_held(node)
         @gatekeeper.see_held(node, closed.ending.name, @referee.convicted.has(node))
+        @expect_conviction_is_told(closed)
       }
     }
     else => {}
+  }
+}
+
+// The operator is told of a conviction just if it stands. A failed reboot is reason enough by
+// itself, and a hold for records that were lost can't know of one.
+fn Site.expect_conviction_is_told(self, closed: Closed) {
+  if closed.ending is :reboot_failed | :unrecorded { return }
+  (node, records) = (closed.case.node, @finder.records())
+  (status, evidence) = (report.status(records), report.evidence(records, node))
+  lines: List<Text> = [
+    report.news(:closed(closed), @now),
+    status.lines().first_where(line => line.starts_with("{node} ")) else "",
+    evidence.lines().last() else "",
+  ]
+
+  for line in lines {
+    expect line.contains("held for repair")
+      and line.contains("convicted") == @referee.convicted.has(node)
   }
 }
 
