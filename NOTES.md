@@ -1,13 +1,7 @@
 # Notes
 
 ## Open questions
-- **Should `--return-after` put back a node that was convicted before it became unavailable?** The
-  ticket names every node that's held for having become unavailable, but rule 4 forbids this one
-  unless it has passed a test since. So it waits for the operator, though `status` gives the same
-  reason for it as for the others.
-- **Should a node keep its strikes if it comes back from an outage as up, with no `resume` of its
-  hold?** That happens if the power is cut just after a case's own `resume`, or before its `drain` has
-  taken effect. It looks just like the operator's doing, so it still wipes them.
+None.
 
 ## Rules that must always hold
 1. No more nodes are withdrawn for testing than the cap, even across a crash.
@@ -82,7 +76,7 @@
 - A strike's age is judged by the `--strike-life` of the command that looks at it. So a longer one
   brings back the strikes whose cases are still kept, unless they were wiped.
 - Any held node that's listed as up has been put back, so that wipes its strikes, unless the watch
-  had begun to put it back.
+  had begun to put it back. That includes one that comes back from an outage as up by itself.
 - The watch has begun to put a node back once it has saved its first `resume`, and that's never
   undone. So whoever then resumes the node, however much later, the watch is said to have done it.
 - A node that the watch is putting back is still held, so it needs no room under the cap. After a

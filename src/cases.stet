@@ -219,6 +219,14 @@ pub fn Case.is_convicted(self) -> Bool {
   any at in 1..@events.size { @is_convicted_at(at) }
 }
 
+fn Case.is_still_convicted(self) -> Bool {
+  claim result == stands_convicted(self)
+
+  has_passed =
+    @events.last() is some(:trial(trial)) and trial.first == @node and trial.run.has_passed
+  @is_convicted() and not has_passed
+}
+
 // Returns true if the case counts toward strikes. One user's failures may be that user's own fault.
 pub fn Case.counts(self) -> Bool {
   claim result == counts_for_strikes(self)
@@ -294,11 +302,16 @@ pub fn Closed.wipe_strike(edit self) {
 pub fn Closed.may_recover(self) -> Bool {
   claim result == (@ending is :down and not stands_convicted(@case))
 
-  has_passed = @case.events.last() is some(:trial(trial))
-    and trial.first == @case.node
-    and trial.run.has_passed
+  @ending is :down and not @case.is_still_convicted()
+}
 
-  @ending is :down and (has_passed or not @case.is_convicted())
+// The operator goes by this to put a node back, so an outage mustn't hide a conviction.
+pub fn Closed.description(self) -> Str {
+  if @ending is :down and @case.is_still_convicted() {
+    "held for repair: it was convicted by its tests, and then became unavailable"
+  } else {
+    @ending.description
+  }
 }
 
 // Nothing differs, unless the watch has begun to put the node back in between.

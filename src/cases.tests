@@ -74,5 +74,7 @@ test "a node that went down may recover, unless it was convicted and hasn't pass
     ("sp- pw+ reboot+ sp+", true),
   )
 
-  expect case_after(words).close(:down, Moment.epoch()).may_recover() == may_recover
+  closed = case_after(words).close(:down, Moment.epoch())
+  expect closed.may_recover() == may_recover
+  expect closed.description().contains("convicted") != may_recover
 }

@@ -42,7 +42,7 @@ pub fn status(records: Records) -> Text {
   }
 
   for node, closed in records.held {
-    why = closed.ending.description
+    why = closed.description()
     rows.push([node, if closed.recovery is none { why } else { "{why} (resume ordered)" }])
   }
 
@@ -109,7 +109,7 @@ fn case_text(case: Case) -> Text {
 }
 
 fn ending_text(closed: Closed) -> Text {
-  var text = "  {time(closed.at)}  {closed.ending.description}\n"
+  var text = "  {time(closed.at)}  {closed.description()}\n"
   if closed.was_spared() { text.add("  ({spared})\n") }
   if closed.strike is not none { text.add("  {time(closed.at)}  {strike_given}\n") }
   if closed.strike is some(:wiped) {
@@ -161,7 +161,7 @@ pub fn news(item: News, now: Moment) -> Text {
     :repaired(held) => (held, "no longer held, since it's back in service")
     :recovering(held) => (held, "to be put back in service, since it's available again")
     :recovered(held) => (held, recovered)
-    :closed(closed) => (closed.case.node, closed.ending.description)
+    :closed(closed) => (closed.case.node, closed.description())
   }
 
   "{time(now)} {node}: {text}\n"
