@@ -1,7 +1,9 @@
 # Notes
 
 ## Open questions
-None.
+- **Should closed cases be kept in case `--window` is raised later?** They're dropped after 30 days or
+  the window. A restart with a window that reaches further back than that lets a dropped case's jobs
+  count again, against rule 20.
 
 ## Rules that must always hold
 1. No more nodes are withdrawn for testing than the cap, even across a crash.

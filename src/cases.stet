@@ -325,9 +325,20 @@ pub fn Closed.begin_recovery(edit self) { @recovery = :resume_ordered }
 
 pub fn Closed.end_recovery(edit self, now: Moment) { @recovery = :put_back(now) }
 
+// Neither the close nor any job that the case knew of is later than this.
+pub spec fn is_over_by(closed: Closed, time: Moment) -> Bool {
+  closed.at <= time
+    and (if closed.case.last_job is some(ended) { ended <= time })
+    and (if closed.case.reason is :failed_jobs(evidence) {
+      every failure in evidence.failures { failure.ended <= time }
+    })
+}
+
 // The node's jobs that ended by this time are the case's earlier jobs. The close isn't enough to go
 // by, since the scheduler's clock may be ahead, or the watch's may have been set back.
 pub fn Closed.jobs_until(self) -> Moment {
+  claim is_over_by(self, result)
+
   var until = max(@at, @case.last_job else @at)
 
   // Records from before `last_job` have only the failures that they list.

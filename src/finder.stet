@@ -9,14 +9,14 @@ import ./bench {
 }
 import ./cases {
   Case, Closed, Ending, Event, Reason, Run, Step, Trial, earns_strike_reboot, ends_in_conviction,
-  is_same_hold, stands_convicted,
+  is_over_by, is_same_hold, stands_convicted,
 }
 import ./jobs { History }
 import ./nodes { Node }
 import ./roster { Delay, Roster }
 import ./strikes
 import ./survey { Survey }
-import ./suspicion { Findings, Standing, is_fair }
+import ./suspicion { Findings, Standing, Suspicion, is_fair }
 
 // Closed cases are kept for at least this long.
 const keep_closed = 24h * 30
@@ -204,6 +204,15 @@ fn Finder.pursue_cases(edit self, history: History, now: Moment) {
     if reason is :failed_jobs(evidence) {
       evidence.points >= finder.policy.threshold
         and is_fair(node, evidence, history, finder.findings(history, now))
+    }
+  }
+
+  // No failed job counts in two cases against the same node.
+  claim before Finder.accuse(finder, node, reason, _, _) {
+    if reason is :failed_jobs(evidence) {
+      every closed in finder.past {
+        if closed.case.node == node { is_all_new(evidence, closed) }
+      }
     }
   }
 
@@ -403,6 +412,8 @@ fn findings_from(
   suspects: [Node],
   now: Moment,
 ) -> Findings {
+  claim covers(result.judged_until, past)
+
   var findings = Findings {}
   for closed in past { add_finding(edit findings, closed) }
   for _, closed in held { add_finding(edit findings, closed) }

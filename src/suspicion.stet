@@ -63,6 +63,12 @@ pub spec fn is_fair(
     }
 }
 
+pub spec fn lists_only_after(suspicion: Suspicion, judged_until: Moment?) -> Bool {
+  every failure in suspicion.failures {
+    if judged_until is some(until) { failure.ended > until }
+  }
+}
+
 spec fn tells_of(failure: Failure, job: Job) -> Bool {
   failure.job == job.id and failure.ended == job.ended
 }
@@ -104,6 +110,10 @@ spec fn fails_only_in(widespread: JobKeys, jobs: [Frozen<Job>], explained: JobKe
 pub fn rank(history: History, findings: Findings) -> List<Standing> {
   claim every standing in result {
     is_fair(standing.node, standing.suspicion, history, findings)
+  }
+
+  claim every standing in result {
+    lists_only_after(standing.suspicion, findings.judged_until.get(standing.node))
   }
 
   explained = explained_failures(history, findings)
@@ -163,6 +173,7 @@ fn assess(
   widespread: JobKeys,
 ) -> Standing {
   claim result.node == node and rests_on(result.suspicion, on_node, explained, widespread)
+  claim lists_only_after(result.suspicion, judged_until)
 
   // A node with no other failures is clear, and three successes still make it trusted.
   claim if judged_until is none and fails_only_in(widespread, on_node, explained) {
@@ -198,6 +209,7 @@ fn score(
   widespread: JobKeys,
 ) -> Score {
   claim rests_on(result.suspicion, on_node, explained, widespread)
+  claim lists_only_after(result.suspicion, judged_until)
   claim if judged_until is none and fails_only_in(widespread, on_node, explained) {
     result.suspicion.points == 0
       and (scope is :larger_jobs
@@ -207,6 +219,7 @@ fn score(
   var suspicion = Suspicion {}, repeats = Map<Text, Int>(), successes_in_a_row = 0
   for at, job in on_node {
     invariant rests_on(suspicion, on_node[..at], explained, widespread)
+    invariant lists_only_after(suspicion, judged_until)
     invariant if judged_until is none and fails_only_in(widespread, on_node, explained) {
       suspicion.points == 0
         and (scope is :larger_jobs
