@@ -741,6 +741,19 @@ test "a partner that failed twice gets its case only within the window" {
   expect site.endings() == endings
 }
 
+test "a partner that failed twice gets one case, whenever the clock is set back" {
+  var site = Site()
+  site.now += 2h
+  site.accuse("n5", :good)
+  site.cluster.machines["n0"].health = :broken
+  while not site.commands().contains("test n0 n1") { site.run(1) }
+  site.cluster.machines["n0"].health = :good
+  site.run(each(0..12))
+  site.now -= 30m
+  site.run(60)
+  expect site.endings() == "n0 passed, n5 passed"
+}
+
 test "a closed case is kept for 30 days, and for as long as its node is held" {
   (time, endings) = each((24h * 29, "n5 convicted, n6 passed"), (24h * 31, "n5 convicted"))
   var site = Site()
