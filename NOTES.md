@@ -70,7 +70,7 @@
 - A node that's resumed before any listing has shown it drained is drained again, since that looks
   just like a drain that failed.
 - A partner that fails with its suspect and with another node gets a case of its own. The partners
-  in that case don't.
+  in that case don't. If the clock has been set back, that case is dated as of the failure.
 - A node that passed after a reboot, and that's suspected again within the window, is held with no
   reboot if that case convicts it. A reboot for a strike counts too. If it passes there with one
   strike, it's still rebooted.

@@ -598,10 +598,11 @@ fn Finder.open_case(edit self, standings: [Standing], history: History, now: Mom
   claim carries_on(old self, self) and identical(@bench.orders, old @bench.orders)
   claim if has_only_case_orders(old self) { has_only_case_orders(self) }
 
-  // A partner that has just failed may still have its seat.
-  for (node, suspect) in @failed_partners(now) {
+  // A partner that has just failed may still have its seat. Its case is never dated before that
+  // failure, so it's known to have dealt with it even if the clock has been set back.
+  for (node, suspect, failed_at) in @failed_partners(now) {
     if @bench.seats.get(node) is some(:out) or @bench.withdraw(node) {
-      return @accuse(node, :failed_as_partner(suspect), history, now)
+      return @accuse(node, :failed_as_partner(suspect), history, max(now, failed_at))
     }
   }
 
@@ -614,14 +615,18 @@ fn Finder.open_case(edit self, standings: [Standing], history: History, now: Mom
 // Returns each partner that has failed with its suspect and then with a witness, and hasn't had a
 // case of its own since. Their own partners aren't followed up, or a broken test would send the
 // whole cluster through here.
-fn Finder.failed_partners(self, now: Moment) -> List<(Node, Node)> {
-  var closed_at = Map<Node, Moment>(), failed = List<(Node, Node)>()
-  @each_closed(closed => closed_at[closed.case.node] = closed.at)
+fn Finder.failed_partners(self, now: Moment) -> List<(Node, Node, Moment)> {
+  var judged_at = Map<Node, Moment>(), failed = List<(Node, Node, Moment)>()
+  @each_closed(
+    closed => extend(edit judged_at, closed.case.node, max(closed.at, closed.case.opened))
+  )
   @each_case(case => if case.reason is :failed_jobs(_) {
     for Trial { first: node, run, .. } in case.trials() {
       if node == case.node or run.has_passed or now - run.ended > @policy.window { continue }
-      is_judged = closed_at.get(node) is some(at) and at >= run.ended
-      if not is_judged and not @nodes_in_cases().has(node) { failed.push((node, case.node)) }
+      is_judged = judged_at.get(node) is some(at) and at >= run.ended
+      if not is_judged and not @nodes_in_cases().has(node) {
+        failed.push((node, case.node, run.ended))
+      }
     }
   })
 
