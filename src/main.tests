@@ -1451,3 +1451,107 @@ test "a node has the higher of its two scores, and runs go by all jobs" with sce
 
     """)
 }
+
+// These have open, held and past cases, and a node in each kind of seat.
+const sample_records: [u8] = embed "samples/records.json"
+
+test "evidence tells each saved case against a node, whether it's past, held or open"
+    with scenarios {
+  with_cluster([], () => {
+    write_file("state/records.json", sample_records)
+    expect run_command("evidence a --state state").stdout == """
+      Case against a
+        (1 earlier job not shown)
+        2027-01-01T00:10:00Z  job 1 of ann failed (+39)
+        2027-01-01T00:20:00Z  job 2 of bob failed (+39)
+        2027-01-01T00:30:00Z  suspected, with 117 points from 3 failed jobs
+        2027-01-01T00:50:00Z  test of a with p1 passed after 60s
+        2027-01-01T01:00:00Z  returned to service: it passed a test
+        2027-01-01T01:00:00Z  given a strike, since it passed though several users' jobs failed on it
+
+      Case against a
+        (2 earlier jobs not shown)
+        2027-01-01T01:40:00Z  job 5 of ann failed (+39)
+        2027-01-01T01:50:00Z  job 6 of cy failed (+39)
+        2027-01-01T02:00:00Z  suspected, with 156 points from 4 failed jobs
+        (it had 1 strike when this case opened)
+        2027-01-01T02:10:00Z  test of a with p1 passed after 60s (198 Gb/s)
+        2027-01-01T02:10:00Z  to be rebooted, since it passed but already has a strike
+        2027-01-01T02:20:00Z  reboot finished after 60s
+        2027-01-01T02:30:00Z  test of a with p1 failed after 60s (exit code 1: link down)
+        2027-01-01T02:40:00Z  test of p1 with p2 passed after 60s
+        2027-01-01T03:00:00Z  held for repair: it was convicted by its tests
+
+      """
+    expect run_command("evidence c --state state").stdout == """
+      Case against c
+        2027-01-01T04:05:00Z  suspected, since it failed with a and with another node
+        open: to be tested once it and a partner are empty
+
+      """
+  })
+}
+
+test "status gives the part that each saved node plays, and a watch needs room for them all"
+    with scenarios {
+  with_cluster([], () => {
+    write_file("state/records.json", sample_records)
+    expect status_listed() == """
+      5 withdrawn for testing, 2 held for repair
+      NODE  STATUS
+      b     suspect: its partner is to be tested with another node
+      p1    trusted partner for b
+      p2    trusted partner for b (drain ordered)
+      c     suspect: to be tested once it and a partner are empty (drain ordered)
+      p3    on its way back to service
+      a     held for repair: it was convicted by its tests
+      d     held for repair: it became unavailable while it was withdrawn (resume ordered)
+
+      """
+    expect run_command("watch --cluster site --state state --cap 4") == CommandResult {
+      exit_code: 1,
+      stderr: "error: --cap has to be at least 5 until the open cases have closed\n",
+    }
+  })
+}
+
+test "strikes refuses records that are cut off" with scenarios {
+  with_cluster([], () => {
+    write_file("state/records.json", `{"seats":`)
+    result = run_command("strikes --state state")
+    expect result.exit_code == 1 and result.stdout == "" and result.stderr.contains("damaged")
+  })
+}
+
+test "rank counts a job once, and none that's canceled, too old, in the future or unreadable"
+    with scenarios {
+  scenarios.run(main, autostart: false, () => {
+    ended = Clock.now().seconds() - 100
+    listing = """
+      1 ann {ended} failed a
+      1 ann {ended} failed a
+      2 bob {ended} failed b,b
+      2 cy {ended + 1} failed b
+      3 dee {ended} cancelled c
+      4 eve {ended + 1000} failed d
+      5 fay {ended - 4000} failed e
+      6 gus {ended} lost f
+      """
+
+    Exec.register("site", Script { steps: [:stdout(listing)] })
+    expect run_command("rank --cluster site --window 1h") == CommandResult {
+      stdout: "NODE  POINTS  FAILURES\nb         40         2\na         20         1\n",
+      stderr: "jobs: skipped 2 lines, starting with line 6: the job ends in the future\n",
+    }
+  })
+}
+
+test "if no test can run, a case drains four partners and no more" with scenarios {
+  with_cluster([("n7", :good)], () => {
+    change_site(site => site.overrides["test"] = (1s, 2))
+    _ = start_command("watch --cluster site --state state --cap 3 --partner-wait 1m")
+    pause(30m)
+    expect Machines.get().cluster.commands.filter(command => command.starts_with("drain"))
+      == ["drain n7", "drain n0", "drain n1", "drain n2", "drain n3"]
+  })
+}
