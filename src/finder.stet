@@ -7,10 +7,12 @@ import ./bench {
   Bench, Order, Seat, accounts_for_drained, fits_survey, forgets_no_node, has_same_seats, is_up,
   keeps_every_node, only_recovers,
 }
+import ./casebook { Casebook }
 import ./cases {
   Case, Closed, Ending, Event, Reason, Run, Step, Trial, earns_strike_reboot, ends_in_conviction,
-  is_over_by, is_same_hold, stands_convicted,
+  is_same_hold, stands_convicted,
 }
+import ./findings { FailedPartner }
 import ./jobs { History }
 import ./nodes { Node }
 import ./roster { Delay, Roster }
@@ -380,15 +382,7 @@ fn Finder.nodes_in_cases(self) -> List<Node> {
   @open.flat_map(case => case.nodes())
 }
 
-fn Finder.each_closed(self, visit: fn(Closed)) {
-  for closed in @past { visit(closed) }
-  for _, closed in @bench.held { visit(closed) }
-}
-
-fn Finder.each_case(self, visit: fn(Case)) {
-  @each_closed(closed => visit(closed.case))
-  for case in @open { visit(case) }
-}
+fn Finder.casebook(self) -> Casebook { Casebook { past: @past, held: @bench.held, open: @open } }
 
 fn Finder.suspects(self) -> List<Node> {
   claim every case in @open { result.has(case.node) }
@@ -401,43 +395,7 @@ fn Finder.strike_counts(self, now: Moment) -> Map<Node, Int> {
 }
 
 fn Finder.findings(self, history: History, now: Moment) -> Findings {
-  findings_from(history, @past, @bench.held, @bench.survey, @suspects(), now)
-}
-
-fn findings_from(
-  history: History,
-  past: [Closed],
-  held: Map<Node, Closed>,
-  seen: Survey,
-  suspects: [Node],
-  now: Moment,
-) -> Findings {
-  claim covers(result.judged_until, past)
-
-  var findings = Findings {}
-  for closed in past { add_finding(edit findings, closed) }
-  for _, closed in held { add_finding(edit findings, closed) }
-
-  // A job that failed on a node that has since gone down needs no other explanation.
-  for node, _ in history.by_node {
-    if seen.state(node) is :unavailable { findings.blamed_until[node] = now + forever }
-  }
-
-  for node in suspects { findings.blamed_until[node] = now + forever }
-  findings
-}
-
-fn add_finding(edit findings: Findings, closed: Closed) {
-  (node, until) = (closed.case.node, closed.jobs_until())
-  extend(edit findings.judged_until, node, until)
-  if closed.ending.is_held or closed.case.is_convicted() {
-    extend(edit findings.blamed_until, node, until)
-  }
-}
-
-// A later case has the earlier time if the clock was set back in between.
-fn extend(edit times: Map<Node, Moment>, node: Node, until: Moment) {
-  times[node] = max(until, times.get(node) else until)
+  findings.gather(history, @past, @bench.held, @bench.survey, @suspects(), now)
 }
 
 // Returns the nodes that are known to be good. Those without strikes come first, and then those
@@ -462,7 +420,7 @@ fn Finder.partners(self, standings: [Standing], now: Moment) -> List<Node> {
 // Returns the last pair test that each node was in.
 fn Finder.latest_runs(self) -> Map<Node, Run> {
   var trials = List<Trial>()
-  @each_case(case => trials.append(case.trials()))
+  @casebook().each_case(case => trials.append(case.trials()))
 
   var latest = Map<Node, Run>()
   for trial in trials.sorted_by(trial => trial.run.ended) {
@@ -600,7 +558,8 @@ fn Finder.open_case(edit self, standings: [Standing], history: History, now: Mom
 
   // A partner that has just failed may still have its seat. Its case is never dated before that
   // failure, so it's known to have dealt with it even if the clock has been set back.
-  for (node, suspect, failed_at) in @failed_partners(now) {
+  failed = findings.failed_partners(@casebook(), @policy.window, now)
+  for FailedPartner { node, suspect, failed_at } in failed {
     if @bench.seats.get(node) is some(:out) or @bench.withdraw(node) {
       return @accuse(node, :failed_as_partner(suspect), history, max(now, failed_at))
     }
@@ -610,27 +569,6 @@ fn Finder.open_case(edit self, standings: [Standing], history: History, now: Mom
     if evidence.points < @policy.threshold { return }
     if @bench.withdraw(node) { return @accuse(node, :failed_jobs(evidence), history, now) }
   }
-}
-
-// Returns each partner that has failed with its suspect and then with a witness, and hasn't had a
-// case of its own since. Their own partners aren't followed up, or a broken test would send the
-// whole cluster through here.
-fn Finder.failed_partners(self, now: Moment) -> List<(Node, Node, Moment)> {
-  var judged_at = Map<Node, Moment>(), failed = List<(Node, Node, Moment)>()
-  @each_closed(
-    closed => extend(edit judged_at, closed.case.node, max(closed.at, closed.case.opened))
-  )
-  @each_case(case => if case.reason is :failed_jobs(_) {
-    for Trial { first: node, run, .. } in case.trials() {
-      if node == case.node or run.has_passed or now - run.ended > @policy.window { continue }
-      is_judged = judged_at.get(node) is some(at) and at >= run.ended
-      if not is_judged and not @nodes_in_cases().has(node) {
-        failed.push((node, case.node, run.ended))
-      }
-    }
-  })
-
-  failed
 }
 
 fn Finder.accuse(edit self, node: Node, take reason: Reason, history: History, now: Moment) {

@@ -231,7 +231,7 @@ fn Site.commands(self) -> Text { @cluster.commands.join(", ") }
 
 fn Site.endings(self) -> Text {
   var endings = List<Text>()
-  @finder.each_closed(closed => endings.push("{closed.case.node} {closed.ending}"))
+  @finder.casebook().each_closed(closed => endings.push("{closed.case.node} {closed.ending}"))
   endings.sorted().join(", ")
 }
 
@@ -1487,7 +1487,7 @@ fn Site.run_to_the_end(edit self, may_be_convicted: Set<Text>) {
 
   expect @finder.open.is_empty() and @finder.bench.seats.is_empty()
   expect @cluster.drained().all(node => @finder.bench.held.has(node))
-  @finder.each_closed(closed => {
+  @finder.casebook().each_closed(closed => {
     expect closed.ending is not :unrecorded
     if closed.case.is_convicted() { expect may_be_convicted.has(closed.case.node) }
   })
@@ -1640,7 +1640,7 @@ test "the stories of repeat suspects have reboots, holds, wipes and nodes that a
   var seen = Set<Text>()
   for seed in 0..20 {
     site = play_repeat_suspects(3 + seed % 5, u64(seed))
-    site.finder.each_closed(closed => {
+    site.finder.casebook().each_closed(closed => {
       if closed.ending is :struck_out { seen.add("held") }
       if closed.was_spared() { seen.add("spared") }
       if closed.strike is some(:wiped) { seen.add("wiped") }
@@ -1701,7 +1701,7 @@ test "the stories of outages put back suspects with strikes and partners, and ke
   var seen = Set<Text>()
   for seed in 0..20 {
     site = play_outages(3 + seed % 5, u64(seed))
-    site.finder.each_closed(closed => {
+    site.finder.casebook().each_closed(closed => {
       if closed.strike is some(:wiped) { seen.add("wiped") }
       if closed.ending is :down and closed.case.is_convicted() { seen.add("convict") }
       if closed.recovery is some(:put_back(_)) {
@@ -1880,7 +1880,7 @@ test "the stories of broken code have convictions, and cases that outlast their 
   var has_conviction = false, has_outlasted = false, has_believed_ann = false
   for seed in 0..20 {
     site = play_broken_code(3 + seed % 5, u64(seed))
-    site.finder.each_closed(closed => if closed.case.reason is :failed_jobs(evidence) {
+    site.finder.casebook().each_closed(closed => if closed.case.reason is :failed_jobs(evidence) {
       if closed.case.is_convicted() { has_conviction = true }
       for failure in evidence.failures {
         if closed.at - failure.ended > site.finder.policy.window { has_outlasted = true }

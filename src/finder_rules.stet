@@ -93,13 +93,6 @@ spec fn has_closed_none(before: Finder, open: [Case], after: Finder) -> Bool {
     and every at, case in open { after.open[at].node == case.node }
 }
 
-// The node's jobs no longer count, up to a time when each of its closed cases was over.
-spec fn covers(judged_until: Map<Node, Moment>, past: [Closed]) -> Bool {
-  every closed in past {
-    judged_until.get(closed.case.node) is some(until) and is_over_by(closed, until)
-  }
-}
-
 // Each failure ended after the case closed, and after every job that the case knew of.
 spec fn is_all_new(evidence: Suspicion, closed: Closed) -> Bool {
   every failure in evidence.failures {
