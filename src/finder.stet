@@ -12,7 +12,7 @@ import ./cases {
   Case, Closed, Ending, Event, Reason, Run, Step, Trial, earns_strike_reboot, ends_in_conviction,
   is_same_hold, stands_convicted,
 }
-import ./findings { FailedPartner }
+import ./findings
 import ./jobs { History }
 import ./nodes { Node }
 import ./roster { Delay, Roster }
@@ -179,6 +179,7 @@ fn Finder.take_stock(
   @bench.observe(seen, running)
   prove identical(@bench.held, old @bench.held)
   @follow_operator(now)
+  @end_holds(now)
   @hold_down_nodes(history, now)
   prove invents_nothing(old @open, old @bench.held, self)
   @hold_unrecorded_nodes(history, now)
@@ -257,11 +258,10 @@ pub fn Finder.note_blocked_test(edit self, first: Node, second: Node, now: Momen
   @rosters.get_or_insert(case.node, Roster()).note_blockage(second, now)
 }
 
-// The operator has the last word on a node, by putting it back in service.
+// The operator has the last word on a node in a case, by putting it back in service.
 fn Finder.follow_operator(edit self, now: Moment) {
-  claim has_same_seats(old @bench, @bench) and invents_nothing(old @open, old @bench.held, self)
-  claim forgets_no_node(old @bench, @bench) and keeps_convicts(old @open, self)
-  claim wipes_only_repaired(old self, self)
+  claim identical(@bench, old @bench) and carries_on(old self, self)
+  claim @past.size >= (old @past).size and every at, closed in old @past { @past[at] == closed }
 
   for node in @nodes_in_cases() {
     invariant identical(@bench, old @bench) and carries_on(old self, self)
@@ -271,6 +271,15 @@ fn Finder.follow_operator(edit self, now: Moment) {
     if @remove_from_cases(node) is some(case) { @file(case.close(:overruled, now)) }
   }
 
+  @reclaimed.retain((_, at) => now - at <= @policy.window)
+}
+
+// Stops holding the nodes that are back in service, whoever put them back.
+fn Finder.end_holds(edit self, now: Moment) {
+  claim has_same_seats(old @bench, @bench) and invents_nothing(old @open, old @bench.held, self)
+  claim forgets_no_node(old @bench, @bench) and keeps_convicts(old @open, self)
+  claim wipes_only_repaired(old self, self)
+
   for node in @bench.held.keys() {
     invariant has_same_seats(old @bench, @bench)
       and invents_nothing(old @open, old @bench.held, self)
@@ -279,8 +288,6 @@ fn Finder.follow_operator(edit self, now: Moment) {
 
     @end_hold(@bench.end_hold_if_up(node) else continue, now)
   }
-
-  @reclaimed.retain((_, at) => now - at <= @policy.window)
 }
 
 // A node that the watch has put back hasn't been repaired, so it keeps its strikes.
@@ -556,39 +563,40 @@ fn Finder.open_case(edit self, standings: [Standing], history: History, now: Mom
   claim carries_on(old self, self) and identical(@bench.orders, old @bench.orders)
   claim if has_only_case_orders(old self) { has_only_case_orders(self) }
 
-  // A partner that has just failed may still have its seat. Its case is never dated before that
-  // failure, so it's known to have dealt with it even if the clock has been set back.
-  failed = findings.failed_partners(@casebook(), @policy.window, now)
-  for FailedPartner { node, suspect, failed_at } in failed {
-    if @bench.seats.get(node) is some(:out) or @bench.withdraw(node) {
-      return @accuse(node, :failed_as_partner(suspect), history, max(now, failed_at))
+  for partner in findings.failed_partners(@casebook(), @policy.window, now) {
+    // A partner that has just failed may still have its seat.
+    if @bench.seats.get(partner.node) is some(:out) or @bench.withdraw(partner.node) {
+      reason: Reason = :failed_as_partner(partner.suspect)
+      return @accuse(partner.node, reason, history, opened: partner.case_date(now))
     }
   }
 
   for Standing { node, suspicion: evidence, .. } in standings {
     if evidence.points < @policy.threshold { return }
-    if @bench.withdraw(node) { return @accuse(node, :failed_jobs(evidence), history, now) }
+    if @bench.withdraw(node) {
+      return @accuse(node, :failed_jobs(evidence), history, opened: now)
+    }
   }
 }
 
-fn Finder.accuse(edit self, node: Node, take reason: Reason, history: History, now: Moment) {
-  // The case goes by the strikes that its node has as it opens.
+// Opens a case, which goes by the node's reboots and strikes as of the date that it's given.
+fn Finder.accuse(edit self, node: Node, take reason: Reason, history: History, opened: Moment) {
   claim @open.last()?.prior_strikes is some(count)
-    and count == strikes.strikes_of(node, @past, @policy.strike_life, now)
+    and count == strikes.strikes_of(node, @past, @policy.strike_life, opened)
 
   was_rebooted_lately = @past.any(closed => {
     closed.case.node == node
       and closed.ending is :passed
       and closed.case.has_reboot()
-      and now - closed.at <= @policy.window
+      and opened - closed.at <= @policy.window
   })
 
-  prior_strikes = @strike_counts(now).get(node) else 0
-  case = Case { ..new_case(node, reason, history, now), was_rebooted_lately, prior_strikes }
+  prior_strikes = @strike_counts(opened).get(node) else 0
+  case = Case { ..new_case(node, reason, history, opened), was_rebooted_lately, prior_strikes }
   @news.push(:opened(case))
   @open.push(case)
 }
 
-fn new_case(node: Node, take reason: Reason, history: History, now: Moment) -> Case {
-  Case { node, opened: now, reason, last_job: history.last_job(node) }
+fn new_case(node: Node, take reason: Reason, history: History, opened: Moment) -> Case {
+  Case { node, opened, reason, last_job: history.last_job(node) }
 }

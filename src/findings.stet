@@ -54,6 +54,10 @@ fn extend(edit times: Map<Node, Moment>, node: Node, until: Moment) {
 // A partner that failed with `suspect`, and then failed its check with a witness at `failed_at`.
 pub data FailedPartner { node: Node, suspect: Node, failed_at: Moment }
 
+// Its case is never dated before that failure, so it's known to have dealt with it even if the
+// clock has been set back.
+pub fn FailedPartner.case_date(self, now: Moment) -> Moment { max(now, @failed_at) }
+
 // Returns those that failed within the window, are in no case now, and have had none of their own
 // since. Their own partners aren't followed up, or a broken test would send the whole cluster
 // through here.

@@ -32,7 +32,7 @@ claim before watcher.Watcher.finish_order(_, order, reply) { reply.call == :orde
 claim never uses bench.Bench.hold except [finder.Finder.file]
 
 // Every wipe goes through the function that spares the nodes that the watch has put back.
-claim never uses cases.Closed.wipe_strike except [finder.Finder.follow_operator]
+claim never uses cases.Closed.wipe_strike except [finder.Finder.end_holds]
 
 const week = 168h
 
