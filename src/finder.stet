@@ -220,9 +220,9 @@ fn Finder.pursue_cases(edit self, history: History, now: Moment) {
   }
 
   var standings = suspicion.rank(history, @findings(history, now))
-  partners = @partners(standings, now)
+  trusted = @trusted_nodes(standings, now)
   open_count = @open.size
-  @advance_cases(partners, now)
+  @advance_cases(trusted, now)
 
   // A closed case may give its failures back to their runs, which can make those widespread.
   if @open.size < open_count { standings = suspicion.rank(history, @findings(history, now)) }
@@ -255,7 +255,7 @@ pub fn Finder.record(edit self, order: Order, run: Run) {
 // Notes that a pair's test couldn't run. That's no evidence, but it may get `second` replaced.
 pub fn Finder.note_blocked_test(edit self, first: Node, second: Node, now: Moment) {
   case = @open.first_where(each => each.is_pair(first, second)) else return
-  @rosters.get_or_insert(case.node, Roster()).note_blockage(second, now)
+  @rosters.get_or_insert(case.node, Roster(@policy.partner_wait)).note_blockage(second, now)
 }
 
 // The operator has the last word on a node in a case, by putting it back in service.
@@ -405,40 +405,12 @@ fn Finder.findings(self, history: History, now: Moment) -> Findings {
   findings.gather(history, @past, @bench.held, @bench.survey, @suspects(), now)
 }
 
-// Returns the nodes that are known to be good. Those without strikes come first, and then those
-// that will drain soonest.
-fn Finder.partners(self, standings: [Standing], now: Moment) -> List<Node> {
-  (latest, struck) = (@latest_runs(), @strike_counts(now))
-  var partners = List<(Bool, Size, Node)>()
-  for Standing { node, suspicion: evidence, is_trusted } in standings {
-    if evidence.points >= @policy.threshold { continue }
-    status = @bench.survey.nodes.get(node) else continue
-    has_failed_lately =
-      latest.get(node) is some(run) and not run.has_passed and now - run.ended <= @policy.window
-
-    if is_trusted and not has_failed_lately and not @reclaimed.has(node) {
-      partners.push((struck.has(node), status.jobs, node))
-    }
-  }
-
-  partners.sorted().map(((_, _, node)) => node)
+fn Finder.trusted_nodes(self, standings: [Standing], now: Moment) -> List<Node> {
+  barred = roster.barred_nodes(@casebook(), @reclaimed.keys(), @policy.window, now)
+  roster.trusted_nodes(standings, @policy.threshold, barred, @strike_counts(now), @bench.survey)
 }
 
-// Returns the last pair test that each node was in.
-fn Finder.latest_runs(self) -> Map<Node, Run> {
-  var trials = List<Trial>()
-  @casebook().each_case(case => trials.append(case.trials()))
-
-  var latest = Map<Node, Run>()
-  for trial in trials.sorted_by(trial => trial.run.ended) {
-    latest[trial.first] = trial.run
-    latest[trial.second] = trial.run
-  }
-
-  latest
-}
-
-fn Finder.advance_cases(edit self, partners: [Node], now: Moment) {
+fn Finder.advance_cases(edit self, trusted: [Node], now: Moment) {
   claim carries_on(old self, self)
   claim if (old @bench.orders).is_empty() { has_only_case_orders(self) }
   claim @open.size < (old @open).size or has_closed_none(old self, old @open, self)
@@ -448,12 +420,12 @@ fn Finder.advance_cases(edit self, partners: [Node], now: Moment) {
     invariant invents_nothing(old @open, old @bench.held, self)
     invariant @open.size < at or has_closed_none(old self, (old @open)[..at], self)
 
-    @advance(case, partners, now)
+    @advance(case, trusted, now)
   }
 }
 
 // Takes the case's next step, and puts it back among the open ones unless that closes it.
-fn Finder.advance(edit self, take case: Case, partners: [Node], now: Moment) {
+fn Finder.advance(edit self, take case: Case, trusted: [Node], now: Moment) {
   claim keeps_every_node(old @bench, @bench) and keeps_convicts(old @open, self)
   claim invents_nothing(old @open + [old case], old @bench.held, self)
   claim identical(@open, old @open) or has_closed_none(old self, old @open + [old case], self)
@@ -468,29 +440,28 @@ fn Finder.advance(edit self, take case: Case, partners: [Node], now: Moment) {
   // The time when no watch was running isn't held against the case.
   waiting_since = max(case.last_progress(), @started)
   is_overdue = now - waiting_since > @policy.patience
-  if not is_overdue { @drop_slow_helper(edit case, partners, waiting_since, now) }
+  edit roster = @rosters.get_or_insert(case.node, Roster(@policy.partner_wait))
+  if not is_overdue
+      and roster.drop_late_helper(edit case, trusted, @bench, waiting_since, now)
+        is some((helper, delay)) {
+    @news.push(:replaced(helper, case.node, delay))
+  }
 
-  match case.next_step() {
-    :close(ending) => return @file(case.close(@within_limit(ending), now))
-    _ if is_overdue => return @file(case.give_up(now))
-    :reboot | :reboot_for_strike => @bench.order_if_ready(:reboot(case.node))
-    // The suspect may take a day to drain, and no good node is kept waiting for that.
-    :test_suspect => if @bench.is_ready(case.node) {
-      if case.partner is none {
-        case.partner = @recruit(:test_suspect, partners, case.node, now)
-      }
+  step = case.next_step()
+  if step is :close(ending) { return @file(case.close(@within_limit(ending), now)) }
+  if is_overdue { return @file(case.give_up(now)) }
 
-      if case.partner is some(partner) { @bench.order_if_ready(:pair_test(case.node, partner)) }
+  if roster.fill_place(edit case, step, trusted, edit @bench, now) is some(helper) {
+    @news.push(:recruited(helper, case.node))
+  }
+
+  match (step, case.partner, case.witness) {
+    (:reboot | :reboot_for_strike, _, _) => @bench.order_if_ready(:reboot(case.node))
+    (:test_suspect, some(partner), _) => @bench.order_if_ready(:pair_test(case.node, partner))
+    (:check_partner, some(partner), some(witness)) => {
+      @bench.order_if_ready(:pair_test(partner, witness))
     }
-    :check_partner => {
-      if case.witness is none {
-        case.witness = @recruit(:check_partner, partners, case.node, now)
-      }
-
-      if (case.partner, case.witness) is (some(partner), some(witness)) {
-        @bench.order_if_ready(:pair_test(partner, witness))
-      }
-    }
+    else => {}
   }
 
   @open.push(case)
@@ -503,46 +474,6 @@ fn Finder.within_limit(self, ending: Ending) -> Ending {
 
   held_count = @bench.held.count((_, closed) => closed.ending is :struck_out)
   if ending is :struck_out and held_count >= @policy.repeat_holds { :passed } else { ending }
-}
-
-// This doesn't wait for room under the cap, since the helper's own seat may be the only one to be
-// had. `recruit` then fills its place.
-fn Finder.drop_slow_helper(
-  edit self,
-  edit case: Case,
-  partners: [Node],
-  waiting_since: Moment,
-  now: Moment,
-) {
-  edit roster = @rosters.get_or_insert(case.node, Roster())
-  for helper in case.helpers() {
-    if roster.waited_for(helper, waiting_since, now) < @policy.partner_wait { continue }
-
-    // A replacement is no use unless it has a test to run.
-    var without = copy case
-    without.lose_helper(helper)
-    step = without.next_step()
-    has_test = step is :check_partner or (step is :test_suspect and @bench.is_ready(case.node))
-    if has_test
-        and roster.let_go(helper, step, partners, @bench, @policy.partner_wait, now)
-          is some(delay) {
-      case = without
-      return @news.push(:replaced(helper, case.node, delay))
-    }
-  }
-}
-
-fn Finder.recruit(edit self, step: Step, partners: [Node], suspect: Node, now: Moment) -> Node? {
-  claim keeps_every_node(old @bench, @bench) and identical(@bench.orders, old @bench.orders)
-  claim identical(@bench.held, old @bench.held)
-
-  edit roster = @rosters.get_or_insert(suspect, Roster())
-  roster.end_long_vacancy(@policy.partner_wait, now)
-  node = try roster.choose(step, partners, @bench)
-  if not @bench.withdraw(node) { return none }
-  roster.add(node, now)
-  @news.push(:recruited(node, suspect))
-  node
 }
 
 fn Finder.file(edit self, take closed: Closed) {

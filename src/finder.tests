@@ -14,6 +14,7 @@ type Site {
   cluster: FakeCluster,
   now: Moment,
   running: List<Order> = [],
+  has_passed_last: Map<Text, Bool> = Map(),  // for each node that has been in a test
   referee: Referee = Referee {},
   scorekeeper: Scorekeeper,
   gatekeeper: Gatekeeper = Gatekeeper {},
@@ -66,6 +67,10 @@ fn Site.finish(edit self, at: Int) {
   }
 
   has_passed = @cluster.finish(words_of(order))
+  if order is :pair_test(first, second) {
+    for node in [first, second] { @has_passed_last[node] = has_passed }
+  }
+
   @referee.see_result(words_of(order), has_passed)
   @scorekeeper.see_result(words_of(order), has_passed)
   @finder.record(order, Run { has_passed, ended: @now, took: 1m, note: "" })
@@ -1739,9 +1744,8 @@ fn Site.start_timed_round(edit self, edit timekeepers: Map<Node, Timekeeper>) {
 
   @start_round()
   (seen, seats) = (@finder.bench.survey, @finder.bench.seats)
-  latest = @finder.latest_runs()
   spare = seen.nodes.keys()[3..].filter(node => {
-    seen.state(node) is :up and not seats.has(node) and latest.get(node)?.has_passed != false
+    seen.state(node) is :up and not seats.has(node) and @has_passed_last.get(node) != false
   })
 
   // A hold may free its seat after the other cases have had their turn in this round.
