@@ -1,4 +1,7 @@
 // The case against one suspect: its evidence, and what that calls for next.
+//
+// The suspect is tested with a *partner*. If that fails, the partner is checked with a *witness*.
+// Those two are the case's *helpers*, though the log and `status` call both "trusted partner".
 import json { Json }
 import time
 import ./nodes { Node }
@@ -35,7 +38,7 @@ pub data Case {
   last_job: Moment? = none,  // when the latest job that has been listed on the node ended
   events: List<Event> = [],
   partner: Node? = none,
-  witness: Node? = none,  // the node that the partner is checked with
+  witness: Node? = none,
 }
 
 pub table Ending | is_held: Bool | description: Str {

@@ -28,7 +28,7 @@ pub data Policy {
   threshold: Int,
   window: Duration,
   patience: Duration,      // how long a case may wait for its next test or reboot
-  partner_wait: Duration,  // how long a partner may hold up its test before it's replaced
+  partner_wait: Duration,  // how long a helper may hold up its test before it's replaced
   max_down: Duration,      // how long a withdrawn node may be unavailable
   strike_life: Duration,
   repeat_holds: Int,        // the most nodes to hold for their strikes
@@ -47,8 +47,8 @@ pub Records is Json { is_saved = true }
 
 pub type News =
   | opened(Case)
-  | recruited(Node, suspect: Node)
-  | replaced(Node, suspect: Node, Delay)
+  | recruited(helper: Node, suspect: Node)
+  | replaced(helper: Node, suspect: Node, Delay)
   | ran(suspect: Node, Event)
   | reboot_for_strike(Node)
   | closed(Closed)
@@ -245,17 +245,17 @@ pub fn Finder.record(edit self, order: Order, run: Run) {
       else => continue
     }
 
-    if edit @rosters.get(case.node) is some(roster) { roster.end_blockage() }
+    if edit @rosters.get(case.node) is some(roster) { roster.clear_blocked_test() }
     @news.push(:ran(case.node, event))
     case.record(event)
     if case.next_step() is :reboot_for_strike { @news.push(:reboot_for_strike(case.node)) }
   }
 }
 
-// Notes that a pair's test couldn't run. That's no evidence, but it may get `second` replaced.
+// A test that couldn't run is no evidence, but it may get `second` replaced.
 pub fn Finder.note_blocked_test(edit self, first: Node, second: Node, now: Moment) {
   case = @open.first_where(each => each.is_pair(first, second)) else return
-  @rosters.get_or_insert(case.node, Roster(@policy.partner_wait)).note_blockage(second, now)
+  @rosters.get_or_insert(case.node, Roster(@policy.partner_wait)).note_blocked_test(second, now)
 }
 
 // The operator has the last word on a node in a case, by putting it back in service.
@@ -432,7 +432,7 @@ fn Finder.advance(edit self, take case: Case, trusted: [Node], now: Moment) {
   claim if stands_convicted(old case) { is_kept_out((old case).node, @open, @bench.held) }
   claim if has_only_case_orders(old self) { has_only_case_orders(self) }
 
-  // A partner's drain isn't waited for here, since it may hang.
+  // A helper's drain isn't waited for here, since it may hang.
   if @bench.is_busy(case.node) or case.nodes().any(node => @bench.is_in_test(node)) {
     return @open.push(case)
   }

@@ -531,11 +531,11 @@ test "the partner of a suspect's last try is kept for its check" {
 }
 
 // The first test of n5, with n0, has just been tried and couldn't run.
-fn Site.with_blocked_test(untestable: Str, health: Health = :good) -> Site {
+fn Site.with_blocked_test(blocking: Str, health: Health = :good) -> Site {
   var site = Site()
   site.accuse("n5", health)
   site.give_jobs(except: ["n0", "n5"])
-  site.cluster.machines[untestable].can_be_tested = false
+  site.cluster.machines[blocking].can_be_tested = false
   site.run(3)
   expect site.commands() == "drain n5, drain n0, test n5 n0"
   site

@@ -1,5 +1,6 @@
-// Chooses the partners of one case, and says when one is too slow to drain or can't be tested. Here
-// a witness counts as a partner. None of this is saved, so a restart forgets it.
+// Chooses the helpers of each case, which are its partner and its witness, and replaces one that
+// holds up its test. A helper can do that by being slow to drain, or by being in a blocked test,
+// which is one whose command can't run. None of this is saved, so a restart forgets it.
 import ./bench { Bench, is_up, keeps_every_node }
 import ./casebook { Casebook }
 import ./cases { Case, Run, Step, Trial }
@@ -7,9 +8,8 @@ import ./nodes { Node }
 import ./survey { Survey }
 import ./suspicion { Standing }
 
-// A test that can't run may be the suspect's fault, so a case lets only this many partners go for
-// it.
-const max_untestable = 3
+// A blocked test may be the suspect's fault, so a case drops only this many helpers for one.
+const max_blocked_test_drops = 3
 
 // Returns the nodes that can't be helpers, whatever their jobs say: those that the operator has
 // `reclaimed` from a case, and those whose last test failed within the window.
@@ -55,13 +55,13 @@ pub fn trusted_nodes(
   ranked.sorted().map(((_, _, node)) => node)
 }
 
-// What a partner is being waited for.
+// What a helper is being waited for.
 pub type Delay = drain | jobs | blocked_test
 
-// When the case's next test, with this partner, first couldn't run, and when it last couldn't.
-data Blockage { partner: Node, first: Moment, latest: Moment }
+// The case's next test, with the first and the latest of the tries that couldn't run.
+data BlockedTest { helper: Node, first_try: Moment, latest_try: Moment }
 
-// A replaced partner keeps its seat until it's back in service, so its place may stay empty for
+// A replaced helper keeps its seat until it's back in service, so its place may stay empty for
 // some rounds. `step` is the test that the place is in.
 data Vacancy { step: Step, delay: Delay, since: Moment }
 
@@ -71,12 +71,14 @@ pub type Roster {
   chosen_at: Map<Node, Moment> = Map(),
   replaced: Set<Node> = Set(),
   vacancy: Vacancy? = none,
-  blockage: Blockage? = none,
-  untestable_count: Int = 0,  // the partners that were let go for a blockage
+  blocked_test: BlockedTest? = none,
+  blocked_test_drops: Int = 0,
 }
-  claim @untestable_count <= 3
+  claim @blocked_test_drops <= 3
 
 pub fn Roster.new(wait: Duration) -> Roster { Roster { wait } }
+
+fn Roster.has_waited(self, since: Moment, until: Moment) -> Bool { until - since >= @wait }
 
 // Withdraws a helper for the step if the case lacks one and there's room, and returns it.
 pub fn Roster.fill_place(
@@ -96,14 +98,14 @@ pub fn Roster.fill_place(
 
   // The idle node that a place was emptied for may have been taken since, and no other may come. So
   // after another wait, the place is filled like any other.
-  if @vacancy is some(vacancy) and now - vacancy.since >= @wait { @vacancy = none }
+  if @vacancy is some(vacancy) and @has_waited(vacancy.since, now) { @vacancy = none }
 
   helper = try @choose(step, trusted, bench)
   if not bench.withdraw(helper) { return none }
   place = helper
   @chosen_at[helper] = now
   @vacancy = none
-  @end_blockage()
+  @clear_blocked_test()
   helper
 }
 
@@ -112,7 +114,7 @@ fn needs_helper(case: Case, step: Step, bench: Bench) -> Bool {
   step is :check_partner or (step is :test_suspect and bench.is_ready(case.node))
 }
 
-// The node is in service and hasn't been replaced in this case. It has no jobs, if the slow partner
+// The node is in service and hasn't been replaced in this case. It has no jobs, if the slow helper
 // had only its jobs to finish.
 spec fn may_replace(node: Node, delay: Delay, roster: Roster, bench: Bench) -> Bool {
   bench.survey.nodes.get(node) is some(status)
@@ -121,7 +123,7 @@ spec fn may_replace(node: Node, delay: Delay, roster: Roster, bench: Bench) -> B
     and not (bench.seats.has(node) or bench.held.has(node) or roster.replaced.has(node))
 }
 
-// Returns the partner for a step, from the trusted nodes, which are in order of preference.
+// Returns the helper for a step, from the trusted nodes, which are in order of preference.
 fn Roster.choose(self, step: Step, trusted: [Node], bench: Bench) -> Node? {
   claim if result is some(node) { trusted.has(node) }
 
@@ -138,7 +140,7 @@ fn Roster.choose(self, step: Step, trusted: [Node], bench: Bench) -> Node? {
     else trusted.first_where(node => bench.is_in_service(node))
 }
 
-// A partner that has only its jobs to finish isn't swapped for a node that might take even longer.
+// A helper that has only its jobs to finish isn't swapped for a node that might take even longer.
 fn Roster.replacement(self, delay: Delay, trusted: [Node], bench: Bench) -> Node? {
   trusted.first_where(node => {
     bench.is_in_service(node)
@@ -147,14 +149,16 @@ fn Roster.replacement(self, delay: Delay, trusted: [Node], bench: Bench) -> Node
   })
 }
 
-pub fn Roster.note_blockage(edit self, partner: Node, now: Moment) {
-  @blockage = Blockage { partner, first: @blockage?.first else now, latest: now }
+pub fn Roster.note_blocked_test(edit self, helper: Node, now: Moment) {
+  first_try = @blocked_test?.first_try else now
+  @blocked_test = BlockedTest { helper, first_try, latest_try: now }
 }
 
-pub fn Roster.end_blockage(edit self) { @blockage = none }
+pub fn Roster.clear_blocked_test(edit self) { @blocked_test = none }
 
-// Takes at most one late helper out of the case, and returns it and why. This doesn't wait for room
-// under the cap, since the helper's own seat may be the only one to be had.
+// Takes at most one helper out of the case, and returns it and why. This doesn't wait for room
+// under the cap, since the helper's own seat may be the only one to be had. `waiting_since` is when
+// the case began to wait for its next test.
 pub fn Roster.drop_late_helper(
   edit self,
   edit case: Case,
@@ -164,43 +168,37 @@ pub fn Roster.drop_late_helper(
   now: Moment,
 ) -> (Node, Delay)? {
   for helper in case.helpers() {
-    if now - max(@chosen_at.get(helper) else waiting_since, waiting_since) < @wait { continue }
-
-    // A replacement is no use unless it has a test to run.
-    var without = copy case
-    without.lose_helper(helper)
-    step = without.next_step()
-    if needs_helper(case, step, bench)
-        and @let_go(helper, step, trusted, bench, @wait, now) is some(delay) {
-      case = without
-      return (helper, delay)
-    }
+    delay = @let_go(helper, case, trusted, bench, waiting_since, now) else continue
+    case.lose_helper(helper)
+    return (helper, delay)
   }
 
   none
 }
 
-// The partner's test still couldn't run `wait` after it first couldn't, and the case hasn't yet let
-// three go for that.
-spec fn is_untestable(partner: Node, roster: Roster, wait: Duration) -> Bool {
-  roster.blockage is some(blockage)
-    and blockage.partner == partner
-    and blockage.latest - blockage.first >= wait
-    and roster.untestable_count < 3
+// The helper's test was still blocked `wait` after it first was, and the case hasn't yet dropped
+// three for that.
+spec fn is_blocked_too_long(helper: Node, roster: Roster) -> Bool {
+  roster.blocked_test is some(blocked)
+    and blocked.helper == helper
+    and blocked.latest_try - blocked.first_try >= roster.wait
+    and roster.blocked_test_drops < 3
 }
 
-// Gives up on a partner if it's holding up its test and another node would do, and returns why.
+// Gives up on a helper if it's holding up its test and another node would do, and returns why.
 fn Roster.let_go(
   edit self,
-  partner: Node,
-  step: Step,
+  helper: Node,
+  case: Case,
   trusted: [Node],
   bench: Bench,
-  wait: Duration,
+  waiting_since: Moment,
   now: Moment,
 ) -> Delay? {
-  spec is_blocked = is_untestable(partner, old self, wait)
-  spec cause = if is_up(partner, bench.survey) {
+  spec is_late = now - waiting_since >= old @wait
+    and (if (old @chosen_at).get(helper) is some(at) { now - at >= old @wait })
+  spec is_blocked = is_blocked_too_long(helper, old self)
+  spec cause = if is_up(helper, bench.survey) {
     Delay.drain
   } else if is_blocked {
     Delay.blocked_test
@@ -209,35 +207,52 @@ fn Roster.let_go(
   }
 
   claim (result is not none)
-    == (bench.survey.nodes.get(partner) is some(status)
+    == (is_late
+      and test_for_replacement(helper, case, bench) is not none
+      and bench.survey.nodes.get(helper) is some(status)
       and (status.state is :up or (status.state is :drained and (status.jobs > 0 or is_blocked)))
       and any node in trusted { may_replace(node, cause, old self, bench) })
   claim if result is some(given) {
     given == cause
-      and @replaced.has(partner)
+      and @replaced.has(helper)
+      and test_for_replacement(helper, case, bench) is some(step)
       and @vacancy == Vacancy { step, delay: cause, since: now }
   }
 
-  claim @untestable_count
-    == old @untestable_count + if result is some(:blocked_test) { 1 } else { 0 }
+  claim @blocked_test_drops
+    == old @blocked_test_drops + if result is some(:blocked_test) { 1 } else { 0 }
 
-  delay = try @delay_of(partner, bench.survey, wait)
+  delay = try @delay_of(helper, bench.survey, waiting_since, now)
+  step = try test_for_replacement(helper, case, bench)
   if @replacement(delay, trusted, bench) is none { return none }
-  if delay is :blocked_test { @untestable_count += 1 }
-  @replaced.add(partner)
+  if delay is :blocked_test { @blocked_test_drops += 1 }
+  @replaced.add(helper)
   @vacancy = Vacancy { step, delay, since: now }
   delay
 }
 
-fn Roster.delay_of(self, partner: Node, seen: Survey, wait: Duration) -> Delay? {
-  is_blocked = @blockage is some(blockage)
-    and blockage.partner == partner
-    and blockage.latest - blockage.first >= wait
+// Returns what the helper is holding up its test with, if it has had its wait. A blocked test also
+// has to have been tried again after a wait of its own, since its cause may have passed.
+fn Roster.delay_of(self, helper: Node, seen: Survey, waiting_since: Moment, now: Moment) -> Delay? {
+  since = max(@chosen_at.get(helper) else waiting_since, waiting_since)
+  if not @has_waited(since, now) { return none }
 
-  match seen.state(partner) {
+  is_blocked = @blocked_test is some(blocked)
+    and blocked.helper == helper
+    and @has_waited(blocked.first_try, blocked.latest_try)
+
+  match seen.state(helper) {
     :up => :drain
-    :drained if is_blocked and @untestable_count < max_untestable => :blocked_test
-    :drained if not seen.is_idle(partner) => :jobs
+    :drained if is_blocked and @blocked_test_drops < max_blocked_test_drops => :blocked_test
+    :drained if not seen.is_idle(helper) => :jobs
     else => none
   }
+}
+
+// Returns the test that the helper's replacement would run. It's no use without one.
+fn test_for_replacement(helper: Node, case: Case, bench: Bench) -> Step? {
+  var without = copy case
+  without.lose_helper(helper)
+  step = without.next_step()
+  if needs_helper(case, step, bench) { step } else { none }
 }

@@ -1,5 +1,5 @@
-// Times each case's partners from the outside, and fails the test at any round that keeps, replaces
-// or chooses one against README.md's rules. It's for stories in which no partner goes down or is
+// Times each case's helpers from the outside, and fails the test at any round that keeps, replaces
+// or chooses one against README.md's rules. It's for stories in which no helper goes down or is
 // taken back by the operator.
 import ./cases { Case }
 import ./nodes { Node }
@@ -48,22 +48,22 @@ pub fn Timekeeper.see(edit self, before: Case, after: Case, round: Round) {
     @emptied_at = none
   }
 
-  // The suspect isn't left waiting, for a slow partner or for none, while another would do.
+  // The suspect isn't left waiting, for a slow helper or for none, while another would do.
   if @owed is some(state) and round.has_room {
     expect not round.spare.any(node => @may_replace(node, state, round))
   }
 
-  for partner in after.nodes()[1..] {
-    if @is_late(partner, after, round) {
-      expect not round.spare.any(node => @may_replace(node, round.seen.state(partner), round))
+  for helper in after.nodes()[1..] {
+    if @is_late(helper, after, round) {
+      expect not round.spare.any(node => @may_replace(node, round.seen.state(helper), round))
     }
   }
 }
 
-fn Timekeeper.is_late(self, partner: Node, case: Case, round: Round) -> Bool {
-  round.now - (@chosen_at.get(partner) else @started) >= 10m
+fn Timekeeper.is_late(self, helper: Node, case: Case, round: Round) -> Bool {
+  round.now - (@chosen_at.get(helper) else @started) >= 10m
     and case.events.all(event => round.now - event.run().ended >= 10m)
-    and not round.seen.is_idle(partner)
+    and not round.seen.is_idle(helper)
     and not case.nodes().any(node => round.in_use.has(node))
 }
 
