@@ -12,7 +12,7 @@ type RunNumbers = Map<JobKey, Int>
 
 // `explained` has the failures that are put down to a node.
 pub fn is_explained(job: Job, explained: JobKeys) -> Bool {
-  job.has_failed and explained.has((job.id, job.ended))
+  job.has_failed and explained.has(job.key())
 }
 
 spec fn joins_a_run(job: Job, explained: JobKeys) -> Bool {
@@ -157,7 +157,7 @@ fn count_by_run(jobs: [Frozen<Job>], run_of: RunNumbers) -> Map<Int, Int> {
 
   var counts = Map<Int, Int>()
   for job in jobs {
-    if job.has_failed and run_of.get((job.id, job.ended)) is some(run) { counts.increment(run) }
+    if job.has_failed and run_of.get(job.key()) is some(run) { counts.increment(run) }
   }
 
   counts

@@ -80,29 +80,26 @@ spec fn is_accounted_for(suspicion: Suspicion) -> Bool {
       or suspicion.points <= suspicion.failures.sum(failure => failure.points))
 }
 
-spec fn may_accuse(job: Job, explained: JobKeys, widespread: JobKeys) -> Bool {
-  job.has_failed and not explained.has(job.key()) and not widespread.has(job.key())
+spec fn may_accuse(job: Job, background: Background) -> Bool {
+  job.has_failed
+    and not background.explained.has(job.key())
+    and not background.widespread.has(job.key())
 }
 
 // The suspicion is made of nothing but those of the jobs that may accuse their nodes.
-spec fn rests_on(
-  suspicion: Suspicion,
-  jobs: [Frozen<Job>],
-  explained: JobKeys,
-  widespread: JobKeys,
-) -> Bool {
+spec fn rests_on(suspicion: Suspicion, jobs: [Frozen<Job>], background: Background) -> Bool {
   is_accounted_for(suspicion)
-    and suspicion.failure_count <= jobs.count(job => may_accuse(job, explained, widespread))
+    and suspicion.failure_count <= jobs.count(job => may_accuse(job, background))
     and every failure in suspicion.failures {
-      any job in jobs {
-        tells_of(failure, job) and may_accuse(job, explained, widespread)
-      }
+      any job in jobs { tells_of(failure, job) and may_accuse(job, background) }
     }
 }
 
-spec fn fails_only_in(widespread: JobKeys, jobs: [Frozen<Job>], explained: JobKeys) -> Bool {
+spec fn fails_only_in_widespread_runs(jobs: [Frozen<Job>], background: Background) -> Bool {
   every job in jobs {
-    if job.has_failed { widespread.has(job.key()) and not explained.has(job.key()) }
+    if job.has_failed {
+      background.widespread.has(job.key()) and not background.explained.has(job.key())
+    }
   }
 }
 
@@ -116,32 +113,24 @@ pub fn rank(history: History, findings: Findings) -> List<Standing> {
     lists_only_after(standing.suspicion, findings.judged_until.get(standing.node))
   }
 
-  explained = explained_failures(history, findings)
-  widespread = widespread_failures(history, explained)
-  var users = Map<Text, Tallies>()
-  for _, job in history.jobs { count(edit users, job, explained) }
-
+  background = Background.of(history, findings)
   var standings = history.by_node.map((node, on_node) => {
-    assess(node, on_node, findings.judged_until.get(node), users, explained, widespread)
+    assess(node, on_node, findings.judged_until.get(node), background)
   })
 
   standings.sort_by(standing => (-standing.suspicion.points, standing.node[..]))
   standings
 }
 
-// The jobs that a score goes by, both on its node and in the users' records.
-type Scope = all_jobs | larger_jobs
+// What the whole cluster's jobs say, which each node's own are judged against.
+data Background { explained: JobKeys, widespread: JobKeys, users: Map<Text, UserRecord> }
 
-data Tally { jobs: Int = 0, failures: Int = 0 }
-data Tallies { all_jobs: Tally = Tally {}, larger_jobs: Tally = Tally {} }
-
-fn Tally.add(edit self, job: Job) {
-  @jobs += 1
-  if job.has_failed { @failures += 1 }
-}
-
-fn Tallies.of(self, scope: Scope) -> Tally {
-  if scope is :all_jobs { @all_jobs } else { @larger_jobs }
+fn Background.of(history: History, findings: Findings) -> Background {
+  explained = explained_failures(history, findings)
+  widespread = widespread_failures(history, explained)
+  var users = Map<Text, UserRecord>()
+  for _, job in history.jobs { count(edit users, job, explained) }
+  Background { explained, widespread, users }
 }
 
 fn explained_failures(history: History, findings: Findings) -> JobKeys {
@@ -149,18 +138,32 @@ fn explained_failures(history: History, findings: Findings) -> JobKeys {
   for node, until in findings.blamed_until {
     on_node = history.by_node.get(node) else continue
     for job in on_node {
-      if job.has_failed and job.ended <= until { explained.add((job.id, job.ended)) }
+      if job.has_failed and job.ended <= until { explained.add(job.key()) }
     }
   }
 
   explained
 }
 
-fn count(edit users: Map<Text, Tallies>, job: Job, explained: JobKeys) {
+data Tally { jobs: Int = 0, failures: Int = 0 }
+
+// A user has a tally for each of the two scores.
+data UserRecord { all_jobs: Tally = Tally {}, larger_jobs: Tally = Tally {} }
+
+fn Tally.add(edit self, job: Job) {
+  @jobs += 1
+  if job.has_failed { @failures += 1 }
+}
+
+fn Tally.without(self, other: Tally) -> Tally {
+  Tally { jobs: @jobs - other.jobs, failures: @failures - other.failures }
+}
+
+fn count(edit users: Map<Text, UserRecord>, job: Job, explained: JobKeys) {
   if is_explained(job, explained) { return }
-  edit tallies = users.get_or_insert(job.user, Tallies {})
-  tallies.all_jobs.add(job)
-  if not job.is_single_node { tallies.larger_jobs.add(job) }
+  edit record = users.get_or_insert(job.user, UserRecord {})
+  record.all_jobs.add(job)
+  if not job.is_single_node { record.larger_jobs.add(job) }
 }
 
 // The node gets the higher of its two scores, but its trust goes by the first.
@@ -168,94 +171,83 @@ fn assess(
   node: Node,
   on_node: [Frozen<Job>],
   judged_until: Moment?,
-  users: Map<Text, Tallies>,
-  explained: JobKeys,
-  widespread: JobKeys,
+  background: Background,
 ) -> Standing {
-  claim result.node == node and rests_on(result.suspicion, on_node, explained, widespread)
+  claim result.node == node and rests_on(result.suspicion, on_node, background)
   claim lists_only_after(result.suspicion, judged_until)
 
   // A node with no other failures is clear, and three successes still make it trusted.
-  claim if judged_until is none and fails_only_in(widespread, on_node, explained) {
+  spec is_clear = judged_until is none and fails_only_in_widespread_runs(on_node, background)
+  claim if is_clear {
     result.suspicion.points == 0
       and result.is_trusted == (on_node.count(job => not job.has_failed) >= 3)
   }
 
-  var users_here = Map<Text, Tallies>()
-  for job in on_node { count(edit users_here, job, explained) }
+  var users_here = Map<Text, UserRecord>()
+  for job in on_node { count(edit users_here, job, background.explained) }
 
-  first = score(:all_jobs, on_node, judged_until, users, users_here, explained, widespread)
-  second = score(:larger_jobs, on_node, judged_until, users, users_here, explained, widespread)
-  Standing {
-    node,
-    suspicion: if second.suspicion.points > first.suspicion.points {
-      second.suspicion
-    } else {
-      first.suspicion
-    },
-    is_trusted: first.suspicion.points == 0 and first.successes_in_a_row >= successes_for_trust,
-  }
-}
-
-data Score { suspicion: Suspicion, successes_in_a_row: Int }
-
-fn score(
-  scope: Scope,
-  on_node: [Frozen<Job>],
-  judged_until: Moment?,
-  users: Map<Text, Tallies>,
-  users_here: Map<Text, Tallies>,
-  explained: JobKeys,
-  widespread: JobKeys,
-) -> Score {
-  claim rests_on(result.suspicion, on_node, explained, widespread)
-  claim lists_only_after(result.suspicion, judged_until)
-  claim if judged_until is none and fails_only_in(widespread, on_node, explained) {
-    result.suspicion.points == 0
-      and (scope is :larger_jobs
-        or result.successes_in_a_row == on_node.count(job => not job.has_failed))
-  }
-
-  var suspicion = Suspicion {}, repeats = Map<Text, Int>(), successes_in_a_row = 0
+  var by_all = Score {}, by_larger = Score {}, successes_in_a_row = 0
   for at, job in on_node {
-    invariant rests_on(suspicion, on_node[..at], explained, widespread)
-    invariant lists_only_after(suspicion, judged_until)
-    invariant if judged_until is none and fails_only_in(widespread, on_node, explained) {
-      suspicion.points == 0
-        and (scope is :larger_jobs
-          or successes_in_a_row == on_node[..at].count(other => not other.has_failed))
+    invariant rests_on(by_all.suspicion, on_node[..at], background)
+    invariant rests_on(by_larger.suspicion, on_node[..at], background)
+    invariant lists_only_after(by_all.suspicion, judged_until)
+    invariant lists_only_after(by_larger.suspicion, judged_until)
+    invariant if is_clear {
+      by_all.suspicion.points == 0
+        and by_larger.suspicion.points == 0
+        and successes_in_a_row == on_node[..at].count(other => not other.has_failed)
     }
 
-    if scope is :larger_jobs and job.is_single_node { continue }
     if judged_until is some(until) and job.ended <= until { continue }
     if not job.has_failed {
       successes_in_a_row += 1
-      suspicion.points -= success_points
-      if suspicion.points <= 0 {
-        suspicion = Suspicion {}
-        repeats.clear()
-      }
-    } else if is_explained(job, explained) {
+      by_all.add_success()
+      if not job.is_single_node { by_larger.add_success() }
+    } else if is_explained(job, background.explained) {
       successes_in_a_row = 0  // The blame may be misplaced, so this node can't vouch for another.
-    } else if not widespread.has((job.id, job.ended)) {
-      // A user's failures on this node mustn't excuse it, so the user is judged by the others. But
-      // each repeat here counts as one more of those, since it may be the same broken job again.
-      (all, here) = (users[job.user].of(scope), users_here[job.user].of(scope))
-      repeated = repeats.get(job.user) else 0
-      repeats.increment(job.user)
-      points = failure_points(Tally {
-        jobs: all.jobs - here.jobs + repeated,
-        failures: all.failures - here.failures + repeated,
-      })
-
-      if points > 0 {
-        successes_in_a_row = 0
-        suspicion.add(Failure { job: job.id, user: job.user, ended: job.ended, points })
+    } else if not background.widespread.has(job.key()) {
+      // A user's failures on this node mustn't excuse it, so the user is judged by the others.
+      (everywhere, here) = (background.users[job.user], users_here[job.user])
+      points = by_all.add_failure(job, everywhere.all_jobs.without(here.all_jobs))
+      if points > 0 { successes_in_a_row = 0 }
+      if not job.is_single_node {
+        _ = by_larger.add_failure(job, everywhere.larger_jobs.without(here.larger_jobs))
       }
     }
   }
 
-  Score { suspicion, successes_in_a_row }
+  (first, second) = (by_all.suspicion, by_larger.suspicion)
+  Standing {
+    node,
+    suspicion: if second.points > first.points { second } else { first },
+    is_trusted: first.points == 0 and successes_in_a_row >= successes_for_trust,
+  }
+}
+
+// One running score of one node. `repeats` has each user's failures since it was last cleared.
+data Score { suspicion: Suspicion = Suspicion {}, repeats: Map<Text, Int> = Map() }
+
+fn Score.add_success(edit self) {
+  @suspicion.points -= success_points
+  if @suspicion.points <= 0 {
+    @suspicion = Suspicion {}
+    @repeats.clear()
+  }
+}
+
+// Returns the points that the failure was worth. `elsewhere` is its user's record on other nodes.
+// Each repeat here counts as one more failure there, since it may be the same broken job again.
+fn Score.add_failure(edit self, job: Job, elsewhere: Tally) -> Int {
+  repeats = @repeats.get(job.user) else 0
+  @repeats.increment(job.user)
+  points =
+    failure_points(Tally { jobs: elsewhere.jobs + repeats, failures: elsewhere.failures + repeats })
+
+  if points > 0 {
+    @suspicion.add(Failure { job: job.id, user: job.user, ended: job.ended, points })
+  }
+
+  points
 }
 
 // A user with no record is taken to fail one job in five.
