@@ -41,16 +41,16 @@ pub data Case {
   witness: Node? = none,
 }
 
-pub table Ending | is_held: Bool | description: Str {
-  passed         | false         | "returned to service: it passed a test"
-  inconclusive   | false         | "returned to service: its tests convicted nobody"
-  stalled        | false         | "returned to service: its tests couldn't be finished in time"
-  overruled      | false         | "returned to service by someone else"
-  convicted      | true          | "held for repair: it was convicted by its tests"
-  reboot_failed  | true          | "held for repair: its reboot failed"
-  down           | true          | "held for repair: it became unavailable while it was withdrawn"
-  unrecorded     | true          | "held for repair: it was found drained, with no record of why"
-  struck_out     | true          | "held for repair: it passes its tests but keeps ruining jobs"
+pub table Ending | is_held: Bool {
+  passed         | false
+  inconclusive   | false
+  stalled        | false
+  overruled      | false
+  convicted      | true
+  reboot_failed  | true
+  down           | true
+  unrecorded     | true
+  struck_out     | true
 }
 
 // A strike that has been wiped stays in the evidence.
@@ -225,9 +225,27 @@ pub fn Case.is_convicted(self) -> Bool {
 fn Case.is_still_convicted(self) -> Bool {
   claim result == stands_convicted(self)
 
-  has_passed =
-    @events.last() is some(:trial(trial)) and trial.first == @node and trial.run.has_passed
-  @is_convicted() and not has_passed
+  @is_convicted() and not @is_pass_at(@events.size - 1)
+}
+
+fn Case.is_pass_at(self, at: Int) -> Bool {
+  @events.get(at) is some(:trial(trial)) and trial.first == @node and trial.run.has_passed
+}
+
+// Returns what the event at `at` called for, if it was a test that the suspect passed. The records
+// don't note that, since the evidence up to then and the case's strikes decide it.
+fn Case.step_for_pass_at(self, at: Int) -> Step? {
+  if not @is_pass_at(at) { return none }
+  step_after_pass(@strikes_against(), @events[..at].any(event => event is :reboot(_)))
+}
+
+// Returns true if the event at `at` was a pass that got the node a reboot for its strike.
+pub fn Case.earned_strike_reboot_at(self, at: Int) -> Bool {
+  claim if 0 <= at < @events.size {
+    result == earns_strike_reboot(Case { ..self, events: @events[..at + 1] })
+  }
+
+  @step_for_pass_at(at) is some(:reboot_for_strike)
 }
 
 // Returns true if the case counts toward strikes. One user's failures may be that user's own fault.
@@ -293,7 +311,9 @@ pub fn Case.close(take self, ending: Ending, now: Moment) -> Closed {
 
 // Returns true if the node went back only because no more may be held for their strikes.
 pub fn Closed.was_spared(self) -> Bool {
-  @ending is :passed and @case.next_step() is :close(:struck_out)
+  claim result == (@ending is :passed and earns_strike_hold(@case))
+
+  @ending is :passed and @case.step_for_pass_at(@case.events.size - 1) is some(:close(:struck_out))
 }
 
 pub fn Closed.wipe_strike(edit self) {
@@ -306,15 +326,6 @@ pub fn Closed.may_recover(self) -> Bool {
   claim result == (@ending is :down and not stands_convicted(@case))
 
   @ending is :down and not @case.is_still_convicted()
-}
-
-// The operator goes by this to put a node back, so an outage mustn't hide a conviction.
-pub fn Closed.description(self) -> Str {
-  if @ending is :down and @case.is_still_convicted() {
-    "held for repair: it was convicted by its tests, and then became unavailable"
-  } else {
-    @ending.description
-  }
 }
 
 // Nothing differs, unless the watch has begun to put the node back in between.

@@ -1,3 +1,5 @@
+import ./report
+
 fn run_that(has_passed: Bool) -> Run {
   Run { has_passed, ended: Moment.epoch(), took: 1m, note: "" }
 }
@@ -76,5 +78,5 @@ test "a node that went down may recover, unless it was convicted and hasn't pass
 
   closed = case_after(words).close(:down, Moment.epoch())
   expect closed.may_recover() == may_recover
-  expect closed.description().contains("convicted") != may_recover
+  expect report.news(:closed(closed), closed.at).contains("convicted") != may_recover
 }

@@ -42,7 +42,7 @@ pub fn status(records: Records) -> Text {
   }
 
   for node, closed in records.held {
-    why = closed.description()
+    why = outcome(closed)
     rows.push([node, if closed.recovery is none { why } else { "{why} (resume ordered)" }])
   }
 
@@ -96,20 +96,37 @@ fn case_text(case: Case) -> Text {
     text.add("  (it had {count.with_noun("strike", "strikes")} when this case opened)\n")
   }
 
-  var so_far = Case { ..case, events: [] }
-  for event in case.events {
-    text.add("  {time(event.run().ended)}  {event_text(event)}\n")
-    so_far.record(event)
-    if so_far.next_step() is :reboot_for_strike {
-      text.add("  {time(event.run().ended)}  {strike_reboot}\n")
-    }
+  for at, event in case.events {
+    ended = time(event.run().ended)
+    text.add("  {ended}  {event_text(event)}\n")
+    if case.earned_strike_reboot_at(at) { text.add("  {ended}  {strike_reboot}\n") }
   }
 
   text
 }
 
+// How a case ended, for `status`, `evidence` and the log.
+fn outcome(closed: Closed) -> Str {
+  match closed.ending {
+    :passed => "returned to service: it passed a test"
+    :inconclusive => "returned to service: its tests convicted nobody"
+    :stalled => "returned to service: its tests couldn't be finished in time"
+    :overruled => "returned to service by someone else"
+    :convicted => "held for repair: it was convicted by its tests"
+    :reboot_failed => "held for repair: its reboot failed"
+    // The operator goes by this to put a node back, so an outage mustn't hide a conviction.
+    :down => if closed.may_recover() {
+      "held for repair: it became unavailable while it was withdrawn"
+    } else {
+      "held for repair: it was convicted by its tests, and then became unavailable"
+    }
+    :unrecorded => "held for repair: it was found drained, with no record of why"
+    :struck_out => "held for repair: it passes its tests but keeps ruining jobs"
+  }
+}
+
 fn ending_text(closed: Closed) -> Text {
-  var text = "  {time(closed.at)}  {closed.description()}\n"
+  var text = "  {time(closed.at)}  {outcome(closed)}\n"
   if closed.was_spared() { text.add("  ({spared})\n") }
   if closed.strike is not none { text.add("  {time(closed.at)}  {strike_given}\n") }
   if closed.strike is some(:wiped) {
@@ -161,7 +178,7 @@ pub fn news(item: News, now: Moment) -> Text {
     :repaired(held) => (held, "no longer held, since it's back in service")
     :recovering(held) => (held, "to be put back in service, since it's available again")
     :recovered(held) => (held, recovered)
-    :closed(closed) => (closed.case.node, closed.description())
+    :closed(closed) => (closed.case.node, outcome(closed))
   }
 
   "{time(now)} {node}: {text}\n"
