@@ -14,6 +14,7 @@ type Site {
   cluster: FakeCluster,
   now: Moment,
   running: List<Order> = [],
+  news: List<News> = [],                     // from the whole story, across restarts
   has_passed_last: Map<Text, Bool> = Map(),  // for each node that has been in a test
   referee: Referee = Referee {},
   scorekeeper: Scorekeeper,
@@ -42,6 +43,17 @@ fn Site.new(cap: Size = 3) -> Site {
     now,
     scorekeeper: Scorekeeper { max_holds: cap },
   }
+}
+
+// Kills the watch, with the commands that it has running, and starts another. That has the same
+// policy, and the records that were saved, unless it's given others.
+fn Site.restart(edit self, policy: Policy? = none, records: Records? = none) {
+  while @running.pop() is some(order) { @cluster.abandon(words_of(order)) }
+  saved = json.encode(records else @finder.records())
+  @finder = Finder(policy else @finder.policy, json.decode_saved<Records>(saved), @now)
+  @scorekeeper.life = @finder.policy.strike_life
+  @scorekeeper.max_holds = @finder.policy.repeat_holds
+  @gatekeeper.see_restart(@finder.policy.return_after)
 }
 
 fn words_of(order: Order) -> List<Text> {
@@ -74,6 +86,7 @@ fn Site.finish(edit self, at: Int) {
   @referee.see_result(words_of(order), has_passed)
   @scorekeeper.see_result(words_of(order), has_passed)
   @finder.record(order, Run { has_passed, ended: @now, took: 1m, note: "" })
+  @news.append(@finder.take_news())
 }
 
 // With `is_overtaken`, the running orders finish after the survey is taken and before it's read.
@@ -97,12 +110,12 @@ fn Site.start_round(edit self, is_overtaken: Bool = false) {
     @gatekeeper.see_in_service(node)
   }
 
-  earlier_news = @finder.news.size
   @finder.plan(history, seen, running, @now)
-  for news in copy @finder.news[earlier_news..] {
+  for news in @finder.take_news() {
     if news is :recruited(partner, _) { @expect_trusted(partner) }
     if news is :opened(case) { @expect_fair_evidence(case) }
     @keep_score(news)
+    @news.push(news)
   }
 
   for order in @finder.bench.orders {
@@ -247,7 +260,7 @@ fn Site.give_jobs(edit self, except: [Str]) {
 }
 
 fn Site.replaced(self) -> List<Node> {
-  @finder.news.filter_map(news => if news is :replaced(node, _, _) { copy node } else { none })
+  @news.filter_map(news => if news is :replaced(node, _, _) { copy node } else { none })
 }
 
 test "a good node is tested once and put back, and its old failures don't accuse it again" {
@@ -348,7 +361,7 @@ test "a cap that's too low for the open cases is refused" {
   var site = Site(cap: 5)
   for node in ["n4", "n5"] { site.accuse(node, :broken) }
   site.run(2)
-  expect Finder(policy_with(4), site.finder.records(), site.now) fails :cap_too_low(5)
+  expect site.restart(policy_with(4)) fails :cap_too_low(5)
 }
 
 test "a held node that the operator puts back starts afresh" {
@@ -423,7 +436,7 @@ fn Site.with_witness_let_go() -> Site {
 
 test "a replaced node counts toward the cap until it's back, even across a crash" {
   var site = Site.with_witness_let_go()
-  site.play(each(:crash, :lose(0)))
+  site.play(each(:restart(:as_before), :lose(0)))
   site.run(3)
   expect site.commands().ends_with("resume n1, resume n1, drain n7, test n0 n7")
 }
@@ -594,7 +607,7 @@ test "a case replaces three partners that can't be tested, and three more after 
   site.run(100)
   expect site.replaced() == ["n0", "n1", "n10", "n11"]
   site.cluster.machines["n0"].can_drain = true
-  site.play(:crash)
+  site.restart()
   site.run(100)
   expect site.replaced()[4..] == ["n2", "n0", "n1"] and site.endings() == ""
 }
@@ -661,7 +674,7 @@ test "a case isn't given up because the watch was stopped for a while" {
   site.accuse("n5", :good)
   site.run(1)
   site.now += 10h
-  site.finder = Finder(policy_with(3), site.finder.records(), site.now)
+  site.restart()
   site.run(10)
   expect site.endings() == "n5 passed"
 }
@@ -680,7 +693,7 @@ test "a conviction isn't overruled just because the records have lost the node's
 
   var records = site.finder.records()
   _ = records.seats.swap_remove("n5")
-  site.finder = Finder(policy_with(3), records, site.now)
+  site.restart(records: records)
   site.run(130)
   expect site.endings() == "n5 convicted" and site.cluster.drained() == ["n5"]
 }
@@ -785,7 +798,7 @@ test "a job counts against a node only if it ends after the last that its case s
   var site = Site()
   site.close_with_jobs_ahead("n5", :good)
   site.cluster.accuse("n5", site.now + later)
-  site.play(:crash)
+  site.restart()
   site.run(20)
   expect site.endings() == endings
 }
@@ -826,8 +839,9 @@ test "a partner that's held has the jobs that had been listed on it as its earli
 test "a case that closes by a clock that was set back doesn't undo an earlier one, even an old one" {
   var site = Site()
   site.try_out("n5")
-  first = site.finder.past[0].case
-  site.finder.past = [
+  var records = site.finder.records()
+  first = records.past[0].case
+  records.past = [
     Case { ..first, last_job: none }.close(:passed, first.opened - 1h),
     Case { node: "n5", opened: first.opened, reason: :not_suspected }.close(
       :down,
@@ -835,6 +849,7 @@ test "a case that closes by a clock that was set back doesn't undo an earlier on
     ),
   ]
 
+  site.restart(records: records)
   site.run(20)
   expect site.finder.past.size == 2
 }
@@ -849,13 +864,6 @@ fn Site.strikes(self) -> Text {
   @finder.strike_counts(@now).map((node, count) => "{node} {count}").sorted().join(", ")
 }
 
-fn Site.restart(edit self, policy: Policy) {
-  @finder = Finder(policy, @finder.records(), @now)
-  @scorekeeper.life = policy.strike_life
-  @scorekeeper.max_holds = policy.repeat_holds
-  @gatekeeper.see_restart(policy.return_after)
-}
-
 test "a node that's returned for passing gets a strike, even if it needed a reboot" {
   (health, expected) = each(
     (Health.good, "n5 1"),
@@ -866,7 +874,7 @@ test "a node that's returned for passing gets a strike, even if it needed a rebo
 
   var site = Site()
   site.try_out("n5", health)
-  site.play(:crash)
+  site.restart()
   site.run(1)
   expect site.strikes() == expected
 }
@@ -947,7 +955,7 @@ fn Site.with_reboot_due() -> Site {
 
 test "a node that passes with one strike is rebooted and tested again, and gets another" {
   var site = Site.with_reboot_due()
-  site.play(each(:crash, :rounds(0)))
+  site.play(each(:restart(:as_before), :rounds(0)))
   site.run(20)
   expect site.commands()
     == "drain n5, drain n0, test n5 n0, reboot n5, test n5 n0, resume n5, resume n0"
@@ -1068,7 +1076,7 @@ test "of the cases that close together, only as many are held as the limit allow
   site.run(5)
   for node in nodes { site.cluster.machines[node].jobs = 0 }
   site.run(2)
-  site.play(each(:crash, :finish(0)))
+  site.play(each(:restart(:as_before), :finish(0)))
   expect site.finder.open.size == 3
   site.run(1)
   expect site.finder.open.is_empty()
@@ -1188,7 +1196,7 @@ test "the wait starts again for a node that's listed as unavailable or left out"
 test "a restart starts the wait again" {
   var site = Site.after_outage(10m)
   site.run(10)
-  site.play(:crash)
+  site.restart()
   site.run(10)
   expect site.commands() == ""
   site.run(1)
@@ -1209,13 +1217,13 @@ test "the resume of a held node is tried again if it fails" {
   site.play(:lose(0))
   site.run(2)
   expect site.commands() == "resume n5, resume n0, resume n5" and site.cluster.drained() == []
-  expect site.finder.news.count(news => news == :recovering("n5")) == 1
+  expect site.news.count(news => news == :recovering("n5")) == 1
 }
 
 test "a node that's being put back keeps its strikes across a crash and another outage" {
   var site = Site.with_resumes_ordered()
   if each(false, true) { site.finish(0) }
-  site.play(:crash)
+  site.restart()
   if each(false, true) { site.cut_power() }
   expect site.finder.bench.held.has("n5")
   site.run(12)
@@ -1227,7 +1235,6 @@ test "a watch without --return-after doesn't finish putting a node back, nor wip
   var site = Site.with_resumes_ordered()
   has_taken_effect = each(false, true)
   if has_taken_effect { site.finish(0) }
-  site.play(:crash)
   site.restart(returning_after(none))
   site.run(30)
   expect site.commands() == "resume n5, resume n0" and site.strikes() == "n5 1"
@@ -1264,10 +1271,13 @@ test "a convicted suspect isn't put back just because damaged records also hold 
   var records = site.finder.records()
   _ = records.seats.swap_remove("n5")
   records.held["n5"] = Case { ..records.open[0], events: [] }.close(:down, site.now)
-  var finder = Finder(returning_after(1m), records, site.now)
+  site.restart(returning_after(1m), records)
+
+  // These rounds go around the keepers, who never saw that hold.
+  seen = survey.parse(site.cluster.node_lines())
   for minutes in 0..3 {
-    finder.plan(History(), survey.parse(site.cluster.node_lines()), [], site.now + 1m * minutes)
-    expect not finder.bench.orders.has(:resume("n5"))
+    site.finder.plan(History(), seen, [], site.now + 1m * minutes)
+    expect not site.finder.bench.orders.has(:resume("n5"))
   }
 }
 
@@ -1394,6 +1404,10 @@ table Pause | length: Duration {
   long      | 80h
 }
 
+// The next watch's --return-after.
+type ReturnAfter = as_before | left_out | minutes(Minutes)
+type Minutes = Int where 1 <= it < 8
+
 type Move =
   | rounds(Index)
   | round_left_running(is_overtaken: Bool)
@@ -1409,8 +1423,7 @@ type Move =
   | end_outage(Index)
   | put_back(Index)
   | pause(Pause)
-  | crash
-  | restart(return_after: Index)  // in minutes, with 0 for none
+  | restart(ReturnAfter)
 
 fn Site.play(edit self, move: Move) {
   match move {
@@ -1434,16 +1447,14 @@ fn Site.play(edit self, move: Move) {
     :end_outage(at) => @cluster.machines["n{at}"].end_outage()
     :put_back(at) => @cluster.machines["n{at}"].state = "up"
     :pause(pause) => @now += pause.length
-    :crash => {
-      while @running.pop() is some(order) { @cluster.abandon(words_of(order)) }
-      (saved, news) = (json.encode(@finder.records()), @finder.take_news())
-      @finder = Finder(@finder.policy, json.decode_saved<Records>(saved), @now)
-      @finder.news = news  // The tests read it as a log of the whole story.
-      @gatekeeper.see_restart(@finder.policy.return_after)
-    }
-    :restart(minutes) => {
-      @finder.policy.return_after = if minutes == 0 { none } else { 1m * minutes }
-      @play(:crash)
+    :restart(return_after) => {
+      wait: Duration? = match return_after {
+        :as_before => @finder.policy.return_after
+        :left_out => none
+        :minutes(count) => 1m * count
+      }
+
+      @restart(Policy { ..@finder.policy, return_after: wait })
     }
   }
 }
@@ -1533,7 +1544,7 @@ fn drawn_move(edit rng: random.Rng) -> Move {
     36 | 37 => :put_back(at)
     38 => :pause(if rng.below(8) == 0 { :long } else { Pause.all[rng.below(2)] })
     39 => :break_drain(at)
-    else => :crash
+    else => :restart(:as_before)
   }
 }
 
@@ -1576,7 +1587,7 @@ test "a story is the same whether its unavailable nodes are listed or left out" 
 ) {
   listed = play_drawn_story(cap, seed)
   left_out = play_drawn_story(cap, seed, leaves_out_unavailable: true)
-  expect left_out.commands() == listed.commands() and left_out.finder.news == listed.finder.news
+  expect left_out.commands() == listed.commands() and left_out.news == listed.news
 }
 
 // Tests can't run with some of the nodes, which change now and then.
@@ -1659,10 +1670,15 @@ test "the stories of repeat suspects have reboots, holds, wipes and nodes that a
   expect seen.keys().sorted() == ["held", "not counted", "rebooted", "spared", "wiped"]
 }
 
+fn drawn_restart(edit rng: random.Rng) -> Move {
+  minutes = rng.below(4)
+  :restart(if minutes == 0 { :left_out } else { :minutes(minutes) })
+}
+
 // The power is cut at any point of a case, for most of the nodes, and may come and go after that.
 // Each restart has its own --return-after, or none.
 fn play_outages(cap: Cap, seed: u64) -> Site {
-  var site = Site(cap), rng = random.new(seed), moves: List<Move> = [:restart(rng.below(4))]
+  var site = Site(cap), rng = random.new(seed), moves: List<Move> = [drawn_restart(edit rng)]
   site.cluster.leaves_out_unavailable = rng.below(2) == 0
   for at in 4..8 { moves.append([:accuse(at, :good), :rounds(5)]) }
   for _ in 0..4 {
@@ -1682,7 +1698,7 @@ fn play_outages(cap: Cap, seed: u64) -> Site {
     for _ in 0..16 {
       at = rng.below(8)
       match rng.below(12) {
-        0 => moves.push(:restart(rng.below(4)))
+        0 => moves.push(drawn_restart(edit rng))
         1 | 2 => moves.append([:take_out(at), :round_left_running(false), :end_outage(at)])
         3 => moves.push(:lose(0))
         4 | 5 => moves.push(:round_left_running(rng.below(2) == 0))
@@ -1722,7 +1738,7 @@ test "the stories of outages put back suspects with strikes and partners, and ke
 test "the drawn stories reach every ending, and make a partner of every node" {
   var endings = Set<Text>(), partners = Set<Node>(), has_accused_partner = false
   for seed in 0..60 {
-    for news in play_drawn_story(3 + seed % 5, u64(seed)).finder.news {
+    for news in play_drawn_story(3 + seed % 5, u64(seed)).news {
       match news {
         :closed(closed) => { _ = endings.add(closed.ending.name) }
         :recruited(partner, _) => { _ = partners.add(partner) }
@@ -1779,7 +1795,7 @@ fn play_slow_partners(cap: Cap, seed: u64) -> Site {
       8..=29 => if machine.state == "up" { machine.jobs += 1 }
       30 | 31 => machine.can_drain = not machine.can_drain
       32 => {
-        site.play(:crash)
+        site.restart()
         timekeepers.clear()
       }
       else => {}
@@ -1828,7 +1844,7 @@ test "however jobs and rounds interleave, no case opens on a job of a widespread
   }
 
   // Every node is good, so no partner fails.
-  for news in site.finder.news {
+  for news in site.news {
     if news is :opened(case) { expect case.reason is :failed_jobs(_) }
   }
 }
@@ -1837,8 +1853,7 @@ test "however jobs and rounds interleave, no case opens on a job of a widespread
 // record in that time, so the threshold is low too.
 fn Site.with_short_window(cap: Cap, minutes: Int) -> Site {
   var site = Site(cap)
-  policy = Policy { ..policy_with(cap), window: 1m * minutes, threshold: 50 }
-  site.finder = Finder(policy, Records {}, site.now)
+  site.restart(Policy { ..policy_with(cap), window: 1m * minutes, threshold: 50 })
   site
 }
 
