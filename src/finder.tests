@@ -1,4 +1,5 @@
-// These tests play whole investigations against a fake cluster, a round each minute.
+// A Site plays whole investigations against a fake cluster, a round each minute, and has the
+// referee and the keepers judge each round. The tests that use it are in stories/, by topic.
 import random
 import ./fake_cluster { FakeCluster, Health, Machine }
 import ./gatekeeper { Gatekeeper }
@@ -9,10 +10,11 @@ import ./scorekeeper { Scorekeeper }
 import ./survey
 import ./timekeeper { Round, Timekeeper }
 
-type Site {
+pub data Site {
   finder: Finder,
   cluster: FakeCluster,
   now: Moment,
+  started: Moment,  // when the latest watch did
   running: List<Order> = [],
   news: List<News> = [],                     // from the whole story, across restarts
   has_passed_last: Map<Text, Bool> = Map(),  // for each node that has been in a test
@@ -21,7 +23,7 @@ type Site {
   gatekeeper: Gatekeeper = Gatekeeper {},
 }
 
-fn policy_with(cap: Size) -> Policy {
+pub fn policy_with(cap: Size) -> Policy {
   Policy {
     cap,
     threshold: 150,
@@ -35,62 +37,90 @@ fn policy_with(cap: Size) -> Policy {
   }
 }
 
-fn Site.new(cap: Size = 3) -> Site {
+pub fn Site.new(cap: Size = 3) -> Site {
   now = Moment.from_seconds(1_800_000_000)
   Site {
     finder: Finder(policy_with(cap), Records {}, now),
     cluster: FakeCluster(12, now),
     now,
+    started: now,
     scorekeeper: Scorekeeper { max_holds: cap },
   }
 }
 
-// Kills the watch, with the commands that it has running, and starts another. That has the same
-// policy, and the records that were saved, unless it's given others.
-fn Site.restart(edit self, policy: Policy? = none, records: Records? = none) {
-  while @running.pop() is some(order) { @cluster.abandon(words_of(order)) }
-  saved = json.encode(records else @finder.records())
-  @finder = Finder(policy else @finder.policy, json.decode_saved<Records>(saved), @now)
-  @scorekeeper.life = @finder.policy.strike_life
-  @scorekeeper.max_holds = @finder.policy.repeat_holds
-  @gatekeeper.see_restart(@finder.policy.return_after)
-}
-
-fn words_of(order: Order) -> List<Text> {
-  match order {
-    :drain(node) => ["drain", node]
-    :resume(node) => ["resume", node]
-    :reboot(node) => ["reboot", node]
-    :pair_test(first, second) => ["test", first, second]
+pub fn Site.with_two_strikes(nodes: [Str], policy: Policy) -> Site {
+  var site = Site(cap: 7)
+  site.restart(policy)
+  for _ in 0..2 {
+    for node in nodes { site.try_out(node) }
   }
+
+  site.cluster.commands.clear()
+  site
 }
 
-fn Site.accuse(edit self, node: Str, health: Health) {
+// --- What happens at the site ---
+
+pub fn Site.accuse(edit self, node: Str, health: Health) {
   @now += 1s
   @cluster.machines[node].health = health
   @cluster.accuse(node, @now)
 }
 
-fn Site.finish(edit self, at: Int) {
-  order = @running.remove(at)
-  if order is :pair_test(first, second) and not @cluster.can_run(words_of(order)) {
-    @cluster.abandon(words_of(order))
-    return @finder.note_blocked_test(first, second, @now)
-  }
+// Suspects the node, and lets its case run to the end.
+pub fn Site.try_out(edit self, node: Str, health: Health = :good) {
+  @accuse(node, health)
+  @run(20)
+}
 
-  has_passed = @cluster.finish(words_of(order))
-  if order is :pair_test(first, second) {
-    for node in [first, second] { @has_passed_last[node] = has_passed }
-  }
+// The user's record is as good as any, so a failure of hers is worth the most points.
+pub fn Site.earn_good_record(edit self) {
+  for _ in 0..400 { @cluster.end_job("ann", "completed", "n11", @now) }
+}
 
-  @referee.see_result(words_of(order), has_passed)
-  @scorekeeper.see_result(words_of(order), has_passed)
-  @finder.record(order, Run { has_passed, ended: @now, took: 1m, note: "" })
-  @news.append(@finder.take_news())
+pub fn Site.fail_jobs(edit self, nodes: Str, count: Int) {
+  @now += 1s
+  for _ in 0..count { @cluster.end_job("ann", "failed", nodes, @now) }
+}
+
+pub fn Site.give_jobs(edit self, except: [Str]) {
+  for name, edit machine in @cluster.machines {
+    if not except.has(name) { machine.jobs = 1 }
+  }
+}
+
+// Lets time pass, and then has every node earn its trust again.
+pub fn Site.wait(edit self, time: Duration) {
+  @now += time
+  for _ in 0..3 {
+    @cluster.end_job("bob", "completed", @cluster.machines.keys().join(","), @now)
+  }
+}
+
+// Kills the watch, with the commands that it has running, and starts another. That has the same
+// policy, and the records that were saved, unless it's given others.
+pub fn Site.restart(edit self, policy: Policy? = none, records: Records? = none) {
+  while @running.pop() is some(order) { @cluster.abandon(words_of(order)) }
+  saved = json.encode(records else @finder.records())
+  @finder = Finder(policy else @finder.policy, json.decode_saved<Records>(saved), @now)
+  @started = @now
+  @scorekeeper.life = @finder.policy.strike_life
+  @scorekeeper.max_holds = @finder.policy.repeat_holds
+  @gatekeeper.see_restart(@finder.policy.return_after)
+}
+
+// --- Rounds ---
+
+pub fn Site.run(edit self, rounds: Int) {
+  for _ in 0..rounds {
+    @start_round()
+    while not @running.is_empty() { @finish(0) }
+    @expect_cap_is_kept()
+  }
 }
 
 // With `is_overtaken`, the running orders finish after the survey is taken and before it's read.
-fn Site.start_round(edit self, is_overtaken: Bool = false) {
+pub fn Site.start_round(edit self, is_overtaken: Bool = false) {
   @now += 1m
   var history = History.new()
   _ = history.add_listing(@cluster.job_lines, @now)
@@ -128,6 +158,55 @@ fn Site.start_round(edit self, is_overtaken: Bool = false) {
   @gatekeeper.see_round(drained, in_use, @cluster.commands[earlier_commands..], @now)
   @expect_true_records()
 }
+
+pub fn Site.finish(edit self, at: Int) {
+  order = @running.remove(at)
+  if order is :pair_test(first, second) and not @cluster.can_run(words_of(order)) {
+    @cluster.abandon(words_of(order))
+    return @finder.note_blocked_test(first, second, @now)
+  }
+
+  has_passed = @cluster.finish(words_of(order))
+  if order is :pair_test(first, second) {
+    for node in [first, second] { @has_passed_last[node] = has_passed }
+  }
+
+  @referee.see_result(words_of(order), has_passed)
+  @scorekeeper.see_result(words_of(order), has_passed)
+  @finder.record(order, Run { has_passed, ended: @now, took: 1m, note: "" })
+  @news.append(@finder.take_news())
+}
+
+fn words_of(order: Order) -> List<Text> {
+  match order {
+    :drain(node) => ["drain", node]
+    :resume(node) => ["resume", node]
+    :reboot(node) => ["reboot", node]
+    :pair_test(first, second) => ["test", first, second]
+  }
+}
+
+// --- What a test can look at ---
+
+pub fn Site.cases(self) -> Casebook { @finder.casebook() }
+
+pub fn Site.commands(self) -> Text { @cluster.commands.join(", ") }
+
+pub fn Site.endings(self) -> Text {
+  var endings = List<Text>()
+  @cases().each_closed(closed => endings.push("{closed.case.node} {closed.ending}"))
+  endings.sorted().join(", ")
+}
+
+pub fn Site.replaced(self) -> List<Node> {
+  @news.filter_map(news => if news is :replaced(node, _, _) { copy node } else { none })
+}
+
+pub fn Site.strikes(self) -> Text {
+  @finder.strike_counts(@now).map((node, count) => "{node} {count}").sorted().join(", ")
+}
+
+// --- Checks on every round ---
 
 fn Site.keep_score(edit self, news: News) {
   match news {
@@ -233,35 +312,160 @@ fn Site.expect_true_records(self) {
   }
 }
 
-fn Site.run(edit self, rounds: Int) {
-  for _ in 0..rounds {
-    @start_round()
-    while not @running.is_empty() { @finish(0) }
-    @expect_cap_is_kept()
-  }
-}
-
-fn Site.expect_cap_is_kept(self) {
+pub fn Site.expect_cap_is_kept(self) {
   expect @cluster.drained().count(node => not @finder.bench.held.has(node)) <= @finder.policy.cap
 }
 
-fn Site.commands(self) -> Text { @cluster.commands.join(", ") }
+// --- Moves, for generated stories ---
 
-fn Site.endings(self) -> Text {
-  var endings = List<Text>()
-  @finder.casebook().each_closed(closed => endings.push("{closed.case.node} {closed.ending}"))
-  endings.sorted().join(", ")
+pub type Index = Int where 0 <= it < 8
+pub type Cap = Size where 3 <= it <= 7
+
+// Eve's jobs always fail. Each stranger runs only one.
+pub type User = ann | bob | stranger | eve
+
+// Long enough to outlast a reboot, a case's patience and the window.
+pub table Pause | length: Duration {
+  short         | 40m
+  medium        | 3h
+  long          | 80h
 }
 
-fn Site.give_jobs(edit self, except: [Str]) {
-  for name, edit machine in @cluster.machines {
-    if not except.has(name) { machine.jobs = 1 }
+// The next watch's --return-after.
+pub type ReturnAfter = as_before | left_out | minutes(Minutes)
+
+pub type Minutes = Int where 1 <= it < 8
+
+pub type Move =
+  | rounds(Index)
+  | round_left_running(is_overtaken: Bool)
+  | finish(Index)
+  | lose(Index)
+  | accuse(Index, Health)
+  | set_health(Index, Health)
+  | start_job(Index)
+  | end_job(Index)
+  | list_job(User, Index, Index)
+  | break_drain(Index)
+  | take_out(Index)
+  | end_outage(Index)
+  | put_back(Index)
+  | pause(Pause)
+  | restart(ReturnAfter)
+
+pub fn Site.play(edit self, move: Move) {
+  match move {
+    :rounds(count) => @run(count + 1)
+    :round_left_running(is_overtaken) => @start_round(is_overtaken)
+    :finish(at) => if at < @running.size { @finish(at) }
+    :lose(at) => if at < @running.size { @cluster.abandon(words_of(@running.remove(at))) }
+    :accuse(at, health) => {
+      @cluster.accuse("n{at}", @now)
+      @cluster.machines["n{at}"].health = health
+    }
+    :set_health(at, health) => @cluster.machines["n{at}"].health = health
+    :start_job(at) => {
+      edit machine = @cluster.machines["n{at}"]
+      if machine.state == "up" { machine.jobs += 1 }
+    }
+    :end_job(at) => @cluster.machines["n{at}"].jobs = 0
+    :list_job(user, from, to) => @list_job(user, min(from, to), max(from, to))
+    :break_drain(at) => @cluster.machines["n{at}"].can_drain = false
+    :take_out(at) => @cluster.machines["n{at}"].take_out()
+    :end_outage(at) => @cluster.machines["n{at}"].end_outage()
+    :put_back(at) => @cluster.machines["n{at}"].state = "up"
+    :pause(pause) => @now += pause.length
+    :restart(return_after) => {
+      wait: Duration? = match return_after {
+        :as_before => @finder.policy.return_after
+        :left_out => none
+        :minutes(count) => 1m * count
+      }
+
+      @restart(Policy { ..@finder.policy, return_after: wait })
+    }
   }
 }
 
-fn Site.replaced(self) -> List<Node> {
-  @news.filter_map(news => if news is :replaced(node, _, _) { copy node } else { none })
+// A job ends on a block of nodes, and has failed if any of them is bad.
+pub fn Site.list_job(edit self, user: User, first: Index, last: Index) {
+  nodes = List.filled_by(last + 1 - first, at => "n{first + at}")
+  has_failed = user is :eve or nodes.any(node => @cluster.machines[node].health is not :good)
+  name: Text = if user is :stranger { "user{@cluster.job_count}" } else { user.name }
+  @cluster.end_job(name, if has_failed { "failed" } else { "completed" }, nodes.join(","), @now)
 }
+
+// Plays the moves, and then rounds alone until no node is withdrawn.
+pub fn Site.play_to_the_end(edit self, moves: [Move]) {
+  var may_be_convicted = Set<Text>()
+  for move in moves {
+    if move is :accuse(at, health) | :set_health(at, health) {
+      if health is not :good { may_be_convicted.add("n{at}") }
+
+      // The rule for a conviction can't see through a partner that recovers by itself.
+      if health is :good and @cluster.machines["n{at}"].health is not :good {
+        for case in @cases().open {
+          if case.partner == "n{at}" { may_be_convicted.add(case.node) }
+        }
+      }
+    }
+
+    @play(move)
+    @expect_cap_is_kept()
+  }
+
+  @run_to_the_end(may_be_convicted)
+}
+
+pub fn Site.run_to_the_end(edit self, may_be_convicted: Set<Text>) {
+  for _, edit machine in @cluster.machines {
+    machine.jobs = 0
+    machine.can_drain = true
+  }
+
+  for _ in 0..100 {
+    @run(2)
+    if @finder.bench.seats.is_empty() { break }
+    if @finder.bench.orders.is_empty() { @now += 20m }
+  }
+
+  expect @cases().open.is_empty() and @finder.bench.seats.is_empty()
+  expect @cluster.drained().all(node => @finder.bench.held.has(node))
+  @cases().each_closed(closed => {
+    expect closed.ending is not :unrecorded
+    if closed.case.is_convicted() { expect may_be_convicted.has(closed.case.node) }
+  })
+}
+
+pub fn drawn_job(edit rng: random.Rng) -> Move {
+  first = rng.below(8)
+  user = if rng.below(10) == 0 { User.eve } else { User.all[rng.below(3)] }
+  :list_job(user, first, min(first + rng.below(4), 7))
+}
+
+// Most moves are rounds and jobs, so that cases get far between the upsets.
+pub fn drawn_move(edit rng: random.Rng) -> Move {
+  (at, health) = (rng.below(8), Health.all[rng.below(Health.all.size)])
+  match rng.below(41) {
+    0..=4 => :rounds(rng.below(3))
+    5..=11 => :round_left_running(rng.below(2) == 0)
+    12..=15 => :finish(rng.below(2))
+    16..=25 => drawn_job(edit rng)
+    26 => :lose(rng.below(2))
+    27 => :accuse(at, health)
+    28 | 29 => :set_health(at, if rng.below(2) == 0 { :good } else { health })
+    30 => :start_job(at)
+    31 | 32 => :end_job(at)
+    33 => :take_out(at)
+    34 | 35 => :end_outage(at)
+    36 | 37 => :put_back(at)
+    38 => :pause(if rng.below(8) == 0 { :long } else { Pause.all[rng.below(2)] })
+    39 => :break_drain(at)
+    else => :restart(:as_before)
+  }
+}
+
+// --- Tests ---
 
 test "a good node is tested once and put back, and its old failures don't accuse it again" {
   var site = Site()
@@ -346,7 +550,7 @@ test "a test that always fails convicts nobody, and the suspicion doesn't spread
   for _, edit machine in site.cluster.machines { machine.health = :broken }
   site.accuse("n5", :broken)
   site.run(120)
-  expect site.finder.past.size == 4 and site.finder.past.all(each => each.ending is :inconclusive)
+  expect site.cases().past.size == 4 and site.cases().past.all(each => each.ending is :inconclusive)
   expect site.cluster.drained() == [] and not site.commands().contains("reboot")
 }
 
@@ -698,14 +902,6 @@ test "a conviction isn't overruled just because the records have lost the node's
   expect site.endings() == "n5 convicted" and site.cluster.drained() == ["n5"]
 }
 
-// Lets time pass, and then has every node earn its trust again.
-fn Site.wait(edit self, time: Duration) {
-  @now += time
-  for _ in 0..3 {
-    @cluster.end_job("bob", "completed", @cluster.machines.keys().join(","), @now)
-  }
-}
-
 test "a second conviction skips the reboot only if one cured the node within the window" {
   (earlier, time, endings) = each(
     (Health.needs_reboot, 71h, "n5 convicted, n5 passed"),
@@ -787,10 +983,10 @@ test "a closed case is kept for 30 days, and for as long as its node is held" {
 // s ahead.
 fn Site.close_with_jobs_ahead(edit self, nodes: Str, health: Health) {
   @accuse("n5", health)
-  while not @finder.open.any(case => case.next_step() is :close(_)) { @run(1) }
+  while not @cases().open.any(case => case.next_step() is :close(_)) { @run(1) }
   @cluster.accuse(nodes, @now + 1m + 55s)
   @run(1)
-  expect @finder.open.is_empty()
+  expect @cases().open.is_empty()
 }
 
 test "a job counts against a node only if it ends after the last that its case saw listed" {
@@ -818,7 +1014,7 @@ test "a case is kept until its earlier jobs have left the window" {
   site.run(3)
   site.now = closed_at + 24h * 40 - 30s
   site.run(1)
-  expect site.finder.open.is_empty() and site.endings() == "n5 passed"
+  expect site.cases().open.is_empty() and site.endings() == "n5 passed"
   site.run(1)
   expect site.endings() == ""
 }
@@ -851,17 +1047,7 @@ test "a case that closes by a clock that was set back doesn't undo an earlier on
 
   site.restart(records: records)
   site.run(20)
-  expect site.finder.past.size == 2
-}
-
-// Suspects the node, and lets its case run to the end.
-fn Site.try_out(edit self, node: Str, health: Health = :good) {
-  @accuse(node, health)
-  @run(20)
-}
-
-fn Site.strikes(self) -> Text {
-  @finder.strike_counts(@now).map((node, count) => "{node} {count}").sorted().join(", ")
+  expect site.cases().past.size == 2
 }
 
 test "a node that's returned for passing gets a strike, even if it needed a reboot" {
@@ -1008,17 +1194,6 @@ test "a case goes by the strikes that its node had when it opened" {
   expect site.commands().count("reboot") == reboots
 }
 
-fn Site.with_two_strikes(nodes: [Str], policy: Policy) -> Site {
-  var site = Site(cap: 7)
-  site.restart(policy)
-  for _ in 0..2 {
-    for node in nodes { site.try_out(node) }
-  }
-
-  site.cluster.commands.clear()
-  site
-}
-
 test "a node that passes with two strikes is held, even if this case has rebooted it" {
   (health, reboots) = each((Health.good, 0), (Health.needs_reboot, 1))
   var site = Site.with_two_strikes(["n5"], policy_with(3))
@@ -1077,9 +1252,9 @@ test "of the cases that close together, only as many are held as the limit allow
   for node in nodes { site.cluster.machines[node].jobs = 0 }
   site.run(2)
   site.play(each(:restart(:as_before), :finish(0)))
-  expect site.finder.open.size == 3
+  expect site.cases().open.size == 3
   site.run(1)
-  expect site.finder.open.is_empty()
+  expect site.cases().open.is_empty()
   expect site.finder.bench.held.size == limit and site.strikes() == strikes
 }
 
@@ -1291,7 +1466,7 @@ test "a check that ends after its suspect was held for an outage convicts nobody
   expect site.running == [:pair_test("n0", "n1")] and site.endings() == "n5 down"
   site.cluster.machines["n5"].end_outage()
   site.run(12)
-  expect site.cluster.drained() == [] and site.finder.past[0].case.events.size == 1
+  expect site.cluster.drained() == [] and site.cases().past[0].case.events.size == 1
 }
 
 test "nodes that are held for other reasons wait for the operator, even after an outage" {
@@ -1314,16 +1489,6 @@ test "a node is put back though the cap is full" {
   site.give_jobs(except: ["n0", "n1", "n5", "n6"])
   site.run(12)
   expect site.finder.bench.seats.size == 3 and site.finder.bench.held.is_empty()
-}
-
-// The user's record is as good as any, so a failure of hers is worth the most points.
-fn Site.earn_good_record(edit self) {
-  for _ in 0..400 { @cluster.end_job("ann", "completed", "n11", @now) }
-}
-
-fn Site.fail_jobs(edit self, nodes: Str, count: Int) {
-  @now += 1s
-  for _ in 0..count { @cluster.end_job("ann", "failed", nodes, @now) }
 }
 
 test "a user who breaks her code gets no node withdrawn, even once she has mended it" {
@@ -1391,124 +1556,6 @@ test "a node whose last jobs completed is a partner, unless it has the threshold
   expect site.commands() == "drain n5, drain {partner}"
 }
 
-type Index = Int where 0 <= it < 8
-type Cap = Size where 3 <= it <= 7
-
-// Eve's jobs always fail. Each stranger runs only one.
-type User = ann | bob | stranger | eve
-
-// Long enough to outlast a reboot, a case's patience and the window.
-table Pause | length: Duration {
-  short     | 40m
-  medium    | 3h
-  long      | 80h
-}
-
-// The next watch's --return-after.
-type ReturnAfter = as_before | left_out | minutes(Minutes)
-type Minutes = Int where 1 <= it < 8
-
-type Move =
-  | rounds(Index)
-  | round_left_running(is_overtaken: Bool)
-  | finish(Index)
-  | lose(Index)
-  | accuse(Index, Health)
-  | set_health(Index, Health)
-  | start_job(Index)
-  | end_job(Index)
-  | list_job(User, Index, Index)
-  | break_drain(Index)
-  | take_out(Index)
-  | end_outage(Index)
-  | put_back(Index)
-  | pause(Pause)
-  | restart(ReturnAfter)
-
-fn Site.play(edit self, move: Move) {
-  match move {
-    :rounds(count) => @run(count + 1)
-    :round_left_running(is_overtaken) => @start_round(is_overtaken)
-    :finish(at) => if at < @running.size { @finish(at) }
-    :lose(at) => if at < @running.size { @cluster.abandon(words_of(@running.remove(at))) }
-    :accuse(at, health) => {
-      @cluster.accuse("n{at}", @now)
-      @cluster.machines["n{at}"].health = health
-    }
-    :set_health(at, health) => @cluster.machines["n{at}"].health = health
-    :start_job(at) => {
-      edit machine = @cluster.machines["n{at}"]
-      if machine.state == "up" { machine.jobs += 1 }
-    }
-    :end_job(at) => @cluster.machines["n{at}"].jobs = 0
-    :list_job(user, from, to) => @list_job(user, min(from, to), max(from, to))
-    :break_drain(at) => @cluster.machines["n{at}"].can_drain = false
-    :take_out(at) => @cluster.machines["n{at}"].take_out()
-    :end_outage(at) => @cluster.machines["n{at}"].end_outage()
-    :put_back(at) => @cluster.machines["n{at}"].state = "up"
-    :pause(pause) => @now += pause.length
-    :restart(return_after) => {
-      wait: Duration? = match return_after {
-        :as_before => @finder.policy.return_after
-        :left_out => none
-        :minutes(count) => 1m * count
-      }
-
-      @restart(Policy { ..@finder.policy, return_after: wait })
-    }
-  }
-}
-
-// A job ends on a block of nodes, and has failed if any of them is bad.
-fn Site.list_job(edit self, user: User, first: Index, last: Index) {
-  nodes = List.filled_by(last + 1 - first, at => "n{first + at}")
-  has_failed = user is :eve or nodes.any(node => @cluster.machines[node].health is not :good)
-  name: Text = if user is :stranger { "user{@cluster.job_count}" } else { user.name }
-  @cluster.end_job(name, if has_failed { "failed" } else { "completed" }, nodes.join(","), @now)
-}
-
-// Plays the moves, and then rounds alone until no node is withdrawn.
-fn Site.play_to_the_end(edit self, moves: [Move]) {
-  var may_be_convicted = Set<Text>()
-  for move in moves {
-    if move is :accuse(at, health) | :set_health(at, health) {
-      if health is not :good { may_be_convicted.add("n{at}") }
-
-      // The rule for a conviction can't see through a partner that recovers by itself.
-      if health is :good and @cluster.machines["n{at}"].health is not :good {
-        for case in @finder.open {
-          if case.partner == "n{at}" { may_be_convicted.add(case.node) }
-        }
-      }
-    }
-
-    @play(move)
-    @expect_cap_is_kept()
-  }
-
-  @run_to_the_end(may_be_convicted)
-}
-
-fn Site.run_to_the_end(edit self, may_be_convicted: Set<Text>) {
-  for _, edit machine in @cluster.machines {
-    machine.jobs = 0
-    machine.can_drain = true
-  }
-
-  for _ in 0..100 {
-    @run(2)
-    if @finder.bench.seats.is_empty() { break }
-    if @finder.bench.orders.is_empty() { @now += 20m }
-  }
-
-  expect @finder.open.is_empty() and @finder.bench.seats.is_empty()
-  expect @cluster.drained().all(node => @finder.bench.held.has(node))
-  @finder.casebook().each_closed(closed => {
-    expect closed.ending is not :unrecorded
-    if closed.case.is_convicted() { expect may_be_convicted.has(closed.case.node) }
-  })
-}
-
 test "whatever happens, the rules hold and every node is accounted for in the end" (
   cap: Cap,
   faults: [Health; 3],
@@ -1518,34 +1565,6 @@ test "whatever happens, the rules hold and every node is accounted for in the en
   site.play_to_the_end(
     List.filled_by(3, at => Move.accuse(at + 3, faults[at])) + [Move.rounds(1)] + moves
   )
-}
-
-fn drawn_job(edit rng: random.Rng) -> Move {
-  first = rng.below(8)
-  user = if rng.below(10) == 0 { User.eve } else { User.all[rng.below(3)] }
-  :list_job(user, first, min(first + rng.below(4), 7))
-}
-
-// Most moves are rounds and jobs, so that cases get far between the upsets.
-fn drawn_move(edit rng: random.Rng) -> Move {
-  (at, health) = (rng.below(8), Health.all[rng.below(Health.all.size)])
-  match rng.below(41) {
-    0..=4 => :rounds(rng.below(3))
-    5..=11 => :round_left_running(rng.below(2) == 0)
-    12..=15 => :finish(rng.below(2))
-    16..=25 => drawn_job(edit rng)
-    26 => :lose(rng.below(2))
-    27 => :accuse(at, health)
-    28 | 29 => :set_health(at, if rng.below(2) == 0 { :good } else { health })
-    30 => :start_job(at)
-    31 | 32 => :end_job(at)
-    33 => :take_out(at)
-    34 | 35 => :end_outage(at)
-    36 | 37 => :put_back(at)
-    38 => :pause(if rng.below(8) == 0 { :long } else { Pause.all[rng.below(2)] })
-    39 => :break_drain(at)
-    else => :restart(:as_before)
-  }
 }
 
 // No node has a record at first, so the drawn jobs decide which are suspected and which are
@@ -1656,7 +1675,7 @@ test "the stories of repeat suspects have reboots, holds, wipes and nodes that a
   var seen = Set<Text>()
   for seed in 0..20 {
     site = play_repeat_suspects(3 + seed % 5, u64(seed))
-    site.finder.casebook().each_closed(closed => {
+    site.cases().each_closed(closed => {
       if closed.ending is :struck_out { seen.add("held") }
       if closed.was_spared() { seen.add("spared") }
       if closed.strike is some(:wiped) { seen.add("wiped") }
@@ -1722,7 +1741,7 @@ test "the stories of outages put back suspects with strikes and partners, and ke
   var seen = Set<Text>()
   for seed in 0..20 {
     site = play_outages(3 + seed % 5, u64(seed))
-    site.finder.casebook().each_closed(closed => {
+    site.cases().each_closed(closed => {
       if closed.strike is some(:wiped) { seen.add("wiped") }
       if closed.ending is :down and closed.case.is_convicted() { seen.add("convict") }
       if closed.recovery is some(:put_back(_)) {
@@ -1748,12 +1767,12 @@ test "the drawn stories reach every ending, and make a partner of every node" {
     }
   }
 
-  expect cases.Ending.all.filter(ending => not endings.has(ending.name)) == [:unrecorded]
+  expect Ending.all.filter(ending => not endings.has(ending.name)) == [:unrecorded]
   expect partners.size == 8 and has_accused_partner
 }
 
 fn Site.start_timed_round(edit self, edit timekeepers: Map<Node, Timekeeper>) {
-  (before, held_count) = (copy @finder.open, @finder.bench.held.size)
+  (before, held_count) = (copy @cases().open, @finder.bench.held.size)
   in_use = @finder.bench.seats.keys().filter(node => {
     @running.any(order => order is :pair_test(_, _) | :reboot(_) and order.involves(node))
   })
@@ -1767,9 +1786,9 @@ fn Site.start_timed_round(edit self, edit timekeepers: Map<Node, Timekeeper>) {
   // A hold may free its seat after the other cases have had their turn in this round.
   has_room = seats.size + @finder.bench.held.size - held_count < @finder.policy.cap
   round = Round { now: @now, seen, in_use, spare, has_room }
-  for case in @finder.open {
+  for case in @cases().open {
     earlier = before.first_where(other => other.node == case.node) else continue
-    edit keeper = timekeepers.get_or_insert(case.node, Timekeeper { started: @finder.started })
+    edit keeper = timekeepers.get_or_insert(case.node, Timekeeper { started: @started })
     keeper.see(earlier, case, round)
   }
 }
@@ -1899,7 +1918,7 @@ test "the stories of broken code have convictions, and cases that outlast their 
   var has_conviction = false, has_outlasted = false, has_believed_ann = false
   for seed in 0..20 {
     site = play_broken_code(3 + seed % 5, u64(seed))
-    site.finder.casebook().each_closed(closed => if closed.case.reason is :failed_jobs(evidence) {
+    site.cases().each_closed(closed => if closed.case.reason is :failed_jobs(evidence) {
       if closed.case.is_convicted() { has_conviction = true }
       for failure in evidence.failures {
         if closed.at - failure.ended > site.finder.policy.window { has_outlasted = true }
@@ -1929,5 +1948,5 @@ test "however long broken code goes on, the bad node is the only one that gets a
     site.run_with_partners()
   }
 
-  expect site.endings() == "{bad} convicted" and site.finder.open.is_empty()
+  expect site.endings() == "{bad} convicted" and site.cases().open.is_empty()
 }
