@@ -118,9 +118,33 @@ fn with_cluster(suspects: [(Str, Health)], story: fn()) {
   })
 }
 
-fn start_watch(cap: Int = 3) -> HostProcess {
-  start_command("watch --cluster site --state state --cap {cap}")
+fn watch_command(options: Str, cap: Int) -> Text {
+  "watch --cluster site --state state --cap {cap} {options}"
 }
+
+fn start_watch(options: Str = "", cap: Int = 3) -> HostProcess {
+  start_command(watch_command(options, cap))
+}
+
+// This is for a watch that refuses to start.
+fn run_watch(options: Str = "", cap: Int = 3) -> CommandResult {
+  run_command(watch_command(options, cap))
+}
+
+fn run_status() -> CommandResult { run_command("status --state state") }
+
+fn run_strikes(options: Str = "") -> CommandResult {
+  run_command("strikes --state state {options}")
+}
+
+fn output_of(result: CommandResult) -> Text {
+  expect result.exit_code == 0 and result.stderr == ""
+  result.stdout
+}
+
+fn status_listed() -> Text { output_of(run_status()) }
+fn strikes_listed(options: Str = "") -> Text { output_of(run_strikes(options)) }
+fn evidence_listed(node: Str) -> Text { output_of(run_command("evidence {node} --state state")) }
 
 fn pause(time: Duration) { _ = tasks.sleep(time) }
 
@@ -157,12 +181,12 @@ test "a broken node is tested, rebooted, tested again and held" with scenarios {
 
 test "status and evidence show a case while it's open, and after it has closed" with scenarios {
   with_cluster([("n5", :broken)], () => {
-    expect run_command("status --state state")
+    expect run_status()
       == CommandResult { exit_code: 1, stderr: "error: no watch has used state\n" }
 
     _ = start_watch()
     pause(4m)
-    expect run_command("status --state state").stdout == """
+    expect status_listed() == """
       3 withdrawn for testing, 0 held for repair
       NODE  STATUS
       n5    suspect: its partner is to be tested with another node
@@ -170,18 +194,18 @@ test "status and evidence show a case while it's open, and after it has closed" 
       n1    trusted partner for n5
 
       """
-    expect run_command("evidence n5 --state state").stdout
+    expect evidence_listed("n5")
       .ends_with("(exit code 1)\n  open: its partner is to be tested with another node\n")
 
     pause(16m)
-    expect run_command("status --state state").stdout == """
+    expect status_listed() == """
       0 withdrawn for testing, 1 held for repair
       NODE  STATUS
       n5    held for repair: it was convicted by its tests
 
       """
 
-    lines = run_command("evidence n5 --state state").stdout.lines().map(line => "{line}")
+    lines = evidence_listed("n5").lines().map(line => "{line}")
     expect lines[0] == "Case against n5"
     expect lines[8..].map(line => line[24..]) == [
       "job 11 of user10 failed (+20)",
@@ -194,8 +218,7 @@ test "status and evidence show a case while it's open, and after it has closed" 
       "held for repair: it was convicted by its tests",
     ]
 
-    expect run_command("evidence n0 --state state").stdout
-      == "There's no case on record against n0.\n"
+    expect evidence_listed("n0") == "There's no case on record against n0.\n"
   })
 }
 
@@ -213,7 +236,7 @@ test "two suspects are tested at the same time" with scenarios {
 test "the cap that's given is used to the full, and never exceeded" with scenarios {
   cap = each(3, 4, 5)
   with_cluster([("n5", :needs_reboot), ("n6", :needs_reboot)], () => {
-    _ = start_watch(cap)
+    _ = start_watch(cap: cap)
     var most = 0
     for _ in 0..120 {
       pause(10s)
@@ -227,7 +250,7 @@ test "the cap that's given is used to the full, and never exceeded" with scenari
 
 test "a listing that an order overtook doesn't get that order made again" with scenarios {
   with_cluster([("n5", :good)], () => {
-    _ = start_command("watch --cluster site --state state --cap 3 --interval 1s")
+    _ = start_watch("--interval 1s")
     pause(3m)
     expect Machines.get().cluster.commands
       == ["drain n5", "drain n0", "test n5 n0", "resume n5", "resume n0"]
@@ -308,7 +331,7 @@ test "jobs that are listed up to an hour late still count" with scenarios {
 test "jobs that ended while they couldn't be listed count, however long that lasted"
     with scenarios {
   with_cluster([], () => {
-    _ = start_command("watch --cluster site --state state --cap 3 --interval 5m")
+    _ = start_watch("--interval 5m")
     pause(1m)
     change_site(site => {
       site.overrides["jobs"] = (1s, 2)
@@ -327,7 +350,7 @@ test "a node is a suspect once it has just the threshold's points" with scenario
   (threshold, drained) = each((160, "n5"), (161, ""))
   with_cluster([("n5", :good)], () => {
     change_site(site => site.cluster.machines["n5"].jobs = 1)
-    _ = start_command("watch --cluster site --state state --cap 3 --threshold {threshold}")
+    _ = start_watch("--threshold {threshold}")
     pause(2m)
     expect Machines.get().cluster.drained().join("") == drained
   })
@@ -341,7 +364,7 @@ test "a case waits for as long as the options say" with scenarios {
 
   with_cluster([("n5", :good)], () => {
     change_site(site => site.cluster.machines["n5"].jobs = 1)
-    watch = start_command("watch --cluster site --state state --cap 3 {option} 5m")
+    watch = start_watch("{option} 5m")
     pause(1m)
     change_site(site => site.cluster.machines["n5"].state = state)
     pause(3m)
@@ -355,7 +378,7 @@ test "a bad node is convicted though one partner never drains, and the next neve
     with scenarios {
   with_cluster([("n5", :broken)], () => {
     change_site(site => site.cluster.machines["n0"].can_drain = false)
-    watch = start_command("watch --cluster site --state state --cap 3 --patience 30m")
+    watch = start_watch("--patience 30m")
     expect scenarios.becomes_true(12m, () => Machines.get().cluster.commands.has("drain n1"))
     change_site(site => site.cluster.machines["n1"].jobs = 1)
     pause(25m)
@@ -367,11 +390,11 @@ test "a bad node is convicted though one partner never drains, and the next neve
 test "--partner-wait is a time above zero, after which the log names the replaced node"
     with scenarios {
   with_cluster([("n5", :good)], () => {
-    refused = run_command("watch --cluster site --state state --cap 3 --partner-wait 0s")
+    refused = run_watch("--partner-wait 0s")
     expect refused.exit_code == 2 and refused.stderr.contains("must be more than 0s")
 
     change_site(site => site.cluster.machines["n0"].can_drain = false)
-    watch = start_command("watch --cluster site --state state --cap 3 --partner-wait 2m")
+    watch = start_watch("--partner-wait 2m")
     pause(2m)
     expect not watch.stdout().contains("replacing")
     pause(4m)
@@ -392,9 +415,7 @@ test "bad nodes are convicted though no test can run with their first partner" w
   cap = each(3, 5)
   with_cluster([("n5", :broken), ("n6", :broken)], () => {
     change_site(site => site.cluster.machines["n0"].can_be_tested = false)
-    watch = start_command(
-      "watch --cluster site --state state --cap {cap} --patience 10m --partner-wait 2m"
-    )
+    watch = start_watch("--patience 10m --partner-wait 2m", cap: cap)
 
     pause(35m)
     expect watch.stdout().contains("n5: replacing n0, since the test can't run with it\n")
@@ -423,8 +444,7 @@ test "whichever nodes can't be tested, a case gets past three of them and no mor
       }
     )
 
-    watch =
-      start_command("watch --cluster site --state state --cap 3 --patience 12m --partner-wait 50s")
+    watch = start_watch("--patience 12m --partner-wait 50s")
 
     ending = match (passed_over.size, is_broken) {
       (4.., _) => "its tests couldn't be finished in time"
@@ -449,7 +469,7 @@ test "whichever nodes can't be tested, a case gets past three of them and no mor
 test "a failure stops counting once it has left the window" with scenarios {
   (wait, commands) = each((5m, "drain n5"), (15m, ""))
   with_cluster([], () => {
-    _ = start_command("watch --cluster site --state state --cap 3 --window 10m")
+    _ = start_watch("--window 10m")
     for _ in 0..2 {
       // Two of these are just enough to make a suspect.
       change_site(
@@ -569,7 +589,7 @@ test "a node that crashes its tests is convicted, and the evidence says how they
     change_site(site => site.failed_test = exit)
     _ = start_watch()
     pause(20m)
-    evidence = run_command("evidence n5 --state state").stdout
+    evidence = evidence_listed("n5")
     expect evidence.count("test of n5 with n0 failed after 62s ({how})") == 2
     expect evidence.ends_with("held for repair: it was convicted by its tests\n")
   })
@@ -578,7 +598,7 @@ test "a node that crashes its tests is convicted, and the evidence says how they
 test "a test that crashes on every node convicts none" with scenarios {
   with_cluster([("n5", :broken)], () => {
     change_site(site => site.overrides["test"] = (1s, 139))
-    watch = start_command("watch --cluster site --state state --cap 3 --patience 3m")
+    watch = start_watch("--patience 3m")
     pause(25m)
     expect watch.stdout().contains("n5: returned to service: its tests convicted nobody")
     expect not watch.stdout().contains("reboot") and Machines.get().cluster.drained() == []
@@ -596,7 +616,7 @@ test "a stop fails no test, however the test ends and even if it's hit first" wi
     pause(began + 62s + each(-1ms, 0s, 10ms, 490ms) - Clock.now())
     watch.signal(each(:term, :kill))
     expect watch.wait_for_exit(1m) is not none
-    expect not run_command("evidence n5 --state state").stdout.contains("test of")
+    expect not evidence_listed("n5").contains("test of")
   })
 }
 
@@ -651,7 +671,7 @@ test "whichever step a stop cuts short, and however it ends, the step is run aga
     pause(10m)
     expect Machines.get().steps() == steps
     expect Machines.get().cluster.drained().join("") == if is_broken { "n5" } else { "" }
-    expect not run_command("evidence n5 --state state").stdout.contains("after 20s")
+    expect not evidence_listed("n5").contains("after 20s")
   })
 }
 
@@ -711,8 +731,7 @@ test "no crash, power cut or disk fault loses track of a node" with scenarios {
     _ = start_watch()
     pause(15m)
     expect Machines.get().cluster.drained() == []
-    expect run_command("status --state state").stdout
-      == "0 withdrawn for testing, 0 held for repair\n"
+    expect status_listed() == "0 withdrawn for testing, 0 held for repair\n"
     expect strikes_listed() == "NODE  STRIKES\nn5          1\n"
   })
 }
@@ -720,9 +739,9 @@ test "no crash, power cut or disk fault loses track of a node" with scenarios {
 test "no crash, power cut or disk fault miscounts a strike, or holds a node over the limit"
     with scenarios {
   set_time_limit(120s)
-  command = "watch --cluster site --state state --cap 5 --repeat-holds 1"
+  options = "--repeat-holds 1"
   with_cluster([], () => {
-    first = start_command(command)
+    first = start_watch(options, cap: 5)
     for _ in 0..2 { suspect_again(["n5", "n6"]) }
 
     // Both are partway through their third cases when the faults begin.
@@ -730,19 +749,19 @@ test "no crash, power cut or disk fault miscounts a strike, or holds a node over
     pause(2m)
     stop(first)
     simulate(() => {
-      watch = start_command(command)
+      watch = start_watch(options, cap: 5)
       pause(100s)
       watch.signal(:kill)
       _ = watch.wait_for_exit(1m)
     })
 
-    _ = start_command(command)
+    _ = start_watch(options, cap: 5)
     pause(10m)
 
     // A fault may kill a test alone. That test has failed, so its node is convicted instead.
     var outcomes = List<Text>()
     for node in ["n5", "n6"] {
-      evidence = run_command("evidence {node} --state state").stdout
+      evidence = evidence_listed(node)
       if evidence.contains("(killed by signal") {
         expect evidence.ends_with("held for repair: it was convicted by its tests\n")
         expect strikes_listed().contains("{node}          2")
@@ -764,7 +783,7 @@ test "a second watch refuses to start" with scenarios {
   with_cluster([], () => {
     _ = start_watch()
     pause(1s)
-    expect run_command("watch --cluster site --state state --cap 3")
+    expect run_watch()
       == CommandResult { exit_code: 1, stderr: "error: another watch is using state\n" }
   })
 }
@@ -794,7 +813,7 @@ test "a watch that's told to stop at any step exits quietly with 0" with scenari
 test "damaged records stop the watch, and aren't overwritten" with scenarios {
   with_cluster([], () => {
     write_file("state/records.json", "[1")
-    result = run_command("watch --cluster site --state state --cap 3")
+    result = run_watch()
     expect result.exit_code == 1 and result.stderr.contains("the records in state are damaged")
     expect scenarios.read_file("state/records.json") == "[1"
   })
@@ -807,7 +826,7 @@ test "records that both count and hold a node stop the watch" with scenarios {
     stop(watch)
     saved = scenarios.read_file("state/records.json") else panic("the watch saves its records")
     write_file("state/records.json", saved.replace(`"seats":{}`, `"seats":{"n5":"returning"}`))
-    expect run_command("watch --cluster site --state state --cap 3") == CommandResult {
+    expect run_watch() == CommandResult {
       exit_code: 1,
       stderr: "error: the records in state are damaged: a hold is wrong\n",
     }
@@ -816,11 +835,11 @@ test "records that both count and hold a node stop the watch" with scenarios {
 
 test "a cap has to leave room for a conviction, and for the open cases" with scenarios {
   with_cluster([("n5", :broken), ("n6", :broken)], () => {
-    expect run_command("watch --cluster site --state state --cap 2").exit_code == 2
+    expect run_watch(cap: 2).exit_code == 2
     watch = start_watch(cap: 5)
     pause(2m)
     stop(watch)
-    expect run_command("watch --cluster site --state state --cap 3") == CommandResult {
+    expect run_watch() == CommandResult {
       exit_code: 1,
       stderr: "error: --cap has to be at least 5 until the open cases have closed\n",
     }
@@ -835,12 +854,6 @@ fn suspect_again(nodes: [Str]) {
 
 const no_strikes = "No node has a strike.\n"
 
-fn strikes_listed(options: Str = "") -> Text {
-  result = run_command("strikes --state state {options}")
-  expect result.exit_code == 0 and result.stderr == ""
-  result.stdout
-}
-
 test "one bout of failures gives one strike, though the scheduler's clock is ahead" with scenarios {
   with_cluster([], () => {
     change_site(site => {
@@ -849,12 +862,12 @@ test "one bout of failures gives one strike, though the scheduler's clock is ahe
     })
 
     for _ in 0..2 {
-      watch = start_command("watch --cluster site --state state --cap 3 --interval 5s")
+      watch = start_watch("--interval 5s")
       pause(3m)
       stop(watch)
     }
 
-    expect run_command("evidence n5 --state state").stdout.count("Case against") == 1
+    expect evidence_listed("n5").count("Case against") == 1
     expect strikes_listed() == "NODE  STRIKES\nn5          1\n"
   })
 }
@@ -865,7 +878,7 @@ test "one bout of failures gives one strike, though the watch's clock is set bac
     expect scenarios.becomes_true(5m, () => Machines.get().test_began is not none)
     scenarios.move_clock(-1h)
     pause(15m)
-    expect run_command("evidence n5 --state state").stdout.count("Case against") == 1
+    expect evidence_listed("n5").count("Case against") == 1
     expect strikes_listed() == "NODE  STRIKES\nn5          1\n"
   })
 }
@@ -874,7 +887,7 @@ type Seconds = Int where 0 <= it <= 60
 
 // The jobs that each of the node's cases lists.
 fn jobs_in_cases(node: Str) -> List<Text> {
-  evidence = run_command("evidence {node} --state state").stdout
+  evidence = evidence_listed(node)
   evidence.split_text("\n\n").map(case => {
     case.lines()
       .filter_map(line => if line.words().list() is [_, "job", id, ..] { id } else { none })
@@ -891,7 +904,6 @@ test "whatever the clocks say, only the jobs that come after a case open another
   is_listing_late: Bool,
 ) with scenarios {
   set_time_limit(120s)
-  command = "watch --cluster site --state state --cap 3 --interval 5s"
   with_cluster([], () => {
     change_site(site => {
       site.cluster.accuse("n5", Clock.now() + 1s * ahead)
@@ -899,7 +911,7 @@ test "whatever the clocks say, only the jobs that come after a case open another
       for verb in ["test", "reboot"] { site.overrides[verb] = (0s, 0) }
     })
 
-    var watch = start_command(command)
+    var watch = start_watch("--interval 5s")
     pause(20s)
     change_site(site => site.cluster.accuse("n5", Clock.now() + 1s * ahead))
     pause(11s)
@@ -910,7 +922,7 @@ test "whatever the clocks say, only the jobs that come after a case open another
     if is_restarted {
       watch.signal(:kill)
       _ = watch.wait_for_exit(1m)
-      watch = start_command(command)
+      watch = start_watch("--interval 5s")
     }
 
     pause(30s)
@@ -930,7 +942,7 @@ test "whatever the clocks say, only the jobs that come after a case open another
 test "strikes lists the nodes that have any, with most first, for as long as they last"
     with scenarios {
   with_cluster([], () => {
-    expect run_command("strikes --state state")
+    expect run_strikes()
       == CommandResult { exit_code: 1, stderr: "error: no watch has used state\n" }
 
     watch = start_watch()
@@ -961,7 +973,7 @@ test "the log, status and evidence say when a strike is the reason for a reboot"
     pause(12m)
     change_site(site => site.cluster.accuse("n5", Clock.now()))
     expect scenarios.becomes_true(5m, () => Machines.get().cluster.commands.has("reboot n5"))
-    expect run_command("status --state state").stdout == """
+    expect status_listed() == """
       2 withdrawn for testing, 0 held for repair
       NODE  STATUS
       n5    suspect: to be rebooted, since it passed but already has a strike
@@ -979,7 +991,7 @@ test "the log, status and evidence say when a strike is the reason for a reboot"
       "given a strike, since it passed though several users' jobs failed on it",
     ]
 
-    evidence = run_command("evidence n5 --state state").stdout
+    evidence = evidence_listed("n5")
     expect evidence.lines().last_items(6).map(line => line[24..]) == ending
     expect watch.stdout().lines().last_items(6).map(line => line[25..]) == ending
     expect evidence.count("given a strike") == 2 and evidence.count("to be rebooted") == 1
@@ -987,8 +999,7 @@ test "the log, status and evidence say when a strike is the reason for a reboot"
   })
 }
 
-// The ticket's first story: a keeps ruining jobs, b ruins only eve's, a reboot cures c, and d was
-// unlucky once. They're n4 to n7.
+// n4 keeps ruining jobs, n5 ruins only eve's, a reboot cures n6, and n7 was unlucky once.
 test "a node that keeps passing is held on its third case, until it's put back" with scenarios {
   with_cluster([], () => {
     change_site(
@@ -1008,7 +1019,7 @@ test "a node that keeps passing is held on its third case, until it's put back" 
     expect watch.stdout().count("n5: returned to service: it passed a test") == 3
     expect Machines.get().cluster.commands.filter(command => command.starts_with("reboot")).sorted()
       == ["reboot n4", "reboot n6"]
-    expect run_command("status --state state").stdout == """
+    expect status_listed() == """
       0 withdrawn for testing, 1 held for repair
       NODE  STATUS
       n4    held for repair: it passes its tests but keeps ruining jobs
@@ -1022,7 +1033,7 @@ test "a node that keeps passing is held on its third case, until it's put back" 
     _ = start_watch(cap: 9)
     pause(1m)
     expect strikes_listed() == "NODE  STRIKES\nn6          2\nn7          1\n"
-    evidence = run_command("evidence n4 --state state").stdout
+    evidence = evidence_listed("n4")
     expect evidence.count("(wiped since") == 2 and evidence.contains("(it had 2 strikes when")
   })
 }
@@ -1038,7 +1049,7 @@ test "at the limit on holds, which is the cap by default, a node returns with a 
   )
 
   with_cluster([], () => {
-    watch = start_command("watch --cluster site --state state --cap 3 --interval 70s {option}")
+    watch = start_watch("--interval 70s {option}")
     for _ in 0..3 {
       suspect_again(["n4", "n5", "n6", "n7"])
       pause(20m)
@@ -1051,28 +1062,26 @@ test "at the limit on holds, which is the cap by default, a node returns with a 
           "warning: {node} is not held for its strikes, since --repeat-holds allows no more such holds\n"
         })
         .join("")
-    expect run_command("evidence n7 --state state").stdout.contains("(not held") == (warned != "")
+    expect evidence_listed("n7").contains("(not held") == (warned != "")
   })
 }
 
 test "--repeat-holds can't be negative" with scenarios {
   with_cluster([], () => {
-    refused = run_command("watch --cluster site --state state --cap 3 --repeat-holds -1")
+    refused = run_watch("--repeat-holds -1")
     expect refused.exit_code == 2 and refused.stderr.contains("must be 0 or more")
   })
 }
 
 test "--strike-life is a time above zero" with scenarios {
   with_cluster([], () => {
-    command = each("strikes", "watch --cluster site --cap 3")
-    refused = run_command("{command} --state state --strike-life 0s")
+    option = "--strike-life 0s"
+    refused = if each(true, false) { run_strikes(option) } else { run_watch(option) }
     expect refused.exit_code == 2 and refused.stderr.contains("must be more than 0s")
   })
 }
 
-fn start_returning_watch(wait: Str) -> HostProcess {
-  start_command("watch --cluster site --state state --cap 3 --reboot-timeout 2m {wait}")
-}
+fn start_returning_watch(wait: Str) -> HostProcess { start_watch("--reboot-timeout 2m {wait}") }
 
 fn set_power(is_on: Bool) {
   change_site(
@@ -1094,8 +1103,6 @@ fn hold_for_outage(wait: Str) {
   stop(watch)
 }
 
-fn status_listed() -> Text { run_command("status --state state").stdout }
-
 const both_down = """
   0 withdrawn for testing, 2 held for repair
   NODE  STATUS
@@ -1104,7 +1111,7 @@ const both_down = """
 
   """
 
-// The ticket's first story, in which a, p1 and x are n5, n0 and n7.
+// n7 is held too, but not for the outage, so it stays out.
 test "a watch with --return-after puts back the nodes that an earlier one held for an outage"
     with scenarios {
   with_cluster([], () => {
@@ -1143,7 +1150,7 @@ test "a watch with --return-after puts back the nodes that an earlier one held f
       """
     expect strikes_listed() == "NODE  STRIKES\nn5          1\n"
     for node in ["n5", "n0"] {
-      evidence = run_command("evidence {node} --state state").stdout
+      evidence = evidence_listed(node)
       expect evidence.lines().last_items(2).map(line => line[24..]) == [
         "held for repair: it became unavailable while it was withdrawn",
         "put back in service by the watch, since it was available again",
@@ -1152,7 +1159,7 @@ test "a watch with --return-after puts back the nodes that an earlier one held f
   })
 }
 
-// The ticket's second story.
+// Each listing that shows them as unavailable starts the wait again.
 test "nodes stay held while the power comes and goes" with scenarios {
   with_cluster([], () => {
     hold_for_outage("--return-after 1m")
@@ -1176,7 +1183,7 @@ test "status and evidence show a node whose resume keeps failing, until it's bac
     pause(3m)
     expect watch.stderr().count("warning: resume n5: exit code") == 4
     expect status_listed() == both_down.replace("withdrawn\n", "withdrawn (resume ordered)\n")
-    expect run_command("evidence n5 --state state").stdout
+    expect evidence_listed("n5")
       .ends_with("(the watch has begun to put it back, since it was available again)\n")
 
     change_site(site => site.overrides.clear())
@@ -1211,8 +1218,7 @@ test "no crash, power cut or disk fault wipes the strike of a node that's being 
     pause(2m)
     expect status_listed() == "0 withdrawn for testing, 0 held for repair\n"
     expect strikes_listed() == "NODE  STRIKES\nn5          1\n"
-    expect run_command("evidence n5 --state state").stdout.count("put back in service by the watch")
-      == 1
+    expect evidence_listed("n5").count("put back in service by the watch") == 1
   })
 }
 
@@ -1230,7 +1236,7 @@ test "the log, status and evidence say that a node was convicted before it went 
     expect watch.stdout().contains("n5: {convict_down}\n")
     expect watch.stdout().contains("n0: held for repair: it became unavailable while")
     expect status_listed().ends_with("1 held for repair\nNODE  STATUS\nn5    {convict_down}\n")
-    expect run_command("evidence n5 --state state").stdout.ends_with("{convict_down}\n")
+    expect evidence_listed("n5").ends_with("{convict_down}\n")
   })
 }
 
@@ -1248,13 +1254,13 @@ test "a hold in old records says so too" with scenarios {
         """,
     )
     expect status_listed().ends_with("a     {convict_down}\n")
-    expect run_command("evidence a --state state").stdout.ends_with("{convict_down}\n")
+    expect evidence_listed("a").ends_with("{convict_down}\n")
   })
 }
 
 test "--return-after is a time above zero" with scenarios {
   with_cluster([], () => {
-    refused = run_command("watch --cluster site --state state --cap 3 --return-after 0s")
+    refused = run_watch("--return-after 0s")
     expect refused.exit_code == 2 and refused.stderr.contains("must be more than 0s")
   })
 }
@@ -1459,7 +1465,7 @@ test "evidence tells each saved case against a node, whether it's past, held or 
     with scenarios {
   with_cluster([], () => {
     write_file("state/records.json", sample_records)
-    expect run_command("evidence a --state state").stdout == """
+    expect evidence_listed("a") == """
       Case against a
         (1 earlier job not shown)
         2027-01-01T00:10:00Z  job 1 of ann failed (+39)
@@ -1483,7 +1489,7 @@ test "evidence tells each saved case against a node, whether it's past, held or 
         2027-01-01T03:00:00Z  held for repair: it was convicted by its tests
 
       """
-    expect run_command("evidence c --state state").stdout == """
+    expect evidence_listed("c") == """
       Case against c
         2027-01-01T04:05:00Z  suspected, since it failed with a and with another node
         open: to be tested once it and a partner are empty
@@ -1508,7 +1514,7 @@ test "status gives the part that each saved node plays, and a watch needs room f
       d     held for repair: it became unavailable while it was withdrawn (resume ordered)
 
       """
-    expect run_command("watch --cluster site --state state --cap 4") == CommandResult {
+    expect run_watch(cap: 4) == CommandResult {
       exit_code: 1,
       stderr: "error: --cap has to be at least 5 until the open cases have closed\n",
     }
@@ -1518,7 +1524,7 @@ test "status gives the part that each saved node plays, and a watch needs room f
 test "strikes refuses records that are cut off" with scenarios {
   with_cluster([], () => {
     write_file("state/records.json", `{"seats":`)
-    result = run_command("strikes --state state")
+    result = run_strikes()
     expect result.exit_code == 1 and result.stdout == "" and result.stderr.contains("damaged")
   })
 }
@@ -1549,7 +1555,7 @@ test "rank counts a job once, and none that's canceled, too old, in the future o
 test "if no test can run, a case drains four partners and no more" with scenarios {
   with_cluster([("n7", :good)], () => {
     change_site(site => site.overrides["test"] = (1s, 2))
-    _ = start_command("watch --cluster site --state state --cap 3 --partner-wait 1m")
+    _ = start_watch("--partner-wait 1m")
     pause(30m)
     expect Machines.get().cluster.commands.filter(command => command.starts_with("drain"))
       == ["drain n7", "drain n0", "drain n1", "drain n2", "drain n3"]
