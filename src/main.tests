@@ -1,4 +1,5 @@
-// These tests run the real main on a simulated machine, with a fake cluster program.
+// Runs the real main on a simulated machine, with a fake cluster program. The tests that do so are
+// in scenes/, by topic, and each of those files begins `with Machines = Site()`.
 import exec { Script }
 import io
 import tasks
@@ -6,7 +7,9 @@ import unix
 import server/scenarios { CommandResult, HostProcess, run_command, start_command, write_file }
 import ./fake_cluster { FakeCluster, Health, Machine }
 
-type Exit = code(u8) | signal(unix.SignalKind)
+// --- The fake cluster program ---
+
+pub type Exit = code(u8) | signal(unix.SignalKind)
 
 fn Exit.carry_out(self) -> u8 {
   match self {
@@ -19,10 +22,10 @@ fn Exit.carry_out(self) -> u8 {
 }
 
 // A signal hits a test or a reboot before it has had any effect. `step` counts those from 1.
-data Cut { step: Int, exit: Exit }
+pub data Cut { step: Int, exit: Exit }
 
 // `overrides` has the commands that don't work, by their first word, with a delay and an exit code.
-type Site {
+pub data Site {
   cluster: FakeCluster,
   overrides: Map<Text, (Duration, u8)> = Map(),
   nodes_listed_at: Moment = Moment.epoch(),
@@ -32,18 +35,19 @@ type Site {
   cut_at: Moment? = none,  // when that will be, once its command has begun
 }
 
-fn Site.steps(self) -> List<Text> {
+pub fn Site.new() -> Site { Site { cluster: FakeCluster { machines: Map() } } }
+
+pub fn Site.steps(self) -> List<Text> {
   @cluster.commands.filter(command => command.starts_with("test") or command.starts_with("reboot"))
 }
 
-shared port Machines = Site { get, set }
+pub shared port Machines = Site { get, set }
 
-fn Site.get(self) -> Site { self }
-fn Site.set(edit self, take site: Site) { self = site }
+pub fn Site.get(self) -> Site { self }
 
-with Machines = Site { cluster: FakeCluster { machines: Map() } }
+pub fn Site.set(edit self, take site: Site) { self = site }
 
-fn change_site(change: fn(edit Site)) {
+pub fn change_site(change: fn(edit Site)) {
   var site = Machines.get()
   change(edit site)
   Machines.set(site)
@@ -104,8 +108,16 @@ fn cluster_program() -> u8 {
   if words[0] == "test" { site.failed_test.carry_out() } else { 1 }
 }
 
-fn with_cluster(suspects: [(Str, Health)], story: fn()) {
-  scenarios.run(main, autostart: false, other_programs: _ => cluster_program(), () => {
+// --- Setting the scene ---
+
+// The cluster has no nodes or jobs yet.
+pub fn with_program(scene: fn()) {
+  scenarios.run(main, autostart: false, other_programs: _ => cluster_program(), scene)
+}
+
+// The cluster has eight trusted nodes, and then jobs fail on each of the suspects.
+pub fn with_cluster(suspects: [(Str, Health)], scene: fn()) {
+  with_program(() => {
     change_site(site => {
       site.cluster = FakeCluster(8, Clock.now())
       for (node, health) in suspects {
@@ -114,26 +126,41 @@ fn with_cluster(suspects: [(Str, Health)], story: fn()) {
       }
     })
 
-    story()
+    scene()
   })
 }
+
+pub fn pause(time: Duration) { _ = tasks.sleep(time) }
+
+// Has eight more users fail on the nodes, one node at a time, and waits for their cases to end.
+pub fn suspect_again(nodes: [Str]) {
+  change_site(site => for node in nodes { site.cluster.accuse(node, Clock.now()) })
+  pause(12m)
+}
+
+// --- Commands ---
 
 fn watch_command(options: Str, cap: Int) -> Text {
   "watch --cluster site --state state --cap {cap} {options}"
 }
 
-fn start_watch(options: Str = "", cap: Int = 3) -> HostProcess {
+pub fn start_watch(options: Str = "", cap: Int = 3) -> HostProcess {
   start_command(watch_command(options, cap))
 }
 
 // This is for a watch that refuses to start.
-fn run_watch(options: Str = "", cap: Int = 3) -> CommandResult {
+pub fn run_watch(options: Str = "", cap: Int = 3) -> CommandResult {
   run_command(watch_command(options, cap))
 }
 
-fn run_status() -> CommandResult { run_command("status --state state") }
+pub fn stop(watch: HostProcess) {
+  watch.signal(:term)
+  expect watch.wait_for_exit(1m) == 0
+}
 
-fn run_strikes(options: Str = "") -> CommandResult {
+pub fn run_status() -> CommandResult { run_command("status --state state") }
+
+pub fn run_strikes(options: Str = "") -> CommandResult {
   run_command("strikes --state state {options}")
 }
 
@@ -142,20 +169,23 @@ fn output_of(result: CommandResult) -> Text {
   result.stdout
 }
 
-fn status_listed() -> Text { output_of(run_status()) }
-fn strikes_listed(options: Str = "") -> Text { output_of(run_strikes(options)) }
-fn evidence_listed(node: Str) -> Text { output_of(run_command("evidence {node} --state state")) }
+pub fn status_listed() -> Text { output_of(run_status()) }
 
-fn pause(time: Duration) { _ = tasks.sleep(time) }
+pub fn strikes_listed(options: Str = "") -> Text { output_of(run_strikes(options)) }
 
-fn stop(watch: HostProcess) {
-  watch.signal(:term)
-  expect watch.wait_for_exit(1m) == 0
+pub fn evidence_listed(node: Str) -> Text {
+  output_of(run_command("evidence {node} --state state"))
 }
 
-fn without_times(log: Str) -> Text {
+pub const no_strikes = "No node has a strike.\n"
+
+pub fn without_times(log: Str) -> Text {
   log.lines().map(line => "{line.cut(' ').1 else ""}\n").join("")
 }
+
+// --- Tests ---
+
+with Machines = Site()
 
 test "a broken node is tested, rebooted, tested again and held" with scenarios {
   with_cluster([("n5", :broken)], () => {
@@ -846,14 +876,6 @@ test "a cap has to leave room for a conviction, and for the open cases" with sce
   })
 }
 
-// Has eight more users fail on the nodes, one node at a time, and waits for their cases to end.
-fn suspect_again(nodes: [Str]) {
-  change_site(site => for node in nodes { site.cluster.accuse(node, Clock.now()) })
-  pause(12m)
-}
-
-const no_strikes = "No node has a strike.\n"
-
 test "one bout of failures gives one strike, though the scheduler's clock is ahead" with scenarios {
   with_cluster([], () => {
     change_site(site => {
@@ -1303,7 +1325,7 @@ test "the cases in old records give no strikes, whether they were closed or open
 }
 
 test "rank lists the nodes under suspicion" with scenarios {
-  scenarios.run(main, autostart: false, () => {
+  with_program(() => {
     now = Clock.now().seconds()
     listing = "1 ann {now} failed n1,n2\n2 bob {now} failed n2\noops\n"
     Exec.register("site", Script { steps: [:stdout(listing)] })
@@ -1320,7 +1342,7 @@ test "rank lists the nodes under suspicion" with scenarios {
 
 // Each of the jobs is "USER OUTCOME NODES", and they end a second apart.
 fn expect_ranking(jobs: Str, expected: Str) {
-  scenarios.run(main, autostart: false, other_programs: _ => cluster_program(), () => {
+  with_program(() => {
     change_site(
       site => for index, line in jobs.lines() {
         [user, outcome, nodes] = line.words().list() else panic("a job has three words")
@@ -1531,7 +1553,7 @@ test "strikes refuses records that are cut off" with scenarios {
 
 test "rank counts a job once, and none that's canceled, too old, in the future or unreadable"
     with scenarios {
-  scenarios.run(main, autostart: false, () => {
+  with_program(() => {
     ended = Clock.now().seconds() - 100
     listing = """
       1 ann {ended} failed a
