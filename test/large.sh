@@ -2,6 +2,7 @@
 # Finds the bad node among 10,000, from 200,000 jobs of up to 2,048 nodes. One job in ten fails by
 # chance, ten users fail everywhere, and n4242 ruins every job of the last two hours.
 set -eu
+. "$(dirname "$0")/helpers.sh"
 
 awk -v now="$(date +%s)" '
   function below(n) { seed = seed * 16807 % 2147483647; return seed % n }
@@ -33,14 +34,8 @@ chmod +x cluster
 "$PROGRAM" rank --cluster ./cluster > ranking
 sed -n 2p ranking | grep -q '^n4242 '
 
-"$PROGRAM" watch --cluster ./cluster --state state --cap 20 --interval 1s > log &
-watch=$!
-trap 'kill "$watch"' EXIT
-for _ in $(seq 100); do
-  if [ -e orders ] && [ "$(wc -l < orders)" -ge 3 ]; then break; fi
-  sleep 1
-done
-
 # The drain has no effect here, so it's ordered again each round, and no other node is suspected.
-[ "$(wc -l < orders)" -ge 3 ]
+start_watch --cluster ./cluster --cap 20 --interval 1s
+wait_until 100 '[ -e orders ] && [ "$(wc -l < orders)" -ge 3 ]'
 [ "$(sort -u orders)" = "drain n4242" ]
+stop_watch

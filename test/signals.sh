@@ -2,6 +2,7 @@
 # With real signals: a test that one kills has failed, unless the same signal stops the watch. Nor
 # has it passed then, if it cleans up and exits with 0.
 set -eu
+. "$(dirname "$0")/helpers.sh"
 
 now=$(date +%s)
 for id in 1 2 3; do echo "$id ann $now completed p1,p2"; done > jobs
@@ -30,31 +31,19 @@ esac
 END
 chmod +x cluster
 
-fail() { echo "$1"; cat log; exit 1; }
-
-start_watch() {
+start_next_watch() {
   rm -f test.pid
-  "$PROGRAM" watch --cluster ./cluster --state state --cap 3 --interval 50ms >> log 2>&1 &
-  watch=$!
-}
-
-wait_until() {
-  for _ in $(seq 600); do
-    if eval "$1"; then return; fi
-    sleep 0.05
-  done
-  fail "timed out waiting for: $1"
+  start_watch --cluster ./cluster --cap 3 --interval 50ms
 }
 
 wait_for_test() {
-  wait_until '[ -s test.pid ]'
+  wait_until 30 '[ -s test.pid ]'
   read -r pair_test < test.pid
   rm test.pid
 }
 
-trap 'kill "$watch" 2> /dev/null || true' EXIT
 for signal in TERM HUP TERM HUP TERM HUP; do
-  start_watch
+  start_next_watch
   wait_for_test
   kill -s "$signal" "$pair_test" "$watch"
   wait "$watch" || fail "$signal should end the watch with exit code 0"
@@ -63,24 +52,22 @@ done
 if "$PROGRAM" evidence a --state state | grep 'test of'; then fail "a stop failed a test"; fi
 
 touch cleans_up
-start_watch
+start_next_watch
 wait_for_test
 kill "$pair_test"
 sleep 0.05
-kill "$watch"
-wait "$watch"
+stop_watch
 rm cleans_up
 if "$PROGRAM" evidence a --state state | grep 'test of'; then fail "a stop passed a test"; fi
 
-start_watch
+start_next_watch
 for signal in TERM KILL; do
   wait_for_test
   kill -s "$signal" "$pair_test"
 done
 
-wait_until 'grep -q "a: held for repair: it was convicted" log'
-kill "$watch"
-wait "$watch"
+wait_until 30 'grep -q "a: held for repair: it was convicted" log'
+stop_watch
 "$PROGRAM" evidence a --state state > evidence
 grep -q 'failed after .* (killed by signal 15)' evidence
 grep -q 'failed after .* (killed by signal 9)' evidence
