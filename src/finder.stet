@@ -9,7 +9,7 @@ import ./bench {
 }
 import ./casebook { Casebook }
 import ./cases {
-  Case, Closed, Ending, Event, Reason, Run, Step, Trial, earns_strike_reboot, ends_in_conviction,
+  Case, Closed, Ending, Event, Reason, Run, Trial, earns_strike_reboot, ends_in_conviction,
   is_same_hold, stands_convicted,
 }
 import ./findings

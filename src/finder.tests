@@ -1,7 +1,7 @@
 // A Site plays whole investigations against a fake cluster, a round each minute, and has the
 // referee and the keepers judge each round. The tests that use it are in stories/, by topic.
 import random
-import ./fake_cluster { FakeCluster, Health, Machine }
+import ./fake_cluster { FakeCluster, Health }
 import ./gatekeeper { Gatekeeper }
 import ./referee { Referee }
 import ./report

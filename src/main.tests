@@ -3,8 +3,8 @@
 import io
 import tasks
 import unix
-import server/scenarios { CommandResult, HostProcess, run_command, start_command, write_file }
-import ./fake_cluster { FakeCluster, Health, Machine }
+import server/scenarios { CommandResult, HostProcess, run_command, start_command }
+import ./fake_cluster { FakeCluster, Health }
 
 // --- The fake cluster program ---
 
@@ -43,7 +43,6 @@ pub fn Site.steps(self) -> List<Text> {
 pub shared port Machines = Site { get, set }
 
 pub fn Site.get(self) -> Site { self }
-
 pub fn Site.set(edit self, take site: Site) { self = site }
 
 pub fn change_site(change: fn(edit Site)) {
@@ -169,7 +168,6 @@ fn output_of(result: CommandResult) -> Text {
 }
 
 pub fn status_listed() -> Text { output_of(run_status()) }
-
 pub fn strikes_listed(options: Str = "") -> Text { output_of(run_strikes(options)) }
 
 pub fn evidence_listed(node: Str) -> Text {
