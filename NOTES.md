@@ -36,8 +36,8 @@
 - A failure is worth at most 39 points, and a success takes off 20. A user with no record starts at
   20 for a failure, and one user's repeats on the same node count for less and less.
 - A job that names one node twice, and no other, is a single-node job.
-- A failure that's put down to one node accuses no other, so nodes that share all their failures are
-  tested in turn.
+- A failure that's put down to one node accuses no other. So nodes that share all their failures are
+  tested in turn, until one is convicted, held or unavailable.
 - A closed case's earlier jobs don't count in its node's favor either. A line that was skipped isn't
   among the jobs that had been listed, and a case in older records knows only of those in its
   evidence.
@@ -67,8 +67,6 @@
 - A partner that fails with its suspect and with a witness gets a case of its own, unless it's held
   for an outage first. The partners in that case don't. If the clock has been set back, that case is
   dated as of the failure.
-- A partner that fails with a good suspect, recovers and passes with another node gets the good one
-  convicted. That costs it a reboot, and it's held only if that happens twice.
 
 **Strikes and outages**
 - A node that passes after its conviction and reboot gets a strike too, or is held if it had two.
@@ -80,7 +78,6 @@
 
 **Listings and records**
 - A job line that can't be read, or that ends over a minute in the future, is skipped with a warning.
-  A job that the scheduler lists more than an hour late may be missed until the next start.
 - A node listing that's empty, or has a bad line, is refused whole, and that round does nothing.
 - A node's name is ASCII letters, digits, `-`, `_` and `.`, and starts with a letter or a digit. A line
   with any other name is a bad line.
