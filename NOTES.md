@@ -2,8 +2,8 @@
 
 ## Rules that must always hold
 1. No more nodes are withdrawn for testing than the cap, even across a crash. Each counts from just
-   before its drain until it's held or seen back in service, whether it's a suspect, a partner or a
-   witness, and even while it's being rebooted or after it has been replaced.
+   before its drain until it's held or seen back in service, whether it's a suspect or a helper,
+   and even while it's being rebooted or after it has been replaced.
 2. The watch never starts a test or a reboot, even one for a strike, on a node that still has a job.
 3. A failed pair test, even one that crashed, convicts a node only if its partner then passes with
    another.
@@ -22,7 +22,7 @@
 11. No failed job counts in two cases against the same node, whichever clock is wrong, even across a
     restart. The one exception is a `--window` that's raised past the time for which closed cases
     were kept.
-12. A suspect isn't kept waiting on one slow partner or witness past `--partner-wait` while an idle
+12. A suspect isn't kept waiting on one slow helper past `--partner-wait` while an idle
     trusted node could replace it and the cap has room.
 13. Strikes get a node rebooted or held only when it passes in a case that counts (see README.md), so
     one user's failures alone never do. They're no conviction, and nothing calls them one.
@@ -54,16 +54,16 @@
   reboot if that case convicts it. A reboot for a strike counts too. If it passes there with one
   strike, it's still rebooted.
 
-**Partners and witnesses**
+**Helpers**
 - A partner is withdrawn only once its suspect is empty. Of the trusted nodes that are otherwise
   equal, the one with the fewest jobs is chosen.
 - For the length of the window, a node isn't chosen if its last test failed, or if the operator took
   it out of a case. A restart forgets the second.
-- One that has drained, and is listed with a job again, gets `--partner-wait` from its case's last
+- A helper that has drained, and is listed with a job again, gets `--partner-wait` from its case's last
   test or reboot, since the job may be the test's own. A new partner has to be tested with the
   suspect afresh, so the old one is kept if the suspect isn't empty or has had its three tries.
-- For a test that can't run, a result, a new partner or witness, or a restart starts the wait again.
-  Replacing one that's slow to drain isn't among the case's three times.
+- A result, a new helper or a restart starts the wait for a blocked test again. Replacing a helper
+  that's slow to drain isn't among the case's three times.
 - A partner that fails with its suspect and with a witness gets a case of its own, unless it's held
   for an outage first. The partners in that case don't. If the clock has been set back, that case is
   dated as of the failure.

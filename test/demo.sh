@@ -34,3 +34,9 @@ grep -q '^n07 *held for repair' status || fail "n07 should be held"
 
 # These share failures with the two bad nodes, or only with eve.
 if grep -E 'n(0[0-689]|1[0-8]|2[0-3]): suspected' log; then fail "a bystander was suspected"; fi
+
+# README.md shows these two in its example.
+readme=$(dirname "$0")/../README.md
+grep -qF "$(grep -m1 -o 'n07: suspected.*' log)" "$readme" || fail "README.md shows another log"
+[ "$(grep -A2 '^    0 withdrawn' "$readme" | cut -c5-)" = "$(cat status)" ] ||
+  fail "README.md shows another status"
