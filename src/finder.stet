@@ -264,8 +264,6 @@ fn Finder.follow_operator(edit self, now: Moment) {
   claim @past.size >= (old @past).size and every at, closed in old @past { @past[at] == closed }
 
   for node in @nodes_in_cases() {
-    invariant identical(@bench, old @bench) and carries_on(old self, self)
-
     if @bench.seats.has(node) or @bench.survey.state(node) is not :up { continue }
     @reclaimed[node] = now
     if @remove_from_cases(node) is some(case) { @file(case.close(:overruled, now)) }
@@ -281,9 +279,6 @@ fn Finder.end_holds(edit self, now: Moment) {
   claim wipes_only_repaired(old self, self)
 
   for node in @bench.held.keys() {
-    invariant has_same_seats(old @bench, @bench)
-      and invents_nothing(old @open, old @bench.held, self)
-    invariant wipes_only_repaired(old self, self)
     invariant every held, closed in @bench.held { identical((old @bench.held).get(held), closed) }
 
     @end_hold(@bench.end_hold_if_up(node) else continue, now)
